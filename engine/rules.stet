@@ -1,0 +1,110 @@
+// What a user writes: a type for facts, and rules about them.
+
+// Tells the engine how to read a fact. The three types are learned from the two functions.
+pub trait Fact: Key + Copy + Owned {
+  type Kind: Key + Copy + Owned
+  type Field: Key + Copy + Owned
+  type Value: Key + Copy + Owned
+
+  kind(self) -> Self.Kind uses nothing
+
+  // Returns none if this fact has no such field. No pattern that names the field then matches it.
+  field(self, name: Self.Field) -> Self.Value? uses nothing
+}
+
+// What a field has to hold. A variable has the same value wherever it appears in a match.
+pub type Term<Value> = equals(Value) | variable(Text) | anything
+
+// Matches a fact of this kind whose fields fit their terms. Fields that aren't listed are ignored.
+pub data Pattern<F: Fact> { kind: F.Kind, fields: List<(F.Field, Term<F.Value>)> = [] }
+
+// A custom test, which is given the values of these variables, in this order.
+pub data Check<Test> { test: Test, arguments: List<Text> }
+
+// Holds while no fact matches the pattern and passes all of the checks. A variable that isn't in
+// any of the rule's own patterns belongs to this absence alone.
+pub data Absence<F: Fact, Test> { pattern: Pattern<F>, checks: List<Check<Test>> = [] }
+
+// A rule matches one fact for each pattern, when all of its checks and absences hold.
+pub data Rule<F: Fact, Test, Action> {
+  name: Text,
+  priority: Int = 0,
+  patterns: List<Pattern<F>> = [],
+  checks: List<Check<Test>> = [],
+  absences: List<Absence<F, Test>> = [],
+  action: Action,
+}
+
+pub data InvalidRule { rule: Text, problem: Problem }
+
+pub type Problem =
+  // Explanations refer to rules by name, so they couldn't tell the two apart.
+  | duplicate_name
+  // A check names a variable that no pattern gives a value.
+  | unbound_variable(Text)
+  // An absence has a variable that appears nowhere else. That's usually a misspelling, which would
+  // let unrelated facts block the rule. To accept any value, write `:anything`.
+  | lone_variable(Text)
+
+pub InvalidRule is Shown {
+  fn text(self) -> Text {
+    reason = match @problem {
+      :duplicate_name => "another rule has the same name"
+      :unbound_variable(name) => "a check uses the variable \"{name}\", which no pattern binds"
+      :lone_variable(name) => "an absence has the variable \"{name}\", which appears nowhere else"
+    }
+
+    "rule \"{@rule}\": {reason}"
+  }
+}
+
+// Fails for the first rule that has a problem.
+pub fn validate<F: Fact, Test, Action>(rules: [Rule<F, Test, Action>]) fails InvalidRule {
+  var names = Set<Text>()
+  for rule in rules {
+    if not names.add(rule.name) {
+      fail InvalidRule { rule: rule.name, problem: :duplicate_name }
+    }
+
+    if rule.problem() is some(problem) { fail InvalidRule { rule: rule.name, problem } }
+  }
+}
+
+fn Rule.problem(self) -> Problem? {
+  bound = @patterns.flat_map(pattern => pattern.variables())
+  if arguments_of(@checks).first_where(name => not bound.has(name)) is some(name) {
+    return :unbound_variable(name)
+  }
+
+  for absence in @absences {
+    if absence.problem(bound) is some(problem) { return problem }
+  }
+
+  none
+}
+
+// `bound` has the variables of the rule's patterns.
+fn Absence.problem(self, bound: [Text]) -> Problem? {
+  own = @pattern.variables()
+  tested = arguments_of(@checks)
+  for name in tested {
+    if not bound.has(name) and not own.has(name) { return :unbound_variable(name) }
+  }
+
+  for name in own {
+    if not bound.has(name) and not tested.has(name) and own.count(other => other == name) == 1 {
+      return :lone_variable(name)
+    }
+  }
+
+  none
+}
+
+// Lists a variable once for each time that it appears.
+internal fn Pattern.variables(self) -> List<Text> {
+  @fields.filter_map(((_, term)) => if term is :variable(name) { name } else { none })
+}
+
+internal fn arguments_of<Test>(checks: [Check<Test>]) -> List<Text> {
+  checks.flat_map(check => check.arguments)
+}

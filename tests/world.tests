@@ -1,0 +1,59 @@
+// A small world for the tests, in which a fact is a letter with one or two numbers.
+import ../rete { Absence, Check, Fact, Pattern, Rule, Term }
+
+pub type Kind = a | b | c
+pub type Field = x | y
+pub data Item { kind: Kind, x: Int, y: Int? = none }
+
+pub Item is Fact {
+  fn kind(self) -> Kind { @kind }
+
+  fn field(self, name: Field) -> Int? {
+    match name {
+      :x => @x
+      :y => @y
+    }
+  }
+}
+
+pub fn a(x: Int, y: Int? = none) -> Item { Item { kind: :a, x, y } }
+pub fn b(x: Int, y: Int? = none) -> Item { Item { kind: :b, x, y } }
+pub fn c(x: Int, y: Int? = none) -> Item { Item { kind: :c, x, y } }
+
+pub type Test = rising | even_sum
+
+pub type Action = nothing
+
+pub type ItemRule = Rule<Item, Test, Action>
+
+// Reads a pattern such as "a p 3". After the kind come the terms for x and y, each of which is a
+// number, a variable's name or "*" for anything.
+pub fn pattern(text: Str) -> Pattern<Item> {
+  words = text.words().list()
+  kind = Kind.from_name(words[0]) else panic("a pattern starts with its kind")
+  Pattern { kind, fields: List.filled_by(words.size - 1, i => (Field.all[i], term(words[i + 1]))) }
+}
+
+fn term(word: Str) -> Term<Int> {
+  if word.to_int() is some(number) { return :equals(number) }
+  if word == "*" { :anything } else { :variable(word) }
+}
+
+pub fn check(test: Test, arguments: Str) -> Check<Test> {
+  Check { test, arguments: arguments.words().map(word => Text(word)) }
+}
+
+pub fn no(text: Str, checks: List<Check<Test>> = []) -> Absence<Item, Test> {
+  Absence { pattern: pattern(text), checks }
+}
+
+pub fn rule(
+  name: Str,
+  patterns: [Str],
+  checks: List<Check<Test>> = [],
+  absences: List<Absence<Item, Test>> = [],
+  priority: Int = 0,
+  action: Action = :nothing,
+) -> ItemRule {
+  Rule { name, priority, patterns: patterns.map(pattern), checks, absences, action }
+}
