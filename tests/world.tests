@@ -20,7 +20,15 @@ pub fn a(x: Int, y: Int? = none) -> Item { Item { kind: :a, x, y } }
 pub fn b(x: Int, y: Int? = none) -> Item { Item { kind: :b, x, y } }
 pub fn c(x: Int, y: Int? = none) -> Item { Item { kind: :c, x, y } }
 
-pub type Test = rising | even_sum
+pub type Test = rising | even_sum | odd_sum
+
+pub fn passes(test: Test, values: [Int]) -> Bool {
+  match test {
+    :rising => values.is_sorted() and Set.of(values).size == values.size
+    :even_sum => values.sum() % 2 == 0
+    :odd_sum => values.sum() % 2 != 0
+  }
+}
 
 pub type Action = nothing
 

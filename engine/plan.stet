@@ -1,0 +1,156 @@
+// Compiles rules into the shape of a Rete network, which never changes afterward.
+//
+// A rule becomes a path of nodes: a join for each pattern, a node for each absence, and one that
+// completes the match. Nodes refer to values by where they're found and not by a variable's name,
+// so rules that begin alike share their first nodes, whatever they call their variables.
+import ./rules { Absence, Check, Fact, Pattern, Rule, arguments_of }
+
+pub type NodeId = Size
+pub type IndexId = Size
+
+// A field of the fact that matched a rule's nth pattern. The number after the last pattern that has
+// been matched stands for the fact that's being tried.
+pub data Place<F: Fact> { pattern: Size, field: F.Field }
+
+pub type Source<F: Fact> = constant(F.Value) | place(Place<F>)
+
+pub data PlacedCheck<F: Fact, Test> { test: Test, arguments: List<Place<F>> }
+
+// How a partial match finds the facts that fit one more pattern. It looks up `key` in an index,
+// which covers the pattern's constants and known variables, and tries the rest on what it finds.
+pub data Probe<F: Fact, Test> {
+  index: IndexId,
+  key: List<Source<F>>,
+  required_fields: List<F.Field>,
+  equal_fields: List<(F.Field, F.Field)>,
+  checks: List<PlacedCheck<F, Test>>,
+}
+
+pub data Goal { rule: Size, priority: Int }
+
+pub type Step<F: Fact, Test> = join(Probe<F, Test>) | absent(Probe<F, Test>) | complete(Goal)
+
+pub data Node<F: Fact, Test> { step: Step<F, Test>, next: List<NodeId> = [] }
+
+pub type Plan<F: Fact, Test> {
+  pub readonly nodes: List<Node<F, Test>> = [],
+  pub readonly roots: List<NodeId> = [],
+  // For each kind of fact, the lists of fields by which it's looked up.
+  pub readonly indexes: Map<F.Kind, Map<List<F.Field>, IndexId>> = Map(),
+  index_count: Size = 0,
+}
+
+// The rules have to be valid. A check with no arguments is settled here, by `passes`.
+pub fn compile<F: Fact, Test: Key + Copy + Owned, Action>(
+  rules: [Rule<F, Test, Action>],
+  passes: pure fn(Test, [F.Value]) -> Bool,
+) -> Plan<F, Test> {
+  var plan = Plan<F, Test> {}, known = Map<(NodeId?, Step<F, Test>), NodeId>()
+  for position, rule in rules {
+    if rule.checks.any(check => check.arguments.is_empty() and not passes(check.test, [])) {
+      continue
+    }
+
+    var steps = plan.steps_for(rule), parent: NodeId? = none
+    steps.push(:complete(Goal { rule: position, priority: rule.priority }))
+    for step in steps {
+      parent = known.get_or_insert_by((parent, step), () => plan.add_node(parent, step))
+    }
+  }
+
+  plan
+}
+
+fn Plan.add_node(edit self, parent: NodeId?, take step: Step<F, Test>) -> NodeId {
+  id = @nodes.size
+  @nodes.push(Node { step })
+  if parent is some(above) { @nodes[above].next.push(id) } else { @roots.push(id) }
+  id
+}
+
+// Patterns are joined in the order given. Each check and absence comes as soon as its variables
+// are known, so that it prunes early.
+fn Plan.steps_for<F: Fact, Test: Copy + Owned, Action>(
+  edit self,
+  rule: Rule<F, Test, Action>,
+) -> List<Step<F, Test>> {
+  var places = Map<Text, Place<F>>(), steps = List<Step<F, Test>>()
+  for position, pattern in rule.patterns { bind(edit places, pattern, position) }
+  for matched in 0..=rule.patterns.size {
+    for absence in rule.absences {
+      if patterns_needed(variables_of(absence), places) != matched { continue }
+      var own_places = places.filter((_, place) => place.pattern < matched)
+      bind(edit own_places, absence.pattern, matched)
+      steps.push(:absent(@probe(absence.pattern, matched, absence.checks, own_places)))
+    }
+
+    if rule.patterns.get(matched) is some(pattern) {
+      ready = rule.checks.filter(check => patterns_needed(check.arguments, places) == matched + 1)
+      steps.push(:join(@probe(pattern, matched, ready, places)))
+    }
+  }
+
+  steps
+}
+
+// A variable's place is where it first appears.
+fn bind<F: Fact>(edit places: Map<Text, Place<F>>, pattern: Pattern<F>, position: Size) {
+  for (field, term) in pattern.fields {
+    if term is :variable(name) and not places.has(name) {
+      places[name] = Place { pattern: position, field }
+    }
+  }
+}
+
+fn variables_of<F: Fact, Test>(absence: Absence<F, Test>) -> List<Text> {
+  absence.pattern.variables() + arguments_of(absence.checks)
+}
+
+// An absence's own variables have no place here, and need no pattern.
+fn patterns_needed<F: Fact>(variables: [Text], places: Map<Text, Place<F>>) -> Int {
+  variables.filter_map(name => places.get(name).map(place => place.pattern + 1)).max() else 0
+}
+
+fn Plan.probe<F: Fact, Test: Copy + Owned>(
+  edit self,
+  pattern: Pattern<F>,
+  position: Size,
+  checks: [Check<Test>],
+  places: Map<Text, Place<F>>,
+) -> Probe<F, Test> {
+  var key = List<(F.Field, Source<F>)>()
+  var required_fields = List<F.Field>(), equal_fields = List<(F.Field, F.Field)>()
+  for (field, term) in pattern.fields {
+    match term {
+      :equals(value) => key.push((field, :constant(value)))
+      :anything => required_fields.push(field)
+      :variable(name) => {
+        place = places[name]
+        if place.pattern < position {
+          key.push((field, :place(place)))
+        } else if place.field == field {
+          required_fields.push(field)
+        } else {
+          equal_fields.push((place.field, field))
+        }
+      }
+    }
+  }
+
+  Probe {
+    index: @index_for(pattern.kind, key.map(part => part.0)),
+    key: key.map(part => part.1),
+    required_fields,
+    equal_fields,
+    checks: checks.map(check => PlacedCheck {
+      test: check.test,
+      arguments: check.arguments.map(name => places[name]),
+    }),
+  }
+}
+
+fn Plan.index_for(edit self, kind: F.Kind, fields: List<F.Field>) -> IndexId {
+  id = @indexes.get_or_insert(kind, Map()).get_or_insert(fields, @index_count)
+  if id == @index_count { @index_count += 1 }
+  id
+}
