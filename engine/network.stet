@@ -1,0 +1,242 @@
+// Keeps the agenda in step with the facts.
+//
+// Between calls, each token is in one of these states, by its node:
+// - At a join, it waits in its bucket, and has children for each fact there that fits.
+// - At an absence that holds, it waits in its bucket, and has children.
+// - At an absence that doesn't, it's listed under the oldest entry that blocks it, and has none.
+// - At the end of a rule, it's a match, and is on the agenda unless it has fired.
+//
+// A match keeps its token for as long as it holds, and is only put on the agenda when that token is
+// made. That's why it can't fire twice, and why it's new if it lapses and returns.
+import ./agenda { Agenda, Turn }
+import ./arena { Arena, Id }
+import ./buckets { Bucket, Buckets, Entry }
+import ./chains { Chains }
+import ./plan { Goal, Node, Place, Plan, Probe }
+import ./rules { Fact }
+import ./tokens { Token, Tokens }
+
+// `arrival` counts the facts that were added before this one.
+pub data Held<F: Fact> { fact: F, arrival: Int }
+
+pub type Network<F: Fact, Test: Key + Copy + Owned> {
+  plan: Plan<F, Test>,
+  ids: Map<F, Id<Held<F>>> = Map(),
+  held: Arena<Held<F>> = Arena.new(),
+  arrivals: Int = 0,
+  buckets: Buckets<F.Value, Held<F>, Token> = Buckets.new(),
+  tokens: Tokens<Held<F>> = Tokens.new(),
+  blocked: Chains<Entry, Token> = Chains.new(),
+  pub readonly agenda: Agenda<Id<Token>> = Agenda.new(),
+}
+
+pub fn Network.new(
+  take plan: Plan<F, Test>,
+  passes: pure fn(Test, [F.Value]) -> Bool,
+) -> Network<F, Test> {
+  var network = Network<F, Test> { plan }
+  network.tokens.spawn(network.plan.roots, none, none)
+  network.propagate(passes)
+  network
+}
+
+pub fn Network.find(self, fact: F) -> read Held<F>? { @held.at(try @ids.get(fact)) }
+
+// Returns the facts, oldest first.
+pub fn Network.facts(self) -> List<F> {
+  var ids = @ids.values()
+  ids.sort_by_int(id => @held.at(id).arrival)
+  ids.map(id => @held.at(id).fact)
+}
+
+// Returns the rule's position and the facts of a token that's on the agenda.
+pub fn Network.match_of(self, token: Id<Token>) -> (Size, List<Held<F>>) {
+  :complete(goal) = @node_of(token).step else panic("the agenda only has complete matches")
+  (goal.rule, @tokens.facts_of(token).map(id => @held.at(id)))
+}
+
+// Returns false if the fact is already held.
+pub fn Network.add(edit self, take fact: F, passes: pure fn(Test, [F.Value]) -> Bool) -> Bool {
+  if @ids.has(fact) { return false }
+  id = @held.add(Held { fact, arrival: @arrivals })
+  @arrivals += 1
+
+  // The fact is shown to the tokens that are already waiting, and only then are new ones sent to
+  // find it in its buckets. So a fact that fits two patterns of a rule makes each match once.
+  var joined = List<Id<Token>>(), stopped = List<(Id<Token>, Id<Entry>)>()
+  for bucket in @buckets_for(fact) {
+    bucket_id = @buckets.open(bucket)
+    entry = @buckets.add_entry(bucket_id, id)
+    @buckets.waiting.each(bucket_id, token => match @node_of(token).step {
+      :join(probe) => if @fits(probe, @tokens.facts_of(token), id, passes) { joined.push(token) }
+      :absent(probe) => if @fits(probe, @tokens.facts_of(token), id, passes) {
+        stopped.push((token, entry))
+      }
+      :complete(_) => panic("a complete match waits for nothing")
+    })
+  }
+
+  @ids.put(fact, id)
+
+  // Blocking a token discards its descendants, which may be in either list. They have to be told
+  // apart before any token is made, since that reuses their ids.
+  for (token, entry) in stopped {
+    if not @tokens.has(token) { continue }
+    @discard_below(token)
+    @buckets.stop_waiting(token)
+    @blocked.append(entry, token)
+  }
+
+  joined.retain(token => @tokens.has(token))
+  for token in joined { @pass(token, id) }
+  @propagate(passes)
+  true
+}
+
+// Returns false if the fact isn't held.
+pub fn Network.retract(edit self, fact: F, passes: pure fn(Test, [F.Value]) -> Bool) -> Bool {
+  id = @ids.swap_remove(fact) else return false
+  while @tokens.any_holder_of(id) is some(token) {
+    @discard_below(token)
+    @discard_leaf(token)
+  }
+
+  while @buckets.any_entry_of(id) is some(entry) {
+    // The older entries have already been tried, so no token ever tries the same one twice.
+    while @blocked.pop_first(entry) is some(token) {
+      :absent(probe) = @node_of(token).step else panic("only an absence blocks a token")
+      blocker = @first_fit(probe, @tokens.facts_of(token), @buckets.entry_after(entry), passes)
+      @block_or_pass(token, @buckets.bucket_of(entry), blocker)
+    }
+
+    @buckets.remove_entry(entry)
+  }
+
+  // The tokens that were let through go on only now, when they can no longer find the fact.
+  _ = @held.remove(id)
+  @propagate(passes)
+  true
+}
+
+// Shows each fresh token to its node, until there are none left.
+fn Network.propagate(edit self, passes: pure fn(Test, [F.Value]) -> Bool) {
+  while @tokens.pop_fresh() is some(token) {
+    facts = @tokens.facts_of(token)
+    node = @plan.nodes[@tokens.node_of(token)]
+    match node.step {
+      :join(probe) => {
+        bucket = @buckets.open(@bucket_for(probe, facts))
+        @buckets.wait(bucket, token)
+        var rest = @buckets.first_entry(bucket)
+        while @first_fit(probe, facts, rest, passes) is some(entry) {
+          @tokens.spawn(node.next, token, @buckets.fact_of(entry))
+          rest = @buckets.entry_after(entry)
+        }
+      }
+      :absent(probe) => {
+        bucket = @buckets.open(@bucket_for(probe, facts))
+        blocker = @first_fit(probe, facts, @buckets.first_entry(bucket), passes)
+        @block_or_pass(token, bucket, blocker)
+      }
+      :complete(goal) => @agenda.add(@turn_for(goal, facts), token)
+    }
+  }
+}
+
+fn Network.block_or_pass(
+  edit self,
+  token: Id<Token>,
+  bucket: Id<Bucket<F.Value>>,
+  blocker: Id<Entry>?,
+) {
+  if blocker is some(entry) {
+    @blocked.append(entry, token)
+  } else {
+    @buckets.wait(bucket, token)
+    @pass(token, none)
+  }
+}
+
+fn Network.pass(edit self, token: Id<Token>, fact: Id<Held<F>>?) {
+  @tokens.spawn(@plan.nodes[@tokens.node_of(token)].next, token, fact)
+}
+
+fn Network.discard_below(edit self, token: Id<Token>) {
+  while @tokens.leaf_below(token) is some(leaf) { @discard_leaf(leaf) }
+}
+
+fn Network.discard_leaf(edit self, token: Id<Token>) {
+  if @node_of(token).step is :complete(goal) {
+    @agenda.remove(@turn_for(goal, @tokens.facts_of(token)))
+  }
+
+  @buckets.stop_waiting(token)
+  _ = @blocked.remove(token)
+  @tokens.remove_leaf(token)
+}
+
+fn Network.node_of(self, token: Id<Token>) -> read Node<F, Test> {
+  @plan.nodes[@tokens.node_of(token)]
+}
+
+fn Network.turn_for(self, goal: Goal, facts: [Id<Held<F>>]) -> Turn {
+  Turn.new(goal.priority, goal.rule, facts.map(id => @held.at(id).arrival))
+}
+
+fn Network.bucket_for(self, probe: Probe<F, Test>, facts: [Id<Held<F>>]) -> Bucket<F.Value> {
+  key = probe.key.map(source => match source {
+    :constant(value) => value
+    :place(place) => @value_at(facts[place.pattern], place)
+  })
+
+  Bucket { index: probe.index, key }
+}
+
+// Searches the rest of a bucket, beginning with `start`.
+fn Network.first_fit(
+  self,
+  probe: Probe<F, Test>,
+  facts: [Id<Held<F>>],
+  start: Id<Entry>?,
+  passes: pure fn(Test, [F.Value]) -> Bool,
+) -> Id<Entry>? {
+  var entry = try start
+  while not @fits(probe, facts, @buckets.fact_of(entry), passes) {
+    entry = try @buckets.entry_after(entry)
+  }
+
+  entry
+}
+
+// Whether a fact from the probe's bucket fits the rest of the pattern, and passes its checks.
+fn Network.fits(
+  self,
+  probe: Probe<F, Test>,
+  facts: [Id<Held<F>>],
+  candidate: Id<Held<F>>,
+  passes: pure fn(Test, [F.Value]) -> Bool,
+) -> Bool {
+  fact = @held.at(candidate).fact
+  probe.required_fields.all(field => fact.field(field) is not none)
+    and probe.equal_fields.all(((left, right)) => fact.field(left) == fact.field(right))
+    and probe.checks.all(check => {
+      values = check.arguments.map(place => {
+        @value_at(if place.pattern < facts.size { facts[place.pattern] } else { candidate }, place)
+      })
+
+      passes(check.test, values)
+    })
+}
+
+fn Network.value_at(self, fact: Id<Held<F>>, place: Place<F>) -> F.Value {
+  @held.at(fact).fact.field(place.field) else panic("a fact has the fields that its pattern names")
+}
+
+// A fact that lacks one of an index's fields isn't in that index.
+fn Network.buckets_for(self, fact: F) -> List<Bucket<F.Value>> {
+  indexes = @plan.indexes.get(fact.kind()) else return []
+  indexes.filter_map((fields, index) => {
+    key = fields.filter_map(field => fact.field(field))
+    if key.size == fields.size { Bucket { index, key } } else { none }
+  })
+}
