@@ -3,7 +3,12 @@
 
 pub module
 
+import ./engine/arena { Id }
+import ./engine/matches
+import ./engine/network { Network }
+import ./engine/plan
 import ./engine/rules
+import ./engine/tokens { Token }
 
 pub trait Fact = rules.Fact
 pub type Term<Value> = rules.Term<Value>
@@ -13,3 +18,63 @@ pub type Absence<F: Fact, Test> = rules.Absence<F, Test>
 pub type Rule<F: Fact, Test, Action> = rules.Rule<F, Test, Action>
 pub type InvalidRule = rules.InvalidRule
 pub type Problem = rules.Problem
+pub type Match<F: Fact> = matches.Match<F>
+
+// A set of facts, and the matches of some rules against them. `Test` and `Action` are the types of
+// the tags in those rules.
+//
+// Each call that can change the matches takes `passes`, which says whether a test passes for the
+// values of its check's arguments. Give one engine the same function every time, since an answer
+// is remembered and not asked for again. A test is tried as soon as its variables have values, even
+// if the rest of its rule doesn't match.
+pub type Engine<F: Fact, Test: Key + Copy + Owned, Action: Owned> {
+  rules: List<Rule<F, Test, Action>>,
+  network: Network<F, Test>,
+}
+
+// Starts with no facts. A rule that has no patterns may already match.
+pub fn Engine.new(
+  take rule_list: List<Rule<F, Test, Action>>,
+  passes: pure fn(Test, [F.Value]) -> Bool,
+) -> Engine<F, Test, Action> fails InvalidRule {
+  rules.validate(rule_list)
+  Engine { network: Network.new(plan.compile(rule_list, passes), passes), rules: rule_list }
+}
+
+// Adds a fact, and fires nothing. If an equal fact is already held, it returns false and changes
+// nothing.
+pub fn Engine.add(
+  edit self,
+  take fact: F,
+  passes: pure fn(Test, [F.Value]) -> Bool,
+) -> ignorable Bool {
+  @network.add(fact, passes)
+}
+
+// Retracts a fact, and fires nothing. It returns false if the fact isn't held.
+pub fn Engine.retract(
+  edit self,
+  fact: F,
+  passes: pure fn(Test, [F.Value]) -> Bool,
+) -> ignorable Bool {
+  @network.retract(fact, passes)
+}
+
+pub fn Engine.has(self, fact: F) -> Bool { @network.find(fact) is not none }
+
+// Returns the facts that are held, oldest first.
+pub fn Engine.facts(self) -> List<F> { @network.facts() }
+
+// Returns the matches that hold and haven't fired, with the next to fire first. That's the one with
+// the highest priority. A tie goes to the rule that was listed first, and then to the match whose
+// first fact is oldest, or else whose second is, and so on.
+pub fn Engine.agenda(self) -> List<Match<F>> {
+  @network.agenda.in_order().map(token => @describe(token))
+}
+
+pub fn Engine.agenda_size(self) -> Size { @network.agenda.size() }
+
+fn Engine.describe(self, token: Id<Token>) -> Match<F> {
+  (rule, held) = @network.match_of(token)
+  matches.describe(@rules[rule], held.map(each => each.fact))
+}

@@ -1,0 +1,86 @@
+// Random facts and valid rules. There are few kinds, values and names, so that they often collide.
+import random { Rng }
+import ../rete { Absence, Check, Pattern, Rule, Term }
+import ./world { Action, Field, Item, ItemRule, Kind, Test }
+
+fn pick<T: Copy + Owned>(edit rng: Rng, choices: [T]) -> T { choices[rng.below(choices.size)] }
+
+fn random_kind(edit rng: Rng) -> Kind { pick(edit rng, [Kind.a, :a, :a, :b, :b, :c]) }
+
+pub fn random_item(edit rng: Rng) -> Item {
+  y = if rng.below(5) == 0 { none } else { some(Int(rng.below(3))) }
+  Item { kind: random_kind(edit rng), x: rng.below(3), y }
+}
+
+// A field may be named twice, or not at all.
+fn random_pattern(edit rng: Rng, names: [Text]) -> Pattern<Item> {
+  var fields = List<(Field, Term<Int>)>()
+  for _ in 0..pick(edit rng, [0, 1, 1, 1, 2, 2, 2, 3]) {
+    term: Term<Int> = match rng.below(8) {
+      0 => :equals(rng.below(3))
+      1 => :anything
+      else => :variable(pick(edit rng, names))
+    }
+
+    fields.push((pick(edit rng, Field.all), term))
+  }
+
+  Pattern { kind: random_kind(edit rng), fields }
+}
+
+fn names_in(pattern: Pattern<Item>) -> List<Text> {
+  pattern.fields.filter_map(((_, term)) => if term is :variable(name) { name } else { none })
+}
+
+fn random_checks(edit rng: Rng, names: [Text]) -> List<Check<Test>> {
+  List.filled_by(pick(edit rng, [0, 0, 0, 1, 1, 2]), _ => {
+    count = if names.is_empty() { 0 } else { pick(edit rng, [0, 1, 1, 2, 2, 2]) }
+    Check {
+      test: pick(edit rng, Test.all),
+      arguments: List.filled_by(count, _ => pick(edit rng, names)),
+    }
+  })
+}
+
+fn random_absence(edit rng: Rng, bound: List<Text>) -> Absence<Item, Test> {
+  pattern = random_pattern(edit rng, bound + ["own"])
+  var checks = random_checks(edit rng, bound + names_in(pattern))
+
+  // A variable that's only mentioned once would be refused.
+  if names_in(pattern).count(name => name == "own") == 1 {
+    checks.push(Check {
+      test: pick(edit rng, Test.all),
+      arguments: [pick(edit rng, bound + ["own"]), "own"],
+    })
+  }
+
+  Absence { pattern, checks }
+}
+
+pub fn random_rules(edit rng: Rng) -> List<ItemRule> {
+  var rules = List<ItemRule>()
+  for number in 0..1 + rng.below(5) {
+    // Many rules begin as an earlier one does, so that they share nodes.
+    var patterns = List<Pattern<Item>>()
+    if not rules.is_empty() and rng.below(2) == 0 {
+      patterns.extend(pick(edit rng, rules).patterns.first_items(1 + rng.below(2)))
+    }
+
+    size = pick(edit rng, [0, 1, 1, 2, 2, 2, 3, 3])
+    while patterns.size < size { patterns.push(random_pattern(edit rng, ["p", "q", "r"])) }
+    bound = patterns.flat_map(names_in)
+    rules.push(Rule {
+      name: "rule {number}",
+      priority: rng.below(3) - 1,
+      patterns,
+      checks: random_checks(edit rng, bound),
+      absences: List.filled_by(
+        pick(edit rng, [0, 0, 1, 1, 2, 3]),
+        _ => random_absence(edit rng, bound),
+      ),
+      action: Action.nothing,
+    })
+  }
+
+  rules
+}

@@ -1,0 +1,69 @@
+// A plain engine, written from the spec. It searches from scratch after every change, and shares no
+// code with the real one.
+import ../rete { Absence, Check, Match, Pattern }
+import ./world { Item, ItemRule, Test, passes }
+
+type Variables = Map<Text, Int>
+
+// The facts are oldest first.
+pub data Model { rules: List<ItemRule>, facts: List<Item> = [] }
+
+pub fn Model.add(edit self, item: Item) -> Bool {
+  if @facts.has(item) { return false }
+  @facts.push(item)
+  true
+}
+
+pub fn Model.retract(edit self, item: Item) -> Bool {
+  _ = @facts.remove(@facts.find(item) else return false)
+  true
+}
+
+pub fn Model.agenda(self) -> List<Match<Item>> { @matches() }
+
+// The search goes through the facts oldest first, and the sort is stable, which settles ties.
+fn Model.matches(self) -> List<Match<Item>> {
+  @rules.sorted_by(rule => -rule.priority).flat_map(rule => @matches_of(rule))
+}
+
+fn Model.matches_of(self, rule: ItemRule) -> List<Match<Item>> {
+  var found: List<Match<Item>> = [Match { rule: rule.name, facts: [], variables: Map() }]
+  for pattern in rule.patterns {
+    found = found.flat_map(partial => @facts.filter_map(item => {
+      variables = try unify(pattern, item, partial.variables)
+      Match<Item> { rule: rule.name, facts: partial.facts + [item], variables }
+    }))
+  }
+
+  found.filter(each => {
+    all_pass(rule.checks, each.variables)
+      and rule.absences.all(absence => @lacks(absence, each.variables))
+  })
+}
+
+fn Model.lacks(self, absence: Absence<Item, Test>, known: Variables) -> Bool {
+  not @facts.any(item => {
+    unify(absence.pattern, item, known) is some(variables) and all_pass(absence.checks, variables)
+  })
+}
+
+fn unify(pattern: Pattern<Item>, item: Item, known: Variables) -> Variables? {
+  if item.kind != pattern.kind { return none }
+  var variables = known
+  for (field, term) in pattern.fields {
+    value = if field == :x { item.x } else { try item.y }
+    wanted = match term {
+      :equals(constant) => constant
+      :variable(name) => variables.get_or_insert(name, value)
+      :anything => value
+    }
+
+    if value != wanted { return none }
+  }
+
+  variables
+}
+
+fn all_pass(checks: [Check<Test>], variables: Variables) -> Bool {
+  checks.all(check => passes(check.test, check.arguments.map(name => variables[name])))
+}
