@@ -16,9 +16,13 @@ pub type Pattern<F: Fact> = rules.Pattern<F>
 pub type Check<Test> = rules.Check<Test>
 pub type Absence<F: Fact, Test> = rules.Absence<F, Test>
 pub type Rule<F: Fact, Test, Action> = rules.Rule<F, Test, Action>
+pub type Change<F> = rules.Change<F>
 pub type InvalidRule = rules.InvalidRule
 pub type Problem = rules.Problem
 pub type Match<F: Fact> = matches.Match<F>
+
+// Why a run stopped. After `limit_reached`, matches are still waiting, and another run resumes.
+pub type Stop = finished | limit_reached
 
 // A set of facts, and the matches of some rules against them. `Test` and `Action` are the types of
 // the tags in those rules.
@@ -30,6 +34,7 @@ pub type Match<F: Fact> = matches.Match<F>
 pub type Engine<F: Fact, Test: Key + Copy + Owned, Action: Owned> {
   rules: List<Rule<F, Test, Action>>,
   network: Network<F, Test>,
+  pub readonly firing_count: Size = 0,
 }
 
 // Starts with no facts. A rule that has no patterns may already match.
@@ -58,6 +63,48 @@ pub fn Engine.retract(
   passes: pure fn(Test, [F.Value]) -> Bool,
 ) -> ignorable Bool {
   @network.retract(fact, passes)
+}
+
+// Fires matches until none is waiting, or `limit` have fired. `act` is given a rule's action and
+// the match, and returns the changes to make. If it fails, the run stops with that match unfired,
+// and the firings before it stand.
+pub fn Engine.run<F: Fact, Test: Key + Copy + Owned, Action: Owned, E>(
+  edit self,
+  limit: Size,
+  passes: pure fn(Test, [F.Value]) -> Bool,
+  act: pure fn(Action, Match<F>) -> List<Change<F>> fails E,
+) -> Stop fails E {
+  claim 0 <= @firing_count - old @firing_count <= limit
+  claim if succeeds { (result == :finished) == (@agenda_size() == 0) }
+  claim if succeeds and result == :limit_reached { @firing_count == old @firing_count + limit }
+
+  for _ in 0..limit {
+    if @agenda_size() == 0 { break }
+    @fire_next(passes, act)
+  }
+
+  if @agenda_size() == 0 { :finished } else { :limit_reached }
+}
+
+fn Engine.fire_next<F: Fact, Test: Key + Copy + Owned, Action: Owned, E>(
+  edit self,
+  passes: pure fn(Test, [F.Value]) -> Bool,
+  act: pure fn(Action, Match<F>) -> List<Change<F>> fails E,
+) fails E {
+  claim @firing_count == old @firing_count + if succeeds { 1 } else { 0 }
+
+  next = @network.agenda.first() else panic("a match is waiting")
+  changes = act(@rules[next.key.rule].action, @describe(next.value))
+
+  // This comes before the changes, which may end the match and bring it back as a new one.
+  @network.mark_fired(copy next.key)
+  @firing_count += 1
+  for change in changes {
+    match change {
+      :add(fact) => _ = @network.add(fact, passes)
+      :retract(fact) => _ = @network.retract(fact, passes)
+    }
+  }
 }
 
 pub fn Engine.has(self, fact: F) -> Bool { @network.find(fact) is not none }

@@ -1,4 +1,4 @@
-import ./tests/world { a, b, no, passes, rule }
+import ./tests/world { Action, a, act, b, c, no, passes, rule }
 
 test "an engine isn't made from an invalid rule" {
   expect Engine.new([rule("r", ["a p"], absences: [no("b q")])], passes) fails InvalidRule {
@@ -27,4 +27,78 @@ test "a rule with only an absence matches from the start" {
   expect engine.agenda_size() == 1
   engine.add(a(1), passes)
   expect engine.agenda_size() == 0
+}
+
+test "a match fires once while it holds, and again if its fact goes and returns" {
+  var engine = Engine.new([rule("r", ["a p"])], passes)
+  engine.add(a(1), passes)
+  expect engine.run(9, passes, act) == :finished and engine.firing_count == 1
+
+  engine.add(a(1), passes)
+  engine.add(b(1), passes)
+  expect engine.run(9, passes, act) == :finished and engine.firing_count == 1
+
+  engine.retract(a(1), passes)
+  engine.add(a(1), passes)
+  expect engine.run(9, passes, act) == :finished and engine.firing_count == 2
+}
+
+test "a match is new again after a blocker has come and gone" {
+  var engine = Engine.new([rule("r", ["a p"], absences: [no("b p")])], passes)
+  for item in [a(1), a(2)] { engine.add(item, passes) }
+  expect engine.run(9, passes, act) == :finished
+
+  engine.add(b(1), passes)
+  engine.retract(b(1), passes)
+  expect engine.agenda().map(found => found.facts) == [[a(1)]]
+}
+
+test "a higher priority fires first, even if it has only just matched" {
+  var engine = Engine.new(
+    [
+      rule("low", ["a p"], action: :count_up(:b)),
+      rule("high", ["b p"], priority: 1, action: :count_up(:c)),
+    ],
+    passes,
+  )
+
+  for item in [a(10), a(20)] { engine.add(item, passes) }
+  expect engine.run(9, passes, act) == :finished
+  expect engine.facts() == [a(10), a(20), b(11), c(12), b(21), c(22)]
+}
+
+test "a rule that loops stops at the limit, and resumes" {
+  var engine = Engine.new([rule("r", ["a p"], action: each(Action.count_up(:a), :renew))], passes)
+  engine.add(a(0), passes)
+  expect engine.run(0, passes, act) == :limit_reached and engine.firing_count == 0
+  expect engine.run(3, passes, act) == :limit_reached and engine.firing_count == 3
+  expect engine.run(2, passes, act) == :limit_reached and engine.firing_count == 5
+}
+
+test "a run whose last firing is at the limit has finished" {
+  var engine = Engine.new([rule("r", ["a p"])], passes)
+  for item in [a(1), a(2)] { engine.add(item, passes) }
+  expect engine.run(2, passes, act) == :finished
+}
+
+test "a conclusion outlives the fact that led to it" {
+  var engine = Engine.new([rule("r", ["a p"], action: :count_up(:b))], passes)
+  engine.add(a(1), passes)
+  expect engine.run(9, passes, act) == :finished
+  engine.retract(a(1), passes)
+  expect engine.facts() == [b(2)]
+}
+
+data Refused {}
+
+test "an action that fails leaves its match waiting" {
+  var engine = Engine.new([rule("r", ["a p"], action: :count_up(:b))], passes)
+  for item in [a(1), a(2)] { engine.add(item, passes) }
+  expect engine.run(9, passes, (action, found) => {
+    if found.variables["p"] == 2 { fail Refused {} }
+    act(action, found)
+  }) fails Refused {}
+
+  expect engine.firing_count == 1 and engine.agenda().map(found => found.facts) == [[a(2)]]
+  expect engine.run(9, passes, act) == :finished and engine.facts() == [a(1), a(2), b(2), b(3)]
 }

@@ -55,6 +55,9 @@ pub fn Network.match_of(self, token: Id<Token>) -> (Size, List<Held<F>>) {
   (goal.rule, @tokens.facts_of(token).map(id => @held.at(id)))
 }
 
+// Takes a match off the agenda. Its token stays, so it isn't found again.
+pub fn Network.mark_fired(edit self, turn: Turn) { @agenda.remove(turn) }
+
 // Returns false if the fact is already held.
 pub fn Network.add(edit self, take fact: F, passes: pure fn(Test, [F.Value]) -> Bool) -> Bool {
   if @ids.has(fact) { return false }

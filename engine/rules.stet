@@ -35,6 +35,9 @@ pub data Rule<F: Fact, Test, Action> {
   action: Action,
 }
 
+// What an action returns. Its changes are made one at a time, in order.
+pub type Change<F> = add(F) | retract(F)
+
 pub data InvalidRule { rule: Text, problem: Problem }
 
 pub type Problem =

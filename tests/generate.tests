@@ -57,6 +57,19 @@ fn random_absence(edit rng: Rng, bound: List<Text>) -> Absence<Item, Test> {
   Absence { pattern, checks }
 }
 
+fn random_action(edit rng: Rng) -> Action {
+  item = random_item(edit rng)
+  match rng.below(8) {
+    0 => :count_up(item.kind)
+    1 => :consume
+    2 => :renew
+    3 => :make([:add(item), :retract(item)])
+    4 => :make([:add(item), :retract(random_item(edit rng))])
+    5 => :make([:add(item)])
+    else => :nothing
+  }
+}
+
 pub fn random_rules(edit rng: Rng) -> List<ItemRule> {
   var rules = List<ItemRule>()
   for number in 0..1 + rng.below(5) {
@@ -78,7 +91,7 @@ pub fn random_rules(edit rng: Rng) -> List<ItemRule> {
         pick(edit rng, [0, 0, 1, 1, 2, 3]),
         _ => random_absence(edit rng, bound),
       ),
-      action: Action.nothing,
+      action: random_action(edit rng),
     })
   }
 

@@ -1,25 +1,55 @@
 // A plain engine, written from the spec. It searches from scratch after every change, and shares no
 // code with the real one.
-import ../rete { Absence, Check, Match, Pattern }
-import ./world { Item, ItemRule, Test, passes }
+import ../rete { Absence, Check, Match, Pattern, Stop }
+import ./world { Item, ItemRule, Test, act, passes }
 
 type Variables = Map<Text, Int>
 
 // The facts are oldest first.
-pub data Model { rules: List<ItemRule>, facts: List<Item> = [] }
+pub data Model {
+  rules: List<ItemRule>,
+  facts: List<Item> = [],
+  fired: Set<(Text, List<Item>)> = Set(),
+}
 
 pub fn Model.add(edit self, item: Item) -> Bool {
   if @facts.has(item) { return false }
   @facts.push(item)
+  @forget_lapsed()
   true
 }
 
 pub fn Model.retract(edit self, item: Item) -> Bool {
   _ = @facts.remove(@facts.find(item) else return false)
+  @forget_lapsed()
   true
 }
 
-pub fn Model.agenda(self) -> List<Match<Item>> { @matches() }
+fn Model.forget_lapsed(edit self) {
+  @fired = @fired.intersection(Set.of(@matches().map(found => (found.rule, found.facts))))
+}
+
+pub fn Model.agenda(self) -> List<Match<Item>> {
+  @matches().filter(found => not @fired.has((found.rule, found.facts)))
+}
+
+pub fn Model.run(edit self, limit: Int) -> Stop {
+  for _ in 0..limit {
+    agenda = @agenda()
+    found = agenda.first() else break
+    rule = @rules.first_where(each => each.name == found.rule) else panic("a match has a rule")
+    changes = act(rule.action, found)
+    @fired.add((found.rule, found.facts))
+    for change in changes {
+      match change {
+        :add(item) => _ = @add(item)
+        :retract(item) => _ = @retract(item)
+      }
+    }
+  }
+
+  if @agenda().is_empty() { :finished } else { :limit_reached }
+}
 
 // The search goes through the facts oldest first, and the sort is stable, which settles ties.
 fn Model.matches(self) -> List<Match<Item>> {

@@ -1,5 +1,5 @@
 // A small world for the tests, in which a fact is a letter with one or two numbers.
-import ../rete { Absence, Check, Fact, Pattern, Rule, Term }
+import ../rete { Absence, Change, Check, Fact, Match, Pattern, Rule, Term }
 
 pub type Kind = a | b | c
 pub type Field = x | y
@@ -30,7 +30,25 @@ pub fn passes(test: Test, values: [Int]) -> Bool {
   }
 }
 
-pub type Action = nothing
+pub type Action =
+  | nothing
+  // Adds a fact of this kind, whose x is one more than the sum of the match's variables.
+  | count_up(Kind)
+  // Retracts the matched facts.
+  | consume
+  // Retracts each matched fact, and adds it again.
+  | renew
+  | make(List<Change<Item>>)
+
+pub fn act(action: Action, found: Match<Item>) -> List<Change<Item>> {
+  match action {
+    :nothing => []
+    :count_up(kind) => [:add(Item { kind, x: found.variables.values().sum() + 1 })]
+    :consume => found.facts.map(item => Change.retract(item))
+    :renew => found.facts.flat_map(item => [Change.retract(item), :add(item)].list())
+    :make(changes) => changes
+  }
+}
 
 pub type ItemRule = Rule<Item, Test, Action>
 
