@@ -3,12 +3,11 @@
 
 pub module
 
-import ./engine/arena { Id }
+import ./engine/history { History, Record }
 import ./engine/matches
 import ./engine/network { Network }
 import ./engine/plan
 import ./engine/rules
-import ./engine/tokens { Token }
 
 pub trait Fact = rules.Fact
 pub type Term<Value> = rules.Term<Value>
@@ -20,6 +19,9 @@ pub type Change<F> = rules.Change<F>
 pub type InvalidRule = rules.InvalidRule
 pub type Problem = rules.Problem
 pub type Match<F: Fact> = matches.Match<F>
+pub type Firing<F: Fact, Test> = matches.Firing<F, Test>
+pub type Support<F> = history.Support<F>
+pub type Origin = history.Origin
 
 // Why a run stopped. After `limit_reached`, matches are still waiting, and another run resumes.
 pub type Stop = finished | limit_reached
@@ -34,7 +36,7 @@ pub type Stop = finished | limit_reached
 pub type Engine<F: Fact, Test: Key + Copy + Owned, Action: Owned> {
   rules: List<Rule<F, Test, Action>>,
   network: Network<F, Test>,
-  pub readonly firing_count: Size = 0,
+  history: History<F> = History.new(),
 }
 
 // Starts with no facts. A rule that has no patterns may already match.
@@ -53,7 +55,7 @@ pub fn Engine.add(
   take fact: F,
   passes: pure fn(Test, [F.Value]) -> Bool,
 ) -> ignorable Bool {
-  @network.add(fact, passes)
+  @network.add(fact, :given, passes)
 }
 
 // Retracts a fact, and fires nothing. It returns false if the fact isn't held.
@@ -74,9 +76,11 @@ pub fn Engine.run<F: Fact, Test: Key + Copy + Owned, Action: Owned, E>(
   passes: pure fn(Test, [F.Value]) -> Bool,
   act: pure fn(Action, Match<F>) -> List<Change<F>> fails E,
 ) -> Stop fails E {
-  claim 0 <= @firing_count - old @firing_count <= limit
+  claim 0 <= @firing_count() - (old self).firing_count() <= limit
   claim if succeeds { (result == :finished) == (@agenda_size() == 0) }
-  claim if succeeds and result == :limit_reached { @firing_count == old @firing_count + limit }
+  claim if succeeds and result == :limit_reached {
+    @firing_count() == (old self).firing_count() + limit
+  }
 
   for _ in 0..limit {
     if @agenda_size() == 0 { break }
@@ -91,17 +95,20 @@ fn Engine.fire_next<F: Fact, Test: Key + Copy + Owned, Action: Owned, E>(
   passes: pure fn(Test, [F.Value]) -> Bool,
   act: pure fn(Action, Match<F>) -> List<Change<F>> fails E,
 ) fails E {
-  claim @firing_count == old @firing_count + if succeeds { 1 } else { 0 }
+  claim @firing_count() == (old self).firing_count() + if succeeds { 1 } else { 0 }
 
   next = @network.agenda.first() else panic("a match is waiting")
-  changes = act(@rules[next.key.rule].action, @describe(next.value))
+  (rule, held) = @network.match_of(next.value)
+  changes =
+    act(@rules[rule].action, matches.describe_match(@rules[rule], held.map(each => each.fact)))
 
   // This comes before the changes, which may end the match and bring it back as a new one.
   @network.mark_fired(copy next.key)
-  @firing_count += 1
+  supports = held.map(each => Support<F> { fact: each.fact, origin: each.origin })
+  number = @history.add(Record { rule, supports, changes })
   for change in changes {
     match change {
-      :add(fact) => _ = @network.add(fact, passes)
+      :add(fact) => _ = @network.add(fact, :concluded(number), passes)
       :retract(fact) => _ = @network.retract(fact, passes)
     }
   }
@@ -116,12 +123,40 @@ pub fn Engine.facts(self) -> List<F> { @network.facts() }
 // the highest priority. A tie goes to the rule that was listed first, and then to the match whose
 // first fact is oldest, or else whose second is, and so on.
 pub fn Engine.agenda(self) -> List<Match<F>> {
-  @network.agenda.in_order().map(token => @describe(token))
+  @network.agenda.in_order().map(token => {
+    (rule, held) = @network.match_of(token)
+    matches.describe_match(@rules[rule], held.map(each => each.fact))
+  })
 }
 
 pub fn Engine.agenda_size(self) -> Size { @network.agenda.size() }
 
-fn Engine.describe(self, token: Id<Token>) -> Match<F> {
-  (rule, held) = @network.match_of(token)
-  matches.describe(@rules[rule], held.map(each => each.fact))
+// Counts the firings in all runs so far. They're numbered from 0.
+pub fn Engine.firing_count(self) -> Size { @history.records.size }
+
+pub fn Engine.firing(self, number: Size) -> Firing<F, Test> {
+  require number < @firing_count()
+
+  record = @history.records[number]
+  matches.describe_firing(@rules[record.rule], number, record)
+}
+
+// Says what added a fact, or returns none if it isn't held. Adding it again while it's held doesn't
+// change that.
+pub fn Engine.origin(self, fact: F) -> Origin? { @network.find(fact)?.origin }
+
+// Returns a firing and all those that led to it, earliest first, whatever has been retracted since.
+pub fn Engine.trace(self, number: Size) -> List<Firing<F, Test>> {
+  require number < @firing_count()
+
+  @history.trace(number).map(step => @firing(step))
+}
+
+// Returns the firings that led to a fact, ending with the one that added it. The list is empty if
+// the fact was given, and none means that it isn't held.
+pub fn Engine.explain(self, fact: F) -> List<Firing<F, Test>>? {
+  match try @origin(fact) {
+    :given => []
+    :concluded(number) => @trace(number)
+  }
 }

@@ -1,4 +1,4 @@
-import ./tests/world { Action, a, act, b, c, no, passes, rule }
+import ./tests/world { Action, a, act, b, c, check, no, passes, rule }
 
 test "an engine isn't made from an invalid rule" {
   expect Engine.new([rule("r", ["a p"], absences: [no("b q")])], passes) fails InvalidRule {
@@ -32,15 +32,15 @@ test "a rule with only an absence matches from the start" {
 test "a match fires once while it holds, and again if its fact goes and returns" {
   var engine = Engine.new([rule("r", ["a p"])], passes)
   engine.add(a(1), passes)
-  expect engine.run(9, passes, act) == :finished and engine.firing_count == 1
+  expect engine.run(9, passes, act) == :finished and engine.firing_count() == 1
 
   engine.add(a(1), passes)
   engine.add(b(1), passes)
-  expect engine.run(9, passes, act) == :finished and engine.firing_count == 1
+  expect engine.run(9, passes, act) == :finished and engine.firing_count() == 1
 
   engine.retract(a(1), passes)
   engine.add(a(1), passes)
-  expect engine.run(9, passes, act) == :finished and engine.firing_count == 2
+  expect engine.run(9, passes, act) == :finished and engine.firing_count() == 2
 }
 
 test "a match is new again after a blocker has come and gone" {
@@ -70,9 +70,9 @@ test "a higher priority fires first, even if it has only just matched" {
 test "a rule that loops stops at the limit, and resumes" {
   var engine = Engine.new([rule("r", ["a p"], action: each(Action.count_up(:a), :renew))], passes)
   engine.add(a(0), passes)
-  expect engine.run(0, passes, act) == :limit_reached and engine.firing_count == 0
-  expect engine.run(3, passes, act) == :limit_reached and engine.firing_count == 3
-  expect engine.run(2, passes, act) == :limit_reached and engine.firing_count == 5
+  expect engine.run(0, passes, act) == :limit_reached and engine.firing_count() == 0
+  expect engine.run(3, passes, act) == :limit_reached and engine.firing_count() == 3
+  expect engine.run(2, passes, act) == :limit_reached and engine.firing_count() == 5
 }
 
 test "a run whose last firing is at the limit has finished" {
@@ -99,6 +99,59 @@ test "an action that fails leaves its match waiting" {
     act(action, found)
   }) fails Refused {}
 
-  expect engine.firing_count == 1 and engine.agenda().map(found => found.facts) == [[a(2)]]
+  expect engine.firing_count() == 1 and engine.agenda().map(found => found.facts) == [[a(2)]]
   expect engine.run(9, passes, act) == :finished and engine.facts() == [a(1), a(2), b(2), b(3)]
+}
+
+test "a firing records its rule, its facts and what had to be absent" {
+  larger = [check(:rising, "p own")].list()
+  var engine = Engine.new(
+    [rule("r", ["a p"], absences: [no("c p own", larger)], action: :count_up(:b))],
+    passes,
+  )
+
+  engine.add(a(1), passes)
+  expect engine.run(9, passes, act) == :finished
+  expect engine.firing(0) == Firing {
+    number: 0,
+    rule: "r",
+    supports: [Support { fact: a(1), origin: :given }],
+    variables: Map<Text, Int>.of_pairs([("p", 1)]),
+    absences: [no("c 1 own", larger)],
+    changes: [:add(b(2))],
+  }
+}
+
+test "a conclusion is traced back through facts that have since been retracted" {
+  var engine = Engine.new(
+    [rule("first", ["a p"], action: :count_up(:b)), rule("second", ["b p"], action: :count_up(:c))],
+    passes,
+  )
+
+  for item in [a(1), a(7)] { engine.add(item, passes) }
+  expect engine.run(9, passes, act) == :finished
+  expect engine.explain(a(1)) == some([])
+  before = try engine.explain(c(3))
+  expect before.map(step => (step.number, step.supports[0].fact)) == [(0, a(1)), (2, b(2))]
+
+  for item in [a(1), b(2)] { engine.retract(item, passes) }
+  expect engine.explain(b(2)) is none and engine.explain(c(3)) == before
+
+  // The fact that returns is a given one, but the conclusion still rests on the earlier one.
+  engine.add(b(2), passes)
+  expect engine.origin(b(2)) == :given and engine.explain(c(3)) == before
+}
+
+test "a fact that's concluded twice keeps its first explanation, so none is circular" {
+  var engine = Engine.new(
+    [
+      rule("forward", ["a 1"], action: :make([:add(b(1))])),
+      rule("back", ["b 1"], action: :make([:add(a(1)), :add(b(1))])),
+    ],
+    passes,
+  )
+
+  engine.add(a(1), passes)
+  expect engine.run(9, passes, act) == :finished and engine.firing_count() == 2
+  expect engine.origin(a(1)) == :given and engine.origin(b(1)) == :concluded(0)
 }

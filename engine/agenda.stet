@@ -4,7 +4,7 @@ import sorted { SortedMap }
 // A match's place in line: by priority, then by its rule's position, and then by when each of its
 // facts arrived. No two matches have the same turn, and it doesn't depend on when or in what order
 // the network found them.
-pub type Turn { reversed_priority: Int, pub readonly rule: Size, arrivals: List<Int> }
+pub type Turn { reversed_priority: Int, rule: Size, arrivals: List<Int> }
 
 Turn is Ordered
 

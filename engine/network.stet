@@ -12,12 +12,13 @@ import ./agenda { Agenda, Turn }
 import ./arena { Arena, Id }
 import ./buckets { Bucket, Buckets, Entry }
 import ./chains { Chains }
+import ./history { Origin }
 import ./plan { Goal, Node, Place, Plan, Probe }
 import ./rules { Fact }
 import ./tokens { Token, Tokens }
 
 // `arrival` counts the facts that were added before this one.
-pub data Held<F: Fact> { fact: F, arrival: Int }
+pub data Held<F: Fact> { fact: F, origin: Origin, arrival: Int }
 
 pub type Network<F: Fact, Test: Key + Copy + Owned> {
   plan: Plan<F, Test>,
@@ -59,9 +60,14 @@ pub fn Network.match_of(self, token: Id<Token>) -> (Size, List<Held<F>>) {
 pub fn Network.mark_fired(edit self, turn: Turn) { @agenda.remove(turn) }
 
 // Returns false if the fact is already held.
-pub fn Network.add(edit self, take fact: F, passes: pure fn(Test, [F.Value]) -> Bool) -> Bool {
+pub fn Network.add(
+  edit self,
+  take fact: F,
+  origin: Origin,
+  passes: pure fn(Test, [F.Value]) -> Bool,
+) -> Bool {
   if @ids.has(fact) { return false }
-  id = @held.add(Held { fact, arrival: @arrivals })
+  id = @held.add(Held { fact, origin, arrival: @arrivals })
   @arrivals += 1
 
   // The fact is shown to the tokens that are already waiting, and only then are new ones sent to

@@ -11,7 +11,7 @@ fn Network.matches(self) -> List<List<F>> {
 
 test "patterns are joined by their shared variables, whichever fact comes first" {
   var network = network_for(rule("r", ["a p", "b p"]))
-  for item in [a(1), b(2), b(1), a(2), a(3)] { _ = network.add(item, passes) }
+  for item in [a(1), b(2), b(1), a(2), a(3)] { _ = network.add(item, :given, passes) }
   expect network.matches() == [[a(1), b(1)], [a(2), b(2)]]
   _ = network.retract(b(1), passes)
   expect network.matches() == [[a(2), b(2)]]
@@ -19,14 +19,14 @@ test "patterns are joined by their shared variables, whichever fact comes first"
 
 test "a fact that fits two patterns makes each match once" {
   var network = network_for(rule("r", ["a p", "a q"]))
-  for item in [a(1), a(2)] { _ = network.add(item, passes) }
+  for item in [a(1), a(2)] { _ = network.add(item, :given, passes) }
   expect network.matches() == [[a(1), a(1)], [a(1), a(2)], [a(2), a(1)], [a(2), a(2)]]
   expect network.tokens.size() == 1 + 2 + 4
 }
 
 test "an absence holds only when its last blocker has gone" {
   var network = network_for(rule("r", ["a p"], absences: [no("b p")]))
-  for item in [a(1), b(1, 1), b(1, 2), b(2)] { _ = network.add(item, passes) }
+  for item in [a(1), b(1, 1), b(1, 2), b(2)] { _ = network.add(item, :given, passes) }
   (first, second) = each((b(1, 1), b(1, 2)), (b(1, 2), b(1, 1)))
   _ = network.retract(first, passes)
   expect network.matches().is_empty()
@@ -36,7 +36,7 @@ test "an absence holds only when its last blocker has gone" {
 
 test "an absence with a check finds the largest" {
   var network = network_for(rule("r", ["a p"], absences: [no("a q", [check(:rising, "p q")])]))
-  for item in [a(2), a(9), a(5)] { _ = network.add(item, passes) }
+  for item in [a(2), a(9), a(5)] { _ = network.add(item, :given, passes) }
   expect network.matches() == [[a(9)]]
   _ = network.retract(a(9), passes)
   expect network.matches() == [[a(5)]]
@@ -45,7 +45,7 @@ test "an absence with a check finds the largest" {
 test "facts that have come and gone leave nothing behind" {
   var network = network_for(rule("r", ["a p", "b p q"], absences: [no("c q")]))
   items = [a(1), b(1, 2), c(2), b(1, 3), a(4), c(5)]
-  for item in items { _ = network.add(item, passes) }
+  for item in items { _ = network.add(item, :given, passes) }
   for item in items { _ = network.retract(item, passes) }
   expect network.tokens.size() == 1 and network.buckets.size() == 1 and network.held.size() == 0
 }

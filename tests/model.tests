@@ -1,6 +1,6 @@
 // A plain engine, written from the spec. It searches from scratch after every change, and shares no
 // code with the real one.
-import ../rete { Absence, Check, Match, Pattern, Stop }
+import ../rete { Absence, Check, Firing, Match, Origin, Pattern, Stop, Support, Term }
 import ./world { Item, ItemRule, Test, act, passes }
 
 type Variables = Map<Text, Int>
@@ -10,17 +10,21 @@ pub data Model {
   rules: List<ItemRule>,
   facts: List<Item> = [],
   fired: Set<(Text, List<Item>)> = Set(),
+  origins: Map<Item, Origin> = Map(),
+  firings: List<Firing<Item, Test>> = [],
 }
 
-pub fn Model.add(edit self, item: Item) -> Bool {
+pub fn Model.add(edit self, item: Item, origin: Origin = :given) -> Bool {
   if @facts.has(item) { return false }
   @facts.push(item)
+  @origins[item] = origin
   @forget_lapsed()
   true
 }
 
 pub fn Model.retract(edit self, item: Item) -> Bool {
   _ = @facts.remove(@facts.find(item) else return false)
+  @origins.swap_remove(item)
   @forget_lapsed()
   true
 }
@@ -40,15 +44,46 @@ pub fn Model.run(edit self, limit: Int) -> Stop {
     rule = @rules.first_where(each => each.name == found.rule) else panic("a match has a rule")
     changes = act(rule.action, found)
     @fired.add((found.rule, found.facts))
+    number = @firings.size
+    @firings.push(Firing {
+      number,
+      rule: rule.name,
+      supports: found.facts.map(fact => Support { fact, origin: @origins[fact] }),
+      variables: found.variables,
+      absences: rule.absences.map(absence => with_values(absence, found.variables)),
+      changes,
+    })
+
     for change in changes {
       match change {
-        :add(item) => _ = @add(item)
+        :add(item) => _ = @add(item, :concluded(number))
         :retract(item) => _ = @retract(item)
       }
     }
   }
 
   if @agenda().is_empty() { :finished } else { :limit_reached }
+}
+
+// Goes back through all the firings, and keeps each one that a kept one relied on.
+pub fn Model.explain(self, item: Item) -> List<Firing<Item, Test>>? {
+  var wanted = Set.of([try @origins.get(item)]), steps = List<Firing<Item, Test>>()
+  for firing in reverse @firings {
+    if not wanted.has(:concluded(firing.number)) { continue }
+    steps.insert(0, firing)
+    for support in firing.supports { wanted.add(support.origin) }
+  }
+
+  steps
+}
+
+fn with_values(absence: Absence<Item, Test>, variables: Variables) -> Absence<Item, Test> {
+  fields = absence.pattern.fields.map(((field, term)) => match term {
+    :variable(name) if variables.has(name) => (field, Term.equals(variables[name]))
+    else => (field, term)
+  })
+
+  Absence { pattern: Pattern { kind: absence.pattern.kind, fields }, checks: absence.checks }
 }
 
 // The search goes through the facts oldest first, and the sort is stable, which settles ties.
