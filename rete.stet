@@ -105,6 +105,8 @@ fn Engine.fire_next<F: Fact, Test: Key + Copy + Owned, Action: Owned, E>(
   // This comes before the changes, which may end the match and bring it back as a new one.
   @network.mark_fired(copy next.key)
   supports = held.map(each => Support<F> { fact: each.fact, origin: each.origin })
+
+  // allow(slow-guard): It only looks at this match's facts, which were just copied anyway.
   number = @history.add(Record { rule, supports, changes })
   for change in changes {
     match change {
