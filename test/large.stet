@@ -1,0 +1,168 @@
+// Runs large loads through an engine, checks their answers, and prints how long each took.
+import rete { Absence, Change, Check, Engine, Fact, Match, Pattern, Rule, Term }
+
+type Kind = order | customer | hold | edge | path
+type Field = first | second
+data Pair { kind: Kind, first: Int, second: Int = 0 }
+
+Pair is Fact {
+  fn kind(self) -> Kind { @kind }
+  fn field(self, name: Field) -> Int? {
+    if name == :first { @first } else { @second }
+  }
+}
+
+type Test = less
+type Action = nothing | add_path | count_up
+
+fn passes(_test: Test, values: [Int]) -> Bool { values[0] < values[1] }
+
+fn act(action: Action, found: Match<Pair>) -> List<Change<Pair>> {
+  match action {
+    :nothing => []
+    :add_path => [
+      :add(Pair { kind: :path, first: found.variables["from"], second: found.variables["to"] }),
+    ]
+    :count_up => [
+      :retract(found.facts[0]),
+      :add(Pair { kind: :order, first: found.facts[0].first + 1 }),
+    ]
+  }
+}
+
+fn pattern(kind: Kind, variables: [Str]) -> Pattern<Pair> {
+  Pattern {
+    kind,
+    fields: List.filled_by(variables.size, i => (Field.all[i], :variable(variables[i]))),
+  }
+}
+
+fn engine_for(take rules: List<Rule<Pair, Test, Action>>) -> Engine<Pair, Test, Action> {
+  Engine.new(rules, passes) catch e { panic("{e}") }
+}
+
+data WrongCount { expected: Int, found: Int }
+
+fn confirm(found: Int, expected: Int) {
+  if found != expected { fail WrongCount { expected, found } }
+}
+
+fn run_to_end(edit engine: Engine<Pair, Test, Action>) {
+  if engine.run(10_000_000, passes, act) is :limit_reached { panic("these rules don't loop") }
+}
+
+fn keyed_join() {
+  var engine = engine_for([
+    Rule {
+      name: "ship",
+      patterns: [pattern(:order, ["order", "who"]), pattern(:customer, ["who"])],
+      absences: [Absence { pattern: pattern(:hold, ["order"]) }],
+      action: :nothing,
+    },
+  ])
+
+  for n in 0..100_000 { engine.add(Pair { kind: :customer, first: n }, passes) }
+  for n in 0..800_000 {
+    engine.add(Pair { kind: :order, first: n, second: n % 100_000 }, passes)
+  }
+
+  for n in 0..100_000 { engine.add(Pair { kind: :hold, first: n * 8 }, passes) }
+  run_to_end(edit engine)
+  confirm(engine.firing_count(), 700_000)
+  for fact in engine.facts() { engine.retract(fact, passes) }
+  confirm(engine.agenda_size(), 0)
+}
+
+fn broad_join() {
+  patterns = [pattern(:order, ["order"]), pattern(:customer, ["who"])].list()
+  var engine = engine_for([Rule { name: "every pair", patterns, action: :nothing }])
+  for n in 0..1_000 {
+    engine.add(Pair { kind: :order, first: n }, passes)
+    engine.add(Pair { kind: :customer, first: n }, passes)
+  }
+
+  confirm(engine.agenda_size(), 1_000_000)
+  for n in 0..1_000 { engine.retract(Pair { kind: :customer, first: n }, passes) }
+  confirm(engine.agenda_size(), 0)
+}
+
+fn many_rules() {
+  var engine = engine_for(List.filled_by(100_000, n => Rule<Pair, Test, Action> {
+    name: "rule {n}",
+    patterns: [Pattern { kind: :order, fields: [(:second, :equals(n))] }],
+    action: :nothing,
+  }))
+
+  for n in 0..500_000 {
+    engine.add(Pair { kind: :order, first: n, second: n % 200_000 }, passes)
+  }
+
+  confirm(engine.agenda_size(), 300_000)
+}
+
+fn all_paths() {
+  var engine = engine_for([
+    Rule { name: "start", patterns: [pattern(:edge, ["from", "to"])], action: :add_path },
+    Rule {
+      name: "extend",
+      patterns: [pattern(:path, ["from", "via"]), pattern(:edge, ["via", "to"])],
+      action: :add_path,
+    },
+  ])
+
+  for n in 0..1_000 {
+    engine.add(Pair { kind: :edge, first: n, second: n + 1 }, passes)
+  }
+
+  run_to_end(edit engine)
+  confirm(engine.firing_count(), 500_500)
+  confirm(engine.explain(Pair { kind: :path, first: 0, second: 1_000 })?.size else 0, 1_000)
+}
+
+fn long_loop() {
+  var engine =
+    engine_for([Rule { name: "count", patterns: [pattern(:order, [])], action: :count_up }])
+  engine.add(Pair { kind: :order, first: 0 }, passes)
+  for _ in 0..1_000 { _ = engine.run(1_000, passes, act) }
+  confirm(engine.explain(Pair { kind: :order, first: 1_000_000 })?.size else 0, 1_000_000)
+}
+
+// Each retraction takes away the blocker of every fact that's left, which is an absence's worst
+// case.
+fn largest_first() {
+  larger = Absence<Pair, Test> {
+    pattern: pattern(:order, ["other"]),
+    checks: [Check { test: :less, arguments: ["size", "other"] }],
+  }
+
+  var engine = engine_for([
+    Rule {
+      name: "largest",
+      patterns: [pattern(:order, ["size"])],
+      absences: [larger],
+      action: :nothing,
+    },
+  ])
+
+  for n in reverse 0..3_000 { engine.add(Pair { kind: :order, first: n }, passes) }
+  for n in reverse 0..3_000 {
+    confirm(engine.agenda_size(), 1)
+    confirm(engine.agenda()[0].facts[0].first, n)
+    engine.retract(Pair { kind: :order, first: n }, passes)
+  }
+}
+
+fn timed<E>(title: Str, load: fn() fails E) fails E {
+  start = Clock.monotonic()
+  load()
+  Console.print("{(Clock.monotonic() - start).ms()} ms: {title}")
+}
+
+fn main() {
+  timed("add a million facts, fire 700,000 joins with an absence, and retract them", keyed_join)
+  timed("make and lose a million matches of a join with no shared variable", broad_join)
+  timed("match 500,000 facts against 100,000 rules", many_rules)
+  timed("conclude the 500,500 paths along 1,000 edges", all_paths)
+  timed("fire a looping rule a million times, and trace all of it", long_loop)
+  timed("retract the largest of 3,000 facts until none is left", largest_first)
+}
