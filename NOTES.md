@@ -15,3 +15,14 @@
 4. A run never fires more than its limit, and stopping and resuming changes nothing.
 5. Every conclusion can be traced back to the rules, facts and absences that led to it.
 6. Retracting a fact leaves earlier conclusions standing, along with their explanations.
+
+## Other rules
+- A fact that's retracted and added again counts as the newest, for ties and in `facts()`.
+- A fact's origin is whatever first added it. A later firing that adds it again is recorded, but
+  isn't part of that fact's explanation.
+- An explanation follows supporting facts. It lists what had to be absent, but not the firing that
+  retracted a blocker.
+- Retracting a fact that isn't held changes nothing, even in an action.
+- A pattern doesn't match a fact for which `field` returns none on a field that it names.
+- A rule with no patterns has one match, with no facts, while its checks and absences hold.
+- Asking for a firing by a number that hasn't been reached is the caller's bug, and panics.
