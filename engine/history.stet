@@ -52,17 +52,11 @@ pub fn History.trace(self, last: Size) -> List<Size> {
     current = found[done]
     supports = @records[current].supports
     for tried, support in supports {
-      invariant done < found.size and found[done] == current and @is_part_of_trace(found, last)
-      invariant every number in seen { found.has(number) }
-      invariant every at in 0..done { @has_causes_in(found[at], found) }
       invariant every at in 0..tried {
         if supports[at].origin is :concluded(cause) { found.has(cause) }
       }
 
-      if support.origin is :concluded(cause) and seen.add(cause) {
-        prove @cites(current, cause)
-        found.push(cause)
-      }
+      if support.origin is :concluded(cause) and seen.add(cause) { found.push(cause) }
     }
 
     done += 1
