@@ -1,4 +1,4 @@
-import ./tests/world { Action, a, act, b, c, check, no, passes, rule }
+import ./tests/world { Action, ItemRule, a, act, b, c, check, no, passes, pattern, rule }
 
 test "an engine isn't made from an invalid rule" {
   expect Engine.new([rule("r", ["a p"], absences: [no("b q")])], passes) fails InvalidRule {
@@ -67,6 +67,33 @@ test "a higher priority fires first, even if it has only just matched" {
   expect engine.facts() == [a(10), a(20), b(11), c(12), b(21), c(22)]
 }
 
+test "priorities fire from highest to lowest, however far apart they are" {
+  priorities = [5, Int.min_value(), -5, 10, 0, Int.max_value(), -10, 1 << 32, 11].list()
+  rules = priorities.map(priority => rule("{priority}", ["a"], priority: priority))
+  var engine = Engine.new(rules, passes)
+  engine.add(a(1), passes)
+  expect engine.run(9, passes, act) == :finished
+  expect List.filled_by(9, number => engine.firing(number).rule)
+    == priorities.sorted().reversed().map(priority => "{priority}")
+}
+
+test "two matches of a long rule that differ in any one fact wait, and lapse, apart" {
+  size = each(4, 5, 9, 33)
+  position = each(0..size)
+  patterns = List.filled_by(size, n => pattern("a {n}"))
+  var engine = Engine.new([ItemRule { name: "r", patterns, action: :nothing }], passes)
+  older = List.filled_by(size, n => a(n))
+  var newer = copy older
+  newer[position] = a(position, 1)
+  for item in older + newer { engine.add(item, passes) }
+  expect engine.agenda().map(found => found.facts) == [older, newer]
+
+  engine.retract(older[position], passes)
+  expect engine.agenda().map(found => found.facts) == [newer]
+  engine.retract(newer[(position + 1) % size], passes)
+  expect engine.agenda_size() == 0
+}
+
 test "a rule that loops stops at the limit, and resumes" {
   var engine = Engine.new([rule("r", ["a p"], action: each(Action.count_up(:a), :renew))], passes)
   engine.add(a(0), passes)
@@ -86,7 +113,7 @@ test "a conclusion outlives the fact that led to it" {
   engine.add(a(1), passes)
   expect engine.run(9, passes, act) == :finished
   engine.retract(a(1), passes)
-  expect engine.facts() == [b(2)]
+  expect engine.facts() == [b(2)] and engine.has(b(2)) and not engine.has(a(1))
 }
 
 data Refused {}

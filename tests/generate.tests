@@ -70,21 +70,32 @@ fn random_action(edit rng: Rng) -> Action {
   }
 }
 
-pub fn random_rules(edit rng: Rng) -> List<ItemRule> {
+// Half are close together, so that they tie.
+fn random_priority(edit rng: Rng) -> Int {
+  if rng.below(2) == 0 { return rng.below(3) - 1 }
+  pick(edit rng, [Int.min_value(), -300, -10, -5, 5, 10, 300, 1 << 40, Int.max_value()])
+}
+
+// How many patterns a rule may have.
+pub const short: List<Int> = [0, 1, 1, 2, 2, 2, 3, 3]
+pub const long: List<Int> = [1, 4, 4, 5, 5, 6]
+
+pub fn random_rules(edit rng: Rng, sizes: [Int]) -> List<ItemRule> {
   var rules = List<ItemRule>()
   for number in 0..1 + rng.below(5) {
     // Many rules begin as an earlier one does, so that they share nodes.
     var patterns = List<Pattern<Item>>()
     if not rules.is_empty() and rng.below(2) == 0 {
-      patterns.extend(pick(edit rng, rules).patterns.first_items(1 + rng.below(2)))
+      earlier = pick(edit rng, rules).patterns
+      patterns.extend(earlier.first_items(1 + rng.below(earlier.size + 1)))
     }
 
-    size = pick(edit rng, [0, 1, 1, 2, 2, 2, 3, 3])
+    size = pick(edit rng, sizes)
     while patterns.size < size { patterns.push(random_pattern(edit rng, ["p", "q", "r"])) }
     bound = patterns.flat_map(names_in)
     rules.push(Rule {
       name: "rule {number}",
-      priority: rng.below(3) - 1,
+      priority: random_priority(edit rng),
       patterns,
       checks: random_checks(edit rng, bound),
       absences: List.filled_by(

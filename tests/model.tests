@@ -88,7 +88,9 @@ fn with_values(absence: Absence<Item, Test>, variables: Variables) -> Absence<It
 
 // The search goes through the facts oldest first, and the sort is stable, which settles ties.
 fn Model.matches(self) -> List<Match<Item>> {
-  @rules.sorted_by(rule => -rule.priority).flat_map(rule => @matches_of(rule))
+  var rules = copy @rules
+  rules.sort_with((left, right) => left.priority > right.priority)
+  rules.flat_map(rule => @matches_of(rule))
 }
 
 fn Model.matches_of(self, rule: ItemRule) -> List<Match<Item>> {
