@@ -1,4 +1,4 @@
-import ./tests/world { Action, ItemRule, a, act, b, c, check, no, passes, pattern, rule }
+import ./tests/world { Action, ItemRule, Refused, a, act, b, c, check, no, passes, pattern, rule }
 
 test "an engine isn't made from an invalid rule" {
   expect Engine.new([rule("r", ["a p"], absences: [no("b q")])], passes) fails InvalidRule {
@@ -116,15 +116,13 @@ test "a conclusion outlives the fact that led to it" {
   expect engine.facts() == [b(2)] and engine.has(b(2)) and not engine.has(a(1))
 }
 
-data Refused {}
-
 test "an action that fails leaves its match waiting" {
   var engine = Engine.new([rule("r", ["a p"], action: :count_up(:b))], passes)
   for item in [a(1), a(2)] { engine.add(item, passes) }
   expect engine.run(9, passes, (action, found) => {
-    if found.variables["p"] == 2 { fail Refused {} }
+    if found.variables["p"] == 2 { fail Refused { found } }
     act(action, found)
-  }) fails Refused {}
+  }) fails Refused { .. }
 
   expect engine.firing_count() == 1 and engine.agenda().map(found => found.facts) == [[a(2)]]
   expect engine.run(9, passes, act) == :finished and engine.facts() == [a(1), a(2), b(2), b(3)]

@@ -1,8 +1,11 @@
-import random
-import ../rete { Engine }
+import random { Rng }
+import ../rete { Change, Engine, Match, Stop }
 import ./generate { long, random_item, random_rules, short }
 import ./model { Model }
-import ./world { act, passes }
+import ./world { Action, Item, Refused, Test, act, passes }
+
+// An engine, and a model that has been given the same calls.
+type Twins { engine: Engine<Item, Test, Action>, model: Model }
 
 test "the engine agrees with a search from scratch after every change" (seed: u64) {
   compare(seed, short, 16)
@@ -13,37 +16,71 @@ test "the engine agrees with a search from scratch on rules of up to six pattern
   compare(seed, long, 7)
 }
 
-// No fact is added by hand while `most_facts` are held.
+// Now and then the engine is copied, and the calls switch between it and its copy, so neither may
+// feel what's done to the other.
 fn compare(seed: u64, sizes: [Int], most_facts: Int) {
   var rng = random.new(seed)
   rules = random_rules(edit rng, sizes)
-  var engine = Engine.new(rules, passes), model = Model { rules }
-  for _ in 0..60 {
-    if rng.below(4) == 0 {
-      limit = rng.below(4)
-      expect engine.run(limit, passes, act) == model.run(limit)
-    } else if model.facts.get(rng.below(most_facts)) is some(held) {
-      // The more facts there are, the likelier it is that one goes.
-      expect engine.retract(held, passes) == model.retract(held)
-    } else if rng.below(8) == 0 {
-      item = random_item(edit rng)
-      expect engine.retract(item, passes) == model.retract(item)
-    } else {
-      item = random_item(edit rng)
-      expect engine.add(item, passes) == model.add(item)
+  var current = Twins { engine: Engine.new(rules, passes), model: Model { rules } }
+  var spare = copy current
+  for _ in 0..80 {
+    match rng.below(16) {
+      0 => spare = copy current
+      1 => swap(edit current, edit spare)
+      2..=5 => current.run(edit rng)
+      else => current.change(edit rng, most_facts)
     }
 
-    expected = model.agenda()
-    expect engine.agenda() == expected and engine.agenda_size() == expected.size
-    expect engine.facts() == model.facts
-    for asked in model.facts + [random_item(edit rng)] {
-      expect engine.has(asked) == model.facts.has(asked)
-      expect engine.origin(asked) == model.origins.get(asked)
-      expect engine.explain(asked) == model.explain(asked)
-    }
+    current.expect_agreement(random_item(edit rng))
   }
 
-  expect List.filled_by(engine.firing_count(), number => engine.firing(number)) == model.firings
+  spare.expect_agreement(random_item(edit rng))
+}
+
+// In a third of the runs, the action fails for any match that has a certain fact.
+fn Twins.run(edit self, edit rng: Rng) {
+  limit = rng.below(4)
+  refused = if rng.below(3) == 0 { rng.choice(@model.facts).map(item => copy item) } else { none }
+  expect outcome(() => @engine.run(limit, passes, (tag, found) => act_unless(refused, tag, found)))
+    == outcome(() => @model.run(limit, (tag, found) => act_unless(refused, tag, found)))
+}
+
+fn act_unless(refused: Item?, action: Action, found: Match<Item>) -> List<Change<Item>> {
+  if refused is some(item) and found.facts.has(item) { fail Refused { found } }
+  act(action, found)
+}
+
+type Outcome = stopped(Stop) | failed(Refused)
+
+fn outcome(run: fn() -> Stop fails Refused) -> Outcome {
+  :stopped(run() catch refusal { return :failed(refusal) })
+}
+
+// No fact is added by hand while `most_facts` are held.
+fn Twins.change(edit self, edit rng: Rng, most_facts: Int) {
+  item = random_item(edit rng)
+  if @model.facts.get(rng.below(most_facts)) is some(held) {
+    // The more facts there are, the likelier it is that one goes.
+    expect @engine.retract(held, passes) == @model.retract(held)
+  } else if rng.below(8) == 0 {
+    expect @engine.retract(item, passes) == @model.retract(item)
+  } else {
+    expect @engine.add(item, passes) == @model.add(item)
+  }
+}
+
+// It asks about every fact that's held, and about one other.
+fn Twins.expect_agreement(self, other: Item) {
+  expected = @model.agenda()
+  expect @engine.agenda() == expected and @engine.agenda_size() == expected.size
+  expect @engine.facts() == @model.facts
+  for asked in @model.facts + [other] {
+    expect @engine.has(asked) == @model.facts.has(asked)
+    expect @engine.origin(asked) == @model.origins.get(asked)
+    expect @engine.explain(asked) == @model.explain(asked)
+  }
+
+  expect List.filled_by(@engine.firing_count(), number => @engine.firing(number)) == @model.firings
 }
 
 test "stopping and resuming gives the same firings as one long run" (seed: u64) {

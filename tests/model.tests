@@ -1,7 +1,7 @@
 // A plain engine, written from the spec. It searches from scratch after every change, and shares no
 // code with the real one.
-import ../rete { Absence, Check, Firing, Match, Origin, Pattern, Stop, Support, Term }
-import ./world { Item, ItemRule, Test, act, passes }
+import ../rete { Absence, Change, Check, Firing, Match, Origin, Pattern, Stop, Support, Term }
+import ./world { Action, Item, ItemRule, Test, passes }
 
 type Variables = Map<Text, Int>
 
@@ -37,7 +37,12 @@ pub fn Model.agenda(self) -> List<Match<Item>> {
   @matches().filter(found => not @fired.has((found.rule, found.facts)))
 }
 
-pub fn Model.run(edit self, limit: Int) -> Stop {
+// If `act` fails, its match is still waiting.
+pub fn Model.run<E>(
+  edit self,
+  limit: Int,
+  act: fn(Action, Match<Item>) -> List<Change<Item>> fails E,
+) -> Stop fails E {
   for _ in 0..limit {
     agenda = @agenda()
     found = agenda.first() else break

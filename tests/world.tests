@@ -50,6 +50,9 @@ pub fn act(action: Action, found: Match<Item>) -> List<Change<Item>> {
   }
 }
 
+// What an action fails with, in the tests that have one fail.
+pub data Refused { found: Match<Item> }
+
 pub type ItemRule = Rule<Item, Test, Action>
 
 // Reads a pattern such as "a p 3". After the kind come the terms for x and y, each of which is a
