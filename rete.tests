@@ -1,4 +1,6 @@
-import ./tests/world { Action, ItemRule, Refused, a, act, b, c, check, no, passes, pattern, rule }
+import ./tests/world {
+  Action, ItemRule, Refused, Value, a, act, b, c, check, no, passes, pattern, rule,
+}
 
 test "an engine isn't made from an invalid rule" {
   expect Engine.new([rule("r", ["a p"], absences: [no("b q")])], passes) fails InvalidRule {
@@ -18,7 +20,7 @@ test "facts are a set" {
 test "a match has its facts and its variables" {
   var engine = Engine.new([rule("r", ["a p q", "b q *"])], passes)
   for item in [b(2), b(2, 0), a(1, 2)] { engine.add(item, passes) }
-  variables = Map<Text, Int>.of_pairs([("p", 1), ("q", 2)])
+  variables = Map<Text, Value>.of_pairs([("p", :number(1)), ("q", :number(2))])
   expect engine.agenda() == [Match { rule: "r", facts: [a(1, 2), b(2, 0)], variables }]
 }
 
@@ -120,7 +122,7 @@ test "an action that fails leaves its match waiting" {
   var engine = Engine.new([rule("r", ["a p"], action: :count_up(:b))], passes)
   for item in [a(1), a(2)] { engine.add(item, passes) }
   expect engine.run(9, passes, (action, found) => {
-    if found.variables["p"] == 2 { fail Refused { found } }
+    if found.variables["p"] == :number(2) { fail Refused { found } }
     act(action, found)
   }) fails Refused { .. }
 
@@ -141,7 +143,7 @@ test "a firing records its rule, its facts and what had to be absent" {
     number: 0,
     rule: "r",
     supports: [Support { fact: a(1), origin: :given }],
-    variables: Map<Text, Int>.of_pairs([("p", 1)]),
+    variables: Map<Text, Value>.of_pairs([("p", :number(1))]),
     absences: [no("c 1 own", larger)],
     changes: [:add(b(2))],
   }

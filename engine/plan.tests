@@ -19,6 +19,13 @@ test "rules that begin alike share nodes, whatever their variables are called" {
     == "join join r join join s"
 }
 
+test "rules share a node only if their tests' tags hold the same values" {
+  first = rule("r", ["a p"], [check(:other_than(:number(1)), "p")])
+  same = rule("s", ["a q"], [check(:other_than(:number(1)), "q")])
+  other = rule("t", ["a p"], [check(:other_than(:word("1")), "p")])
+  expect outline([first, same, other]) == "join? r s join? t"
+}
+
 test "checks and absences come as soon as their variables are known" {
   checks = [check(:rising, "q p"), check(:even_sum, "p")].list()
   absences = [no("c own", [check(:rising, "q own")]), no("c p"), no("c 0")].list()

@@ -1,6 +1,5 @@
-import random { Rng }
 import ../rete { Change, Engine, Match, Stop }
-import ./generate { long, random_item, random_rules, short }
+import ./generate { Generator, long, short }
 import ./model { Model }
 import ./world { Action, Item, Refused, Test, act, passes }
 
@@ -19,28 +18,28 @@ test "the engine agrees with a search from scratch on rules of up to six pattern
 // Now and then the engine is copied, and the calls switch between it and its copy, so neither may
 // feel what's done to the other.
 fn compare(seed: u64, sizes: [Int], most_facts: Int) {
-  var rng = random.new(seed)
-  rules = random_rules(edit rng, sizes)
+  var generator = Generator.new(seed)
+  rules = generator.rules(sizes)
   var current = Twins { engine: Engine.new(rules, passes), model: Model { rules } }
   var spare = copy current
   for _ in 0..80 {
-    match rng.below(16) {
+    match generator.rng.below(16) {
       0 => spare = copy current
       1 => swap(edit current, edit spare)
-      2..=5 => current.run(edit rng)
-      else => current.change(edit rng, most_facts)
+      2..=5 => current.run(edit generator)
+      else => current.change(edit generator, most_facts)
     }
 
-    current.expect_agreement(random_item(edit rng))
+    current.expect_agreement(generator.item())
   }
 
-  spare.expect_agreement(random_item(edit rng))
+  spare.expect_agreement(generator.item())
 }
 
-// In a third of the runs, the action fails for any match that has a certain fact.
-fn Twins.run(edit self, edit rng: Rng) {
-  limit = rng.below(4)
-  refused = if rng.below(3) == 0 { rng.choice(@model.facts).map(item => copy item) } else { none }
+// In about a third of the runs, the action fails for any match that has a certain fact.
+fn Twins.run(edit self, edit generator: Generator) {
+  limit = generator.rng.below(4)
+  refused = @model.facts.get(generator.rng.below(3 * @model.facts.size + 1)).map(item => copy item)
   expect outcome(() => @engine.run(limit, passes, (tag, found) => act_unless(refused, tag, found)))
     == outcome(() => @model.run(limit, (tag, found) => act_unless(refused, tag, found)))
 }
@@ -57,12 +56,12 @@ fn outcome(run: fn() -> Stop fails Refused) -> Outcome {
 }
 
 // No fact is added by hand while `most_facts` are held.
-fn Twins.change(edit self, edit rng: Rng, most_facts: Int) {
-  item = random_item(edit rng)
-  if @model.facts.get(rng.below(most_facts)) is some(held) {
+fn Twins.change(edit self, edit generator: Generator, most_facts: Int) {
+  item = generator.item()
+  if @model.facts.get(generator.rng.below(most_facts)) is some(held) {
     // The more facts there are, the likelier it is that one goes.
     expect @engine.retract(held, passes) == @model.retract(held)
-  } else if rng.below(8) == 0 {
+  } else if generator.rng.below(8) == 0 {
     expect @engine.retract(item, passes) == @model.retract(item)
   } else {
     expect @engine.add(item, passes) == @model.add(item)
@@ -84,14 +83,14 @@ fn Twins.expect_agreement(self, other: Item) {
 }
 
 test "stopping and resuming gives the same firings as one long run" (seed: u64) {
-  var rng = random.new(seed)
-  var whole = Engine.new(random_rules(edit rng, short), passes)
-  for _ in 0..8 { whole.add(random_item(edit rng), passes) }
+  var generator = Generator.new(seed)
+  var whole = Engine.new(generator.rules(short), passes)
+  for _ in 0..8 { whole.add(generator.item(), passes) }
 
   var pieces = copy whole, left = 20
   _ = whole.run(left, passes, act)
   while left > 0 {
-    limit = rng.below(min(left, 3) + 1)
+    limit = generator.rng.below(min(left, 3) + 1)
     _ = pieces.run(limit, passes, act)
     left -= limit
   }

@@ -1,109 +1,147 @@
 // Random facts and valid rules. There are few kinds, values and names, so that they often collide.
 import random { Rng }
 import ../rete { Absence, Check, Pattern, Rule, Term }
-import ./world { Action, Field, Item, ItemRule, Kind, Test }
+import ./world { Action, Field, Item, ItemRule, Kind, Test, Value }
 
-fn pick<T: Copy + Owned>(edit rng: Rng, choices: [T]) -> T { choices[rng.below(choices.size)] }
+// Its facts and rules only have these three values.
+pub type Generator { pub rng: Rng, values: List<Value> }
 
-fn random_kind(edit rng: Rng) -> Kind { pick(edit rng, [Kind.a, :a, :a, :b, :b, :c]) }
+// Many of these would be confused by code that compared how values print, or only a part of each.
+const odd_values: List<Value> = [
+  :number(1),
+  :number(1 + (1 << 32)),
+  :word(""),
+  :word("1"),
+  :word("a text that's too long to be kept inline"),
+  :word("a text that's too long to be kept inline!"),
+  :price(1),
+  :price(0.01),
+  :list([]),
+  :list([1, 2]),
+  :list([2, 1]),
+]
 
-pub fn random_item(edit rng: Rng) -> Item {
-  y = if rng.below(5) == 0 { none } else { some(Int(rng.below(3))) }
-  Item { kind: random_kind(edit rng), x: rng.below(3), y }
+pub fn Generator.new(seed: u64) -> Generator {
+  var rng = random.new(seed), values = copy odd_values
+  rng.shuffle(edit values)
+  values.truncate(3)
+
+  // Small numbers are what actions conclude, so they make the longest chains of firings.
+  if rng.below(2) == 0 { values = [:number(0), :number(1), :number(2)] }
+  Generator { rng, values }
+}
+
+fn Generator.pick<T: Copy + Owned>(edit self, choices: [T]) -> T {
+  choices[@rng.below(choices.size)]
+}
+
+fn Generator.kind(edit self) -> Kind { @pick([Kind.a, :a, :a, :b, :b, :c]) }
+
+fn Generator.value(edit self) -> Value { @values[@rng.below(@values.size)] }
+
+pub fn Generator.item(edit self) -> Item {
+  y = if @rng.below(5) == 0 { none } else { some(@value()) }
+  Item { kind: @kind(), x: @value(), y }
 }
 
 // A field may be named twice, or not at all.
-fn random_pattern(edit rng: Rng, names: [Text]) -> Pattern<Item> {
-  var fields = List<(Field, Term<Int>)>()
-  for _ in 0..pick(edit rng, [0, 1, 1, 1, 2, 2, 2, 3]) {
-    term: Term<Int> = match rng.below(8) {
-      0 => :equals(rng.below(3))
+fn Generator.pattern(edit self, names: [Text]) -> Pattern<Item> {
+  var fields = List<(Field, Term<Value>)>()
+  for _ in 0..@pick([0, 1, 1, 1, 2, 2, 2, 3]) {
+    term: Term<Value> = match @rng.below(8) {
+      0 => :equals(@value())
       1 => :anything
-      else => :variable(pick(edit rng, names))
+      else => :variable(@pick(names))
     }
 
-    fields.push((pick(edit rng, Field.all), term))
+    fields.push((@pick(Field.all), term))
   }
 
-  Pattern { kind: random_kind(edit rng), fields }
+  Pattern { kind: @kind(), fields }
 }
 
 fn names_in(pattern: Pattern<Item>) -> List<Text> {
   pattern.fields.filter_map(((_, term)) => if term is :variable(name) { name } else { none })
 }
 
-fn random_checks(edit rng: Rng, names: [Text]) -> List<Check<Test>> {
-  List.filled_by(pick(edit rng, [0, 0, 0, 1, 1, 2]), _ => {
-    count = if names.is_empty() { 0 } else { pick(edit rng, [0, 1, 1, 2, 2, 2]) }
-    Check {
-      test: pick(edit rng, Test.all),
-      arguments: List.filled_by(count, _ => pick(edit rng, names)),
-    }
+fn Generator.tag(edit self) -> Test {
+  if @rng.below(2) == 0 { :other_than(@value()) } else { @pick([Test.rising, :even_sum, :odd_sum]) }
+}
+
+fn Generator.checks(edit self, names: [Text]) -> List<Check<Test>> {
+  List.filled_by(@pick([0, 0, 0, 1, 1, 2]), _ => {
+    count = if names.is_empty() { 0 } else { @pick([0, 1, 1, 2, 2, 2, 3]) }
+    Check { test: @tag(), arguments: List.filled_by(count, _ => @pick(names)) }
   })
 }
 
-fn random_absence(edit rng: Rng, bound: List<Text>) -> Absence<Item, Test> {
-  pattern = random_pattern(edit rng, bound + ["own"])
-  var checks = random_checks(edit rng, bound + names_in(pattern))
+fn Generator.absence(edit self, bound: List<Text>) -> Absence<Item, Test> {
+  pattern = @pattern(bound + ["own"])
+  var checks = @checks(bound + names_in(pattern))
 
   // A variable that's only mentioned once would be refused.
   if names_in(pattern).count(name => name == "own") == 1 {
-    checks.push(Check {
-      test: pick(edit rng, Test.all),
-      arguments: [pick(edit rng, bound + ["own"]), "own"],
-    })
+    checks.push(Check { test: @tag(), arguments: [@pick(bound + ["own"]), "own"] })
   }
 
   Absence { pattern, checks }
 }
 
-fn random_action(edit rng: Rng) -> Action {
-  item = random_item(edit rng)
-  match rng.below(8) {
+fn Generator.action(edit self) -> Action {
+  item = @item()
+  match @rng.below(8) {
     0 => :count_up(item.kind)
     1 => :consume
     2 => :renew
     3 => :make([:add(item), :retract(item)])
-    4 => :make([:add(item), :retract(random_item(edit rng))])
+    4 => :make([:add(item), :retract(@item())])
     5 => :make([:add(item)])
     else => :nothing
   }
 }
 
 // Half are close together, so that they tie.
-fn random_priority(edit rng: Rng) -> Int {
-  if rng.below(2) == 0 { return rng.below(3) - 1 }
-  pick(edit rng, [Int.min_value(), -300, -10, -5, 5, 10, 300, 1 << 40, Int.max_value()])
+fn Generator.priority(edit self) -> Int {
+  if @rng.below(2) == 0 { return @rng.below(3) - 1 }
+  @pick([Int.min_value(), -300, -10, -5, 5, 10, 300, 1 << 40, Int.max_value()])
 }
 
 // How many patterns a rule may have.
 pub const short: List<Int> = [0, 1, 1, 2, 2, 2, 3, 3]
 pub const long: List<Int> = [1, 4, 4, 5, 5, 6]
 
-pub fn random_rules(edit rng: Rng, sizes: [Int]) -> List<ItemRule> {
+pub fn Generator.rules(edit self, sizes: [Int]) -> List<ItemRule> {
   var rules = List<ItemRule>()
-  for number in 0..1 + rng.below(5) {
+  for number in 0..1 + @rng.below(5) {
     // Many rules begin as an earlier one does, so that they share nodes.
     var patterns = List<Pattern<Item>>()
-    if not rules.is_empty() and rng.below(2) == 0 {
-      earlier = pick(edit rng, rules).patterns
-      patterns.extend(earlier.first_items(1 + rng.below(earlier.size + 1)))
+    if not rules.is_empty() and @rng.below(2) == 0 {
+      earlier = @pick(rules).patterns
+      patterns.extend(earlier.first_items(1 + @rng.below(earlier.size + 1)))
     }
 
-    size = pick(edit rng, sizes)
-    while patterns.size < size { patterns.push(random_pattern(edit rng, ["p", "q", "r"])) }
+    size = @pick(sizes)
+    while patterns.size < size { patterns.push(@pattern(["p", "q", "r"])) }
     bound = patterns.flat_map(names_in)
     rules.push(Rule {
       name: "rule {number}",
-      priority: random_priority(edit rng),
+      priority: @priority(),
       patterns,
-      checks: random_checks(edit rng, bound),
-      absences: List.filled_by(
-        pick(edit rng, [0, 0, 1, 1, 2, 3]),
-        _ => random_absence(edit rng, bound),
-      ),
-      action: random_action(edit rng),
+      checks: @checks(bound),
+      absences: List.filled_by(@pick([0, 0, 1, 1, 2, 3]), _ => @absence(bound)),
+      action: @action(),
     })
+  }
+
+  // A rule that only differs from another in its tests' tags mustn't share the nodes that try them.
+  if @rng.below(2) == 0 {
+    var twin = ItemRule { ..@pick(rules), name: "twin" }
+    for edit check in twin.checks { check.test = @tag() }
+    for edit absence in twin.absences {
+      for edit check in absence.checks { check.test = @tag() }
+    }
+
+    rules.push(twin)
   }
 
   rules

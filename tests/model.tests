@@ -1,9 +1,9 @@
 // A plain engine, written from the spec. It searches from scratch after every change, and shares no
 // code with the real one.
 import ../rete { Absence, Change, Check, Firing, Match, Origin, Pattern, Stop, Support, Term }
-import ./world { Action, Item, ItemRule, Test, passes }
+import ./world { Action, Item, ItemRule, Test, Value, passes }
 
-type Variables = Map<Text, Int>
+type Variables = Map<Text, Value>
 
 // The facts are oldest first.
 pub data Model {

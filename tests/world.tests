@@ -1,14 +1,16 @@
-// A small world for the tests, in which a fact is a letter with one or two numbers.
+// A small world for the tests, in which a fact is a letter with one or two values.
 import ../rete { Absence, Change, Check, Fact, Match, Pattern, Rule, Term }
 
 pub type Kind = a | b | c
 pub type Field = x | y
-pub data Item { kind: Kind, x: Int, y: Int? = none }
+pub type Price = Decimal(2)
+pub type Value = number(Int) | word(Text) | price(Price) | list(List<Int>)
+pub data Item { kind: Kind, x: Value, y: Value? = none }
 
 pub Item is Fact {
   fn kind(self) -> Kind { @kind }
 
-  fn field(self, name: Field) -> Int? {
+  fn field(self, name: Field) -> Value? {
     match name {
       :x => @x
       :y => @y
@@ -16,17 +18,33 @@ pub Item is Fact {
   }
 }
 
-pub fn a(x: Int, y: Int? = none) -> Item { Item { kind: :a, x, y } }
-pub fn b(x: Int, y: Int? = none) -> Item { Item { kind: :b, x, y } }
-pub fn c(x: Int, y: Int? = none) -> Item { Item { kind: :c, x, y } }
+pub fn a(x: Int, y: Int? = none) -> Item { numbered(:a, x, y) }
+pub fn b(x: Int, y: Int? = none) -> Item { numbered(:b, x, y) }
+pub fn c(x: Int, y: Int? = none) -> Item { numbered(:c, x, y) }
 
-pub type Test = rising | even_sum | odd_sum
+fn numbered(kind: Kind, x: Int, y: Int?) -> Item {
+  Item { kind, x: :number(x), y: y.map(number => Value.number(number)) }
+}
 
-pub fn passes(test: Test, values: [Int]) -> Bool {
+// What a value counts as, when tests and actions compare and add them.
+fn amount(value: Value) -> Int {
+  match value {
+    :number(number) => number
+    :word(word) => word.size
+    :price(price) => price.units
+    :list(numbers) => numbers.first() else 0
+  }
+}
+
+pub type Test = rising | even_sum | odd_sum | other_than(Value)
+
+pub fn passes(test: Test, values: [Value]) -> Bool {
+  amounts = values.map(amount)
   match test {
-    :rising => values.is_sorted() and Set.of(values).size == values.size
-    :even_sum => values.sum() % 2 == 0
-    :odd_sum => values.sum() % 2 != 0
+    :rising => amounts.is_sorted() and Set.of(amounts).size == amounts.size
+    :even_sum => amounts.sum() % 2 == 0
+    :odd_sum => amounts.sum() % 2 != 0
+    :other_than(unwanted) => not values.has(unwanted)
   }
 }
 
@@ -43,7 +61,7 @@ pub type Action =
 pub fn act(action: Action, found: Match<Item>) -> List<Change<Item>> {
   match action {
     :nothing => []
-    :count_up(kind) => [:add(Item { kind, x: found.variables.values().sum() + 1 })]
+    :count_up(kind) => [:add(numbered(kind, found.variables.values().sum(amount) + 1, none))]
     :consume => found.facts.map(item => Change.retract(item))
     :renew => found.facts.flat_map(item => [Change.retract(item), :add(item)].list())
     :make(changes) => changes
@@ -63,8 +81,8 @@ pub fn pattern(text: Str) -> Pattern<Item> {
   Pattern { kind, fields: List.filled_by(words.size - 1, i => (Field.all[i], term(words[i + 1]))) }
 }
 
-fn term(word: Str) -> Term<Int> {
-  if word.to_int() is some(number) { return :equals(number) }
+fn term(word: Str) -> Term<Value> {
+  if word.to_int() is some(number) { return :equals(:number(number)) }
   if word == "*" { :anything } else { :variable(word) }
 }
 
