@@ -44,6 +44,8 @@ pub fn Engine.new(
   take rule_list: List<Rule<F, Test, Action>>,
   passes: pure fn(Test, [F.Value]) -> Bool,
 ) -> Engine<F, Test, Action> fails InvalidRule {
+  claim succeeds == rules.are_valid(old rule_list)
+
   rules.validate(rule_list)
   Engine { network: Network.new(plan.compile(rule_list, passes), passes), rules: rule_list }
 }

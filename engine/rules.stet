@@ -63,8 +63,15 @@ pub InvalidRule is Shown {
 
 // Fails for the first rule that has a problem.
 pub fn validate<F: Fact, Test, Action>(rules: [Rule<F, Test, Action>]) fails InvalidRule {
+  claim succeeds == are_valid(rules)
+
   var names = Set<Text>()
-  for rule in rules {
+  for done, rule in rules {
+    invariant are_valid(rules[..done])
+    invariant every name: Text {
+      names.has(name) == any at in 0..done { rules[at].name == name }
+    }
+
     if not names.add(rule.name) {
       fail InvalidRule { rule: rule.name, problem: :duplicate_name }
     }
@@ -74,7 +81,10 @@ pub fn validate<F: Fact, Test, Action>(rules: [Rule<F, Test, Action>]) fails Inv
 }
 
 fn Rule.problem(self) -> Problem? {
+  claim (result is none) == @is_valid()
+
   bound = @patterns.flat_map(pattern => pattern.variables())
+  prove every name: Text { bound.has(name) == @binds(name) }
   if arguments_of(@checks).first_where(name => not bound.has(name)) is some(name) {
     return :unbound_variable(name)
   }
@@ -88,6 +98,14 @@ fn Rule.problem(self) -> Problem? {
 
 // `bound` has the variables of the rule's patterns.
 fn Absence.problem(self, bound: [Text]) -> Problem? {
+  claim (result is none)
+    == ((every check in @checks {
+      every name in check.arguments { bound.has(name) or @pattern.mentions(name) }
+    })
+      and every part in @pattern.fields {
+        if part.1 is :variable(name) { bound.has(name) or @has_use_for(name) }
+      })
+
   own = @pattern.variables()
   tested = arguments_of(@checks)
   for name in tested {
@@ -105,9 +123,53 @@ fn Absence.problem(self, bound: [Text]) -> Problem? {
 
 // Lists a variable once for each time that it appears.
 internal fn Pattern.variables(self) -> List<Text> {
+  claim every name: Text { result.has(name) == @mentions(name) }
+  claim every name: Text { result.count(other => other == name) == @mention_count(name) }
+
   @fields.filter_map(((_, term)) => if term is :variable(name) { name } else { none })
 }
 
 internal fn arguments_of<Test>(checks: [Check<Test>]) -> List<Text> {
+  claim every name: Text {
+    result.has(name) == any check in checks { check.arguments.has(name) }
+  }
+
   checks.flat_map(check => check.arguments)
+}
+
+// Whether an engine can be made from these rules.
+pub spec fn are_valid<F: Fact, Test, Action>(rules: [Rule<F, Test, Action>]) -> Bool {
+  every at, rule in rules {
+    rule.is_valid() and every earlier in 0..at { rules[earlier].name != rule.name }
+  }
+}
+
+spec fn Rule.is_valid(self) -> Bool {
+  (every check in @checks {
+    every name in check.arguments { @binds(name) }
+  })
+    and every absence in @absences {
+      (every check in absence.checks {
+        every name in check.arguments { @binds(name) or absence.pattern.mentions(name) }
+      })
+        and every part in absence.pattern.fields {
+          if part.1 is :variable(name) { @binds(name) or absence.has_use_for(name) }
+        }
+    }
+}
+
+spec fn Rule.binds(self, name: Text) -> Bool {
+  any pattern in @patterns { pattern.mentions(name) }
+}
+
+spec fn Absence.has_use_for(self, name: Text) -> Bool {
+  @pattern.mention_count(name) > 1 or any check in @checks { check.arguments.has(name) }
+}
+
+spec fn Pattern.mentions(self, name: Text) -> Bool {
+  any part in @fields { part.1 is :variable(other) and other == name }
+}
+
+spec fn Pattern.mention_count(self, name: Text) -> Int {
+  @fields.count(part => part.1 is :variable(other) and other == name)
 }

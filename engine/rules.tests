@@ -31,6 +31,13 @@ test "a misspelled variable in an absence is refused" {
   expect problem_of(rule("r", ["a claim"], absences: [no("b claim *"), no("b q q")])) is none
 }
 
+test "a problem is found in any of a rule's absences, and in any rule" {
+  var absences = List.filled(3, no("b p")), rules = List.filled_by(3, n => rule("{n}", ["a p"]))
+  absences[each(0..3)] = no("b q")
+  rules[each(0..3)] = rule("wrong", ["a p"], absences: absences)
+  expect validate(rules) fails InvalidRule { rule: "wrong", problem: :lone_variable("q") }
+}
+
 test "a refusal says which rule to mend, and why" {
   expect "{InvalidRule { rule: "r", problem: :duplicate_name }}"
     == `rule "r": another rule has the same name`
