@@ -4,12 +4,31 @@
 pub data Id<T> { index: u32 }
 
 pub type Arena<T: Owned> { slots: List<T?> = [], vacant: List<Id<T>> = [] }
+  // So no id is given out while it's in use.
+  claim every at, id in @vacant {
+    id.index < @slots.size
+      and @slots[id.index] is none
+      and every earlier in 0..at { @vacant[earlier] != id }
+  }
 
-pub fn Arena.new() -> Arena<T> { Arena {} }
+pub spec fn Arena.get(self, id: Id<T>) -> T? {
+  if id.index < @slots.size { @slots[id.index] } else { none }
+}
+
+pub fn Arena.new() -> Arena<T> {
+  claim every id: Id<T> { result.get(id) is none }
+
+  Arena {}
+}
 
 pub fn Arena.size(self) -> Int { @slots.size - @vacant.size }
 
 pub fn Arena.add(edit self, take value: T) -> Id<T> {
+  claim (old self).get(result) is none and identical(@get(result), some(old value))
+  claim every other: Id<T> {
+    other == result or identical(@get(other), (old self).get(other))
+  }
+
   if @vacant.pop() is some(id) {
     @slots[id.index] = some(value)
     return id
@@ -20,11 +39,22 @@ pub fn Arena.add(edit self, take value: T) -> Id<T> {
   Id { index }
 }
 
-pub fn Arena.has(self, id: Id<T>) -> Bool { @slots[id.index] is not none }
+pub fn Arena.has(self, id: Id<T>) -> Bool {
+  claim result == (@get(id) is not none)
 
-pub fn Arena.at(self, id: Id<T>) -> read T { @slots[id.index] else panic("the id is in use") }
+  @slots[id.index] is not none
+}
+
+pub fn Arena.at(self, id: Id<T>) -> read T {
+  claim @get(id) is some(value) and identical(result, value)
+
+  @slots[id.index] else panic("the id is in use")
+}
 
 pub fn Arena.remove(edit self, id: Id<T>) -> T {
+  claim identical((old self).get(id), some(result)) and @get(id) is none
+  claim every other: Id<T> { other == id or identical(@get(other), (old self).get(other)) }
+
   value = @slots[id.index].take() else panic("the id is in use")
   @vacant.push(id)
   value
