@@ -12,6 +12,7 @@ pub type Arena<T: Owned> { slots: List<T?> = [], vacant: List<Id<T>> = [] }
   }
 
 pub spec fn Arena.get(self, id: Id<T>) -> T? {
+  opaque
   if id.index < @slots.size { @slots[id.index] } else { none }
 }
 

@@ -69,14 +69,6 @@ pub fn Chains.owner_of(self, member: Id<Member>) -> Id<Owner>? {
   (try @links.get(member.index))?.owner
 }
 
-pub fn Chains.each(self, owner: Id<Owner>, visit: fn(Id<Member>)) {
-  var next = @first(owner)
-  while next is some(member) {
-    visit(member)
-    next = @after(member)
-  }
-}
-
 pub fn Chains.append(edit self, owner: Id<Owner>, member: Id<Member>) {
   require @owner_of(member) is none
 
@@ -136,9 +128,13 @@ fn link<Owner, Member>(
   links[member.index] else panic("the member is in a list")
 }
 
-pub spec fn Chains.owner(self, member: Id<Member>) -> Id<Owner>? { @find(member)?.owner }
+pub spec fn Chains.owner(self, member: Id<Member>) -> Id<Owner>? {
+  opaque
+  @find(member)?.owner
+}
 
 pub spec fn Chains.rank(self, member: Id<Member>) -> Int {
+  opaque
   if @find(member) is some(found) { found.rank.value } else { 0 }
 }
 

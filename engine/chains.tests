@@ -25,8 +25,12 @@ test "chains agree with one list of pairs" (steps: List<Step>) {
     }
 
     for owner in 0..3 {
-      var members = List<u32>()
-      chains.each(id(u32(owner)), member => members.push(member.index))
+      var members = List<u32>(), next = chains.first(id(u32(owner)))
+      while next is some(member) {
+        members.push(member.index)
+        next = chains.after(member)
+      }
+
       expect members == model.filter(pair => pair.0 == owner).map(pair => pair.1)
       expect members.all(member => chains.owner_of(id(member)) == id(u32(owner)))
     }

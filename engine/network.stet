@@ -76,13 +76,18 @@ pub fn Network.add(
   for bucket in @buckets_for(fact) {
     bucket_id = @buckets.open(bucket)
     entry = @buckets.add_entry(bucket_id, id)
-    @buckets.waiting.each(bucket_id, token => match @node_of(token).step {
-      :join(probe) => if @fits(probe, @tokens.facts_of(token), id, passes) { joined.push(token) }
-      :absent(probe) => if @fits(probe, @tokens.facts_of(token), id, passes) {
-        stopped.push((token, entry))
+    var next = @buckets.first_waiter(bucket_id)
+    while next is some(token) {
+      match @node_of(token).step {
+        :join(probe) => if @fits(probe, @tokens.facts_of(token), id, passes) { joined.push(token) }
+        :absent(probe) => if @fits(probe, @tokens.facts_of(token), id, passes) {
+          stopped.push((token, entry))
+        }
+        :complete(_) => panic("a complete match waits for nothing")
       }
-      :complete(_) => panic("a complete match waits for nothing")
-    })
+
+      next = @buckets.waiter_after(token)
+    }
   }
 
   @ids.put(fact, id)
