@@ -198,7 +198,7 @@ fn Network.turn_for(self, goal: Goal, facts: [Id<Held<F>>]) -> Turn {
 }
 
 fn Network.bucket_for(self, probe: Probe<F, Test>, facts: [Id<Held<F>>]) -> Bucket<F.Value> {
-  key = probe.key.map(source => match source {
+  key = probe.key.map(((_, source)) => match source {
     :constant(value) => value
     :place(place) => @value_at(facts[place.pattern], place)
   })

@@ -3,7 +3,10 @@
 // A rule becomes a path of nodes: a join for each pattern, a node for each absence, and one that
 // completes the match. Nodes refer to values by where they're found and not by a variable's name,
 // so rules that begin alike share their first nodes, whatever they call their variables.
-import ./rules { Absence, Check, Fact, Pattern, Rule, arguments_of }
+part proofs/probes, proofs/routes
+
+import ./rules { Absence, Check, Fact, Pattern, Rule, Term, arguments_of }
+import ./search
 
 pub type NodeId = Size
 pub type IndexId = Size
@@ -20,7 +23,8 @@ pub data PlacedCheck<F: Fact, Test> { test: Test, arguments: List<Place<F>> }
 // which covers the pattern's constants and known variables, and tries the rest on what it finds.
 pub data Probe<F: Fact, Test> {
   index: IndexId,
-  key: List<Source<F>>,
+  kind: F.Kind,
+  key: List<(F.Field, Source<F>)>,
   required_fields: List<F.Field>,
   equal_fields: List<(F.Field, F.Field)>,
   checks: List<PlacedCheck<F, Test>>,
@@ -70,23 +74,45 @@ fn Plan.add_node(edit self, parent: NodeId?, take step: Step<F, Test>) -> NodeId
 
 // Patterns are joined in the order given. Each check and absence comes as soon as its variables
 // are known, so that it prunes early.
-fn Plan.steps_for<F: Fact, Test: Copy + Owned, Action>(
+fn Plan.steps_for<F: Fact, Test: Key + Copy + Owned, Action>(
   edit self,
   rule: Rule<F, Test, Action>,
 ) -> List<Step<F, Test>> {
-  var places = Map<Text, Place<F>>(), steps = List<Step<F, Test>>()
-  for position, pattern in rule.patterns { bind(edit places, pattern, position) }
-  for matched in 0..=rule.patterns.size {
-    for absence in rule.absences {
+  claim are_steps_for(result, rule)
+
+  places = first_places(rule.patterns)
+  var steps = List<Step<F, Test>>()
+  for matched in 0..rule.patterns.size + 1 {
+    invariant joins(steps) == min(matched, rule.patterns.size) and come_from(steps, rule)
+    invariant every absence in rule.absences {
+      if needs(absence, rule.patterns) < matched { cover(steps, rule, absence) }
+    }
+
+    for done, absence in rule.absences {
+      invariant joins(steps) == matched and come_from(steps, rule)
+      invariant every at, other in rule.absences {
+        if needs(other, rule.patterns) < matched + if at < done { 1 } else { 0 } {
+          cover(steps, rule, other)
+        }
+      }
+
       if patterns_needed(variables_of(absence), places) != matched { continue }
       var own_places = places.filter((_, place) => place.pattern < matched)
       bind(edit own_places, absence.pattern, matched)
-      steps.push(:absent(@probe(absence.pattern, matched, absence.checks, own_places)))
+      prove are_own_places(own_places, rule.patterns, absence, matched)
+      probe = @probe(absence.pattern, matched, absence.checks, own_places)
+      prove probe.is_absence_for(rule.patterns, absence, matched)
+      proof one_more_step(steps, :absent(probe), rule)
+      steps.push(:absent(probe))
     }
 
     if rule.patterns.get(matched) is some(pattern) {
       ready = rule.checks.filter(check => patterns_needed(check.arguments, places) == matched + 1)
-      steps.push(:join(@probe(pattern, matched, ready, places)))
+      prove are_ready(ready, rule, matched)
+      probe = @probe(pattern, matched, ready, places)
+      prove probe.is_join_for(rule, matched)
+      proof one_more_step(steps, :join(probe), rule)
+      steps.push(:join(probe))
     }
   }
 
@@ -94,20 +120,74 @@ fn Plan.steps_for<F: Fact, Test: Copy + Owned, Action>(
 }
 
 // A variable's place is where it first appears.
+fn first_places<F: Fact>(patterns: [Pattern<F>]) -> Map<Text, Place<F>> {
+  claim are_first_places(result, patterns)
+
+  var places = Map<Text, Place<F>>()
+  for position, pattern in patterns {
+    invariant every name: Text {
+      if places.get(name) is some(place) {
+        is_first_place(place, name, patterns)
+      } else {
+        every at in 0..position { not patterns[at].mentions(name) }
+      }
+    }
+
+    bind(edit places, pattern, position)
+  }
+
+  places
+}
+
+// Gives a place to each of the pattern's variables that has none.
 fn bind<F: Fact>(edit places: Map<Text, Place<F>>, pattern: Pattern<F>, position: Size) {
-  for (field, term) in pattern.fields {
+  claim every name: Text {
+    if not (old places).has(name) and search.first_field(pattern, name) is some(field) {
+      places.get(name) == Place<F> { pattern: position, field }
+    } else {
+      places.get(name) == (old places).get(name)
+    }
+  }
+
+  for done, (field, term) in pattern.fields {
+    invariant every name: Text {
+      if not (old places).has(name)
+          and any at in 0..done { pattern.fields[at].1 is :variable(other) and other == name } {
+        search.first_field(pattern, name) is some(first)
+          and places.get(name) == Place<F> { pattern: position, field: first }
+      } else {
+        places.get(name) == (old places).get(name)
+      }
+    }
+
     if term is :variable(name) and not places.has(name) {
+      prove search.first_field(pattern, name) == field by {
+        unfold search.first_field(pattern, name)
+      }
+
       places[name] = Place { pattern: position, field }
     }
   }
 }
 
 fn variables_of<F: Fact, Test>(absence: Absence<F, Test>) -> List<Text> {
+  claim every name: Text {
+    result.has(name) == mention(absence.pattern, absence.checks, name)
+  }
+
   absence.pattern.variables() + arguments_of(absence.checks)
 }
 
 // An absence's own variables have no place here, and need no pattern.
 fn patterns_needed<F: Fact>(variables: [Text], places: Map<Text, Place<F>>) -> Int {
+  claim result >= 0 and every name in variables {
+    if places.get(name) is some(place) { place.pattern < result }
+  }
+
+  claim result == 0 or any name in variables {
+    places.get(name) is some(place) and place.pattern == result - 1
+  }
+
   variables.filter_map(name => places.get(name).map(place => place.pattern + 1)).max() else 0
 }
 
@@ -118,9 +198,20 @@ fn Plan.probe<F: Fact, Test: Copy + Owned>(
   checks: [Check<Test>],
   places: Map<Text, Place<F>>,
 ) -> Probe<F, Test> {
+  claim result.is_made_from(pattern, position, checks, places)
+
   var key = List<(F.Field, Source<F>)>()
   var required_fields = List<F.Field>(), equal_fields = List<(F.Field, F.Field)>()
-  for (field, term) in pattern.fields {
+  for done, (field, term) in pattern.fields {
+    invariant are_sorted_into(
+      pattern.fields[..done],
+      position,
+      places,
+      key,
+      required_fields,
+      equal_fields,
+    )
+
     match term {
       :equals(value) => key.push((field, :constant(value)))
       :anything => required_fields.push(field)
@@ -139,7 +230,8 @@ fn Plan.probe<F: Fact, Test: Copy + Owned>(
 
   Probe {
     index: @index_for(pattern.kind, key.map(part => part.0)),
-    key: key.map(part => part.1),
+    kind: pattern.kind,
+    key,
     required_fields,
     equal_fields,
     checks: checks.map(check => PlacedCheck {

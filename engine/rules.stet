@@ -144,7 +144,7 @@ pub spec fn are_valid<F: Fact, Test, Action>(rules: [Rule<F, Test, Action>]) -> 
   }
 }
 
-spec fn Rule.is_valid(self) -> Bool {
+pub spec fn Rule.is_valid(self) -> Bool {
   (every check in @checks {
     every name in check.arguments { @binds(name) }
   })
@@ -166,7 +166,7 @@ spec fn Absence.has_use_for(self, name: Text) -> Bool {
   @pattern.mention_count(name) > 1 or any check in @checks { check.arguments.has(name) }
 }
 
-spec fn Pattern.mentions(self, name: Text) -> Bool {
+pub spec fn Pattern.mentions(self, name: Text) -> Bool {
   any part in @fields { part.1 is :variable(other) and other == name }
 }
 
