@@ -3,7 +3,7 @@
 // A rule becomes a path of nodes: a join for each pattern, a node for each absence, and one that
 // completes the match. Nodes refer to values by where they're found and not by a variable's name,
 // so rules that begin alike share their first nodes, whatever they call their variables.
-part proofs/probes, proofs/routes
+part proofs/probes, proofs/routes, proofs/paths
 
 import ./rules { Absence, Check, Fact, Pattern, Rule, Term, arguments_of }
 import ./search
@@ -34,7 +34,13 @@ pub data Goal { rule: Size, priority: Int }
 
 pub type Step<F: Fact, Test> = join(Probe<F, Test>) | absent(Probe<F, Test>) | complete(Goal)
 
-pub data Node<F: Fact, Test> { step: Step<F, Test>, next: List<NodeId> = [] }
+pub data Node<F: Fact, Test> {
+  step: Step<F, Test>,
+  next: List<NodeId> = [],
+  above: ProofOnly<Above<F, Test>>,
+}
+
+pub spec data Above<F: Fact, Test> { parent: NodeId?, route: List<Step<F, Test>> }
 
 pub type Plan<F: Fact, Test> {
   pub readonly nodes: List<Node<F, Test>> = [],
@@ -43,32 +49,101 @@ pub type Plan<F: Fact, Test> {
   pub readonly indexes: Map<F.Kind, Map<List<F.Field>, IndexId>> = Map(),
   index_count: Size = 0,
 }
+  // The nodes form a forest.
+  claim every id in 0..@nodes.size {
+    (if @parent(id) is some(above) { above < id }) and @route(id) == @route_below(@parent(id))
+  }
+  claim @are_children(@roots, none)
+  claim every id, node in @nodes { @are_children(node.next, id) }
+
+  // No two indexes have the same id.
+  claim every kind: F.Kind {
+    every fields: List<F.Field> {
+      if @index(kind, fields) is some(id) {
+        id < @index_count and every other_kind: F.Kind {
+          every other_fields: List<F.Field> {
+            if @index(other_kind, other_fields) == id {
+              other_kind == kind and other_fields == fields
+            }
+          }
+        }
+      }
+    }
+  }
 
 // The rules have to be valid. A check with no arguments is settled here, by `passes`.
 pub fn compile<F: Fact, Test: Key + Copy + Owned, Action>(
   rules: [Rule<F, Test, Action>],
   passes: pure fn(Test, [F.Value]) -> Bool,
 ) -> Plan<F, Test> {
+  claim result.is_usable() and result.is_for(rules, passes)
+
   var plan = Plan<F, Test> {}, known = Map<(NodeId?, Step<F, Test>), NodeId>()
   for position, rule in rules {
-    if rule.checks.any(check => check.arguments.is_empty() and not passes(check.test, [])) {
-      continue
-    }
+    invariant plan.is_usable()
+      and plan.is_for(rules[..position], passes)
+      and plan.is_mapped_by(known)
 
-    var steps = plan.steps_for(rule), parent: NodeId? = none
-    steps.push(:complete(Goal { rule: position, priority: rule.priority }))
-    for step in steps {
-      parent = known.get_or_insert_by((parent, step), () => plan.add_node(parent, step))
-    }
+    if is_ruled_out(rule, passes) { continue }
+    plan.add_rule(rule, position, edit known)
   }
 
   plan
 }
 
+fn is_ruled_out<F: Fact, Test, Action>(
+  rule: Rule<F, Test, Action>,
+  passes: pure fn(Test, [F.Value]) -> Bool,
+) -> Bool {
+  claim result == not is_enabled(rule, passes)
+
+  rule.checks.any(check => check.arguments.is_empty() and not passes(check.test, []))
+}
+
+// Adds the nodes that no earlier rule has, and then the one that completes a match.
+fn Plan.add_rule<F: Fact, Test: Key + Copy + Owned, Action>(
+  edit self,
+  rule: Rule<F, Test, Action>,
+  position: Size,
+  edit known: Map<(NodeId?, Step<F, Test>), NodeId>,
+) {
+  claim @grew_from(old self) and @nodes.size > (old @nodes).size
+  claim every id in (old @nodes).size..@nodes.size {
+    @can_look_up(@nodes[id].step) and (@goal(id) is not none) == (id == @nodes.size - 1)
+  }
+
+  claim @goal(@nodes.size - 1) == Goal { rule: position, priority: rule.priority }
+  claim if (old self).is_mapped_by(old known) {
+    @is_mapped_by(known) and are_steps_for(@route(@nodes.size - 1), rule)
+  }
+
+  steps = @steps_for(rule)
+  var parent: NodeId? = none
+  for done, step in steps {
+    invariant @grew_from(old self) and every other in steps { @can_look_up(other) }
+    invariant every id in (old @nodes).size..@nodes.size {
+      @can_look_up(@nodes[id].step) and @goal(id) is none
+    }
+
+    invariant if (old self).is_mapped_by(old known) {
+      @is_mapped_by(known) and @route_below(parent) == steps[..done]
+    }
+
+    parent = known.get_or_insert_by((parent, step), () => @add_node(parent, step))
+  }
+
+  _ = @add_node(parent, :complete(Goal { rule: position, priority: rule.priority }))
+}
+
 fn Plan.add_node(edit self, parent: NodeId?, take step: Step<F, Test>) -> NodeId {
+  claim result == (old @nodes).size and @nodes.size == result + 1 and @grew_from(old self)
+  claim @step(result) == old step and @parent(result) == parent
+  claim @route(result) == (old self).route_below(parent)
+
   id = @nodes.size
-  @nodes.push(Node { step })
-  if parent is some(above) { @nodes[above].next.push(id) } else { @roots.push(id) }
+  spec above = Above { parent, route: @route_below(parent) }
+  if parent is some(earlier) { @nodes[earlier].next.push(id) } else { @roots.push(id) }
+  @nodes.push(Node { step, above: proof_only(above) })
   id
 }
 
@@ -79,16 +154,22 @@ fn Plan.steps_for<F: Fact, Test: Key + Copy + Owned, Action>(
   rule: Rule<F, Test, Action>,
 ) -> List<Step<F, Test>> {
   claim are_steps_for(result, rule)
+  claim @has_indexes_of(old self)
+    and every step in result { step is not :complete(_) and @can_look_up(step) }
 
   places = first_places(rule.patterns)
   var steps = List<Step<F, Test>>()
   for matched in 0..rule.patterns.size + 1 {
+    invariant @has_indexes_of(old self)
+      and every step in steps { step is not :complete(_) and @can_look_up(step) }
     invariant joins(steps) == min(matched, rule.patterns.size) and come_from(steps, rule)
     invariant every absence in rule.absences {
       if needs(absence, rule.patterns) < matched { cover(steps, rule, absence) }
     }
 
     for done, absence in rule.absences {
+      invariant @has_indexes_of(old self)
+        and every step in steps { step is not :complete(_) and @can_look_up(step) }
       invariant joins(steps) == matched and come_from(steps, rule)
       invariant every at, other in rule.absences {
         if needs(other, rule.patterns) < matched + if at < done { 1 } else { 0 } {
@@ -199,6 +280,7 @@ fn Plan.probe<F: Fact, Test: Copy + Owned>(
   places: Map<Text, Place<F>>,
 ) -> Probe<F, Test> {
   claim result.is_made_from(pattern, position, checks, places)
+  claim @has_indexes_of(old self) and @index(result.kind, result.fields()) == result.index
 
   var key = List<(F.Field, Source<F>)>()
   var required_fields = List<F.Field>(), equal_fields = List<(F.Field, F.Field)>()
@@ -242,6 +324,8 @@ fn Plan.probe<F: Fact, Test: Copy + Owned>(
 }
 
 fn Plan.index_for(edit self, kind: F.Kind, fields: List<F.Field>) -> IndexId {
+  claim @has_indexes_of(old self) and @index(kind, fields) == result
+
   id = @indexes.get_or_insert(kind, Map()).get_or_insert(fields, @index_count)
   if id == @index_count { @index_count += 1 }
   id
