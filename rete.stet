@@ -45,6 +45,9 @@ pub fn Engine.new(
   passes: pure fn(Test, [F.Value]) -> Bool,
 ) -> Engine<F, Test, Action> fails InvalidRule {
   claim succeeds == rules.are_valid(old rule_list)
+  claim if succeeds {
+    result.firing_count() == 0 and every fact: F { not result.held().has(fact) }
+  }
 
   rules.validate(rule_list)
   Engine { network: Network.new(plan.compile(rule_list, passes), passes), rules: rule_list }
@@ -57,6 +60,10 @@ pub fn Engine.add(
   take fact: F,
   passes: pure fn(Test, [F.Value]) -> Bool,
 ) -> ignorable Bool {
+  claim result == not (old self).held().has(old fact)
+  claim @network.held.has_added(old @network.held, old fact, :given)
+  claim identical(@history, old @history)
+
   @network.add(fact, :given, passes)
 }
 
@@ -66,6 +73,11 @@ pub fn Engine.retract(
   fact: F,
   passes: pure fn(Test, [F.Value]) -> Bool,
 ) -> ignorable Bool {
+  claim result == (old self).held().has(fact)
+
+  // Conclusions stand, and so do their explanations.
+  claim @network.held.has_retracted(old @network.held, fact) and identical(@history, old @history)
+
   @network.retract(fact, passes)
 }
 
@@ -118,10 +130,18 @@ fn Engine.fire_next<F: Fact, Test: Key + Copy + Owned, Action: Owned, E>(
   }
 }
 
-pub fn Engine.has(self, fact: F) -> Bool { @network.find(fact) is not none }
+pub fn Engine.has(self, fact: F) -> Bool {
+  claim result == @held().has(fact)
+
+  @network.held.id_of(fact) is not none
+}
 
 // Returns the facts that are held, oldest first.
-pub fn Engine.facts(self) -> List<F> { @network.facts() }
+pub fn Engine.facts(self) -> List<F> {
+  claim every fact: F { result.has(fact) == @held().has(fact) }
+
+  @network.held.oldest_first()
+}
 
 // Returns the matches that hold and haven't fired, with the next to fire first. That's the one with
 // the highest priority. A tie goes to the rule that was listed first, and then to the match whose
@@ -147,7 +167,11 @@ pub fn Engine.firing(self, number: Size) -> Firing<F, Test> {
 
 // Says what added a fact, or returns none if it isn't held. Adding it again while it's held doesn't
 // change that.
-pub fn Engine.origin(self, fact: F) -> Origin? { @network.find(fact)?.origin }
+pub fn Engine.origin(self, fact: F) -> Origin? {
+  claim result == @network.held.find(fact)?.origin and (result is not none) == @held().has(fact)
+
+  @network.held.at(try @network.held.id_of(fact)).origin
+}
 
 // Returns a firing and all those that led to it, earliest first, whatever has been retracted since.
 pub fn Engine.trace(self, number: Size) -> List<Firing<F, Test>> {
@@ -164,3 +188,5 @@ pub fn Engine.explain(self, fact: F) -> List<Firing<F, Test>>? {
     :concluded(number) => @trace(number)
   }
 }
+
+spec fn Engine.held(self) -> SpecSet<F> { @network.held.set }

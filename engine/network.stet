@@ -9,22 +9,18 @@
 // A match keeps its token for as long as it holds, and is only put on the agenda when that token is
 // made. That's why it can't fire twice, and why it's new if it lapses and returns.
 import ./agenda { Agenda, Turn }
-import ./arena { Arena, Id }
+import ./arena { Id }
 import ./buckets { Bucket, Buckets, Entry }
 import ./chains { Chains }
+import ./facts { Facts, Held }
 import ./history { Origin }
 import ./plan { Goal, Node, Place, Plan, Probe }
 import ./rules { Fact }
 import ./tokens { Token, Tokens }
 
-// `arrival` counts the facts that were added before this one.
-pub data Held<F: Fact> { fact: F, origin: Origin, arrival: Int }
-
 pub type Network<F: Fact, Test: Key + Copy + Owned> {
   plan: Plan<F, Test>,
-  ids: Map<F, Id<Held<F>>> = Map(),
-  held: Arena<Held<F>> = Arena.new(),
-  arrivals: Int = 0,
+  pub readonly held: Facts<F> = Facts.new(),
   buckets: Buckets<F.Value, Held<F>, Token> = Buckets.new(),
   tokens: Tokens<Held<F>> = Tokens.new(),
   blocked: Chains<Entry, Token> = Chains.new(),
@@ -35,19 +31,12 @@ pub fn Network.new(
   take plan: Plan<F, Test>,
   passes: pure fn(Test, [F.Value]) -> Bool,
 ) -> Network<F, Test> {
+  claim every fact: F { not result.held.set.has(fact) }
+
   var network = Network<F, Test> { plan }
   network.tokens.spawn(network.plan.roots, none, none)
   network.propagate(passes)
   network
-}
-
-pub fn Network.find(self, fact: F) -> read Held<F>? { @held.at(try @ids.get(fact)) }
-
-// Returns the facts, oldest first.
-pub fn Network.facts(self) -> List<F> {
-  var ids = @ids.values()
-  ids.sort_by_int(id => @held.at(id).arrival)
-  ids.map(id => @held.at(id).fact)
 }
 
 // Returns the rule's position and the facts of a token that's on the agenda.
@@ -66,14 +55,14 @@ pub fn Network.add(
   origin: Origin,
   passes: pure fn(Test, [F.Value]) -> Bool,
 ) -> Bool {
-  if @ids.has(fact) { return false }
-  id = @held.add(Held { fact, origin, arrival: @arrivals })
-  @arrivals += 1
+  claim result == not (old @held).set.has(old fact) and @held.has_added(old @held, old fact, origin)
+
+  id = @held.add(fact, origin) else return false
 
   // The fact is shown to the tokens that are already waiting, and only then are new ones sent to
   // find it in its buckets. So a fact that fits two patterns of a rule makes each match once.
   var joined = List<Id<Token>>(), stopped = List<(Id<Token>, Id<Entry>)>()
-  for bucket in @buckets_for(fact) {
+  for bucket in @buckets_for(@held.at(id).fact) {
     bucket_id = @buckets.open(bucket)
     entry = @buckets.add_entry(bucket_id, id)
     var next = @buckets.first_waiter(bucket_id)
@@ -89,8 +78,6 @@ pub fn Network.add(
       next = @buckets.waiter_after(token)
     }
   }
-
-  @ids.put(fact, id)
 
   // Blocking a token discards its descendants, which may be in either list. They have to be told
   // apart before any token is made, since that reuses their ids.
@@ -109,7 +96,9 @@ pub fn Network.add(
 
 // Returns false if the fact isn't held.
 pub fn Network.retract(edit self, fact: F, passes: pure fn(Test, [F.Value]) -> Bool) -> Bool {
-  id = @ids.swap_remove(fact) else return false
+  claim result == (old @held).set.has(fact) and @held.has_retracted(old @held, fact)
+
+  id = @held.id_of(fact) else return false
   while @tokens.any_holder_of(id) is some(token) {
     @discard_below(token)
     @discard_leaf(token)
@@ -127,7 +116,7 @@ pub fn Network.retract(edit self, fact: F, passes: pure fn(Test, [F.Value]) -> B
   }
 
   // The tokens that were let through go on only now, when they can no longer find the fact.
-  _ = @held.remove(id)
+  @held.remove(id)
   @propagate(passes)
   true
 }

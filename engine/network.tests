@@ -47,5 +47,7 @@ test "facts that have come and gone leave nothing behind" {
   items = [a(1), b(1, 2), c(2), b(1, 3), a(4), c(5)]
   for item in items { _ = network.add(item, :given, passes) }
   for item in items { _ = network.retract(item, passes) }
-  expect network.tokens.size() == 1 and network.buckets.size() == 1 and network.held.size() == 0
+  expect network.tokens.size() == 1
+    and network.buckets.size() == 1
+    and network.held.oldest_first().is_empty()
 }

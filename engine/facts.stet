@@ -1,0 +1,149 @@
+// The set of facts that are held, each with an id, an origin and an age.
+import ./arena { Arena, Id }
+import ./history { Origin }
+import ./rules { Fact }
+
+// `arrival` counts the facts that were added before this one.
+pub data Held<F: Fact> { fact: F, origin: Origin, arrival: Int }
+
+pub type Facts<F: Fact> {
+  ids: Map<F, Id<Held<F>>> = Map(),
+  held: Arena<Held<F>> = Arena.new(),
+  arrivals: Int = 0,
+  pub readonly set: ProofOnly<SpecSet<F>> = proof_only(SpecSet<F>()),
+}
+  claim every fact: F {
+    if @id(fact) is some(id) {
+      @set.has(fact) and @get(id)?.fact == fact
+    } else {
+      not @set.has(fact)
+    }
+  }
+  claim every id: Id<Held<F>> {
+    if @get(id) is some(held) { @id(held.fact) == id and held.arrival < @arrivals }
+  }
+  // No two are the same age.
+  claim every id: Id<Held<F>> {
+    every other: Id<Held<F>> {
+      if @get(id) is some(held) and @get(other)?.arrival == held.arrival { id == other }
+    }
+  }
+
+pub fn Facts.new() -> Facts<F> {
+  claim every fact: F { result.id(fact) is none }
+
+  Facts {}
+}
+
+pub fn Facts.id_of(self, fact: F) -> Id<Held<F>>? {
+  claim result == @id(fact)
+
+  @ids.get(fact)
+}
+
+pub fn Facts.at(self, id: Id<Held<F>>) -> read Held<F> {
+  claim @get(id) == result
+
+  @held.at(id)
+}
+
+// Returns none if the fact is already held.
+pub fn Facts.add(edit self, take fact: F, origin: Origin) -> Id<Held<F>>? {
+  claim (result is none) == (old @set).has(old fact)
+  claim if result is some(id) {
+    @has_just_one_more(old self, id)
+      and identical(@set, (old @set).with_key(old fact))
+      and @get(id) is some(held)
+      and held.fact == old fact
+      and held.origin == origin
+      and every other: Id<Held<F>> {
+        if (old self).get(other) is some(older) { older.arrival < held.arrival }
+      }
+  } else {
+    identical(self, old self)
+  }
+
+  if @ids.has(fact) { return none }
+  id = @held.add(Held { fact, origin, arrival: @arrivals })
+  @arrivals += 1
+  @set = proof_only(@set.with_key(fact))
+  @ids.put(fact, id)
+  id
+}
+
+pub fn Facts.remove(edit self, id: Id<Held<F>>) {
+  claim (old self).has_just_one_more(self, id)
+  claim (old self).get(id) is some(held) and identical(@set, (old @set).without(held.fact))
+
+  held = @held.remove(id)
+  @ids.swap_remove(held.fact)
+  @set = proof_only(@set.without(held.fact))
+}
+
+pub fn Facts.oldest_first(self) -> List<F> {
+  claim every fact: F { result.has(fact) == @set.has(fact) }
+  claim every at, fact in result {
+    every earlier in 0..at {
+      @find(result[earlier]) is some(older)
+        and @find(fact) is some(held)
+        and older.arrival < held.arrival
+    }
+  }
+
+  var ages = @ids.values().map(id => (@held.at(id).arrival, id))
+  prove every at, age in ages {
+    @get(age.1)?.arrival == age.0 and every earlier in 0..at { ages[earlier] != age }
+  }
+
+  prove every fact: F {
+    if @id(fact) is some(id) {
+      any age in ages { age.1 == id }
+    }
+  }
+
+  ages.sort_by_int(age => age.0)
+  prove every at, age in ages {
+    @get(age.1)?.arrival == age.0 and every earlier in 0..at { ages[earlier] != age }
+  }
+
+  prove every fact: F {
+    if @id(fact) is some(id) {
+      any age in ages { age.1 == id }
+    }
+  }
+
+  ages.map(age => @held.at(age.1).fact)
+}
+
+pub spec fn Facts.id(self, fact: F) -> Id<Held<F>>? { @ids.get(fact) }
+
+pub spec fn Facts.get(self, id: Id<Held<F>>) -> Held<F>? { @held.get(id) }
+
+pub spec fn Facts.find(self, fact: F) -> Held<F>? { @get(try @id(fact)) }
+
+// Whether this has the facts of `fewer`, with their ids, and one more that has this id.
+pub spec fn Facts.has_just_one_more(self, fewer: Facts<F>, id: Id<Held<F>>) -> Bool {
+  fewer.get(id) is none
+    and @get(id) is not none
+    and every other: Id<Held<F>> { other == id or @get(other) == fewer.get(other) }
+}
+
+// A fact that was already held is left as it was, and a new one is the newest.
+pub spec fn Facts.has_added(self, before: Facts<F>, fact: F, origin: Origin) -> Bool {
+  if before.set.has(fact) { return identical(self, before) }
+  identical(@set, before.set.with_key(fact))
+    and @find(fact) is some(held)
+    and held.origin == origin
+    and every other: F {
+      other == fact
+        or (@find(other) == before.find(other)
+          and if @find(other) is some(older) { older.arrival < held.arrival })
+    }
+}
+
+// No other fact is touched, whatever was concluded from this one.
+pub spec fn Facts.has_retracted(self, before: Facts<F>, fact: F) -> Bool {
+  if not before.set.has(fact) { return identical(self, before) }
+  identical(@set, before.set.without(fact))
+    and every other: F { other == fact or @find(other) == before.find(other) }
+}
