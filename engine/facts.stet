@@ -121,6 +121,22 @@ pub spec fn Facts.get(self, id: Id<Held<F>>) -> Held<F>? { @held.get(id) }
 
 pub spec fn Facts.find(self, fact: F) -> Held<F>? { @get(try @id(fact)) }
 
+pub spec fn Facts.has_all(self, ids: [Id<Held<F>>]) -> Bool {
+  every id in ids { @get(id) is not none }
+}
+
+pub spec fn Facts.facts_at(self, ids: [Id<Held<F>>]) -> [F] {
+  opaque
+
+  claim if @has_all(ids) {
+    result.size == ids.size and every at, id in ids { @get(id)?.fact == result[at] }
+  }
+
+  last = ids.last() else return []
+  held = @get(last) else return []
+  @facts_at(ids[..ids.size - 1]) + [held.fact]
+}
+
 // Whether this has the facts of `fewer`, with their ids, and one more that has this id.
 pub spec fn Facts.has_just_one_more(self, fewer: Facts<F>, id: Id<Held<F>>) -> Bool {
   fewer.get(id) is none

@@ -8,13 +8,15 @@
 //
 // A match keeps its token for as long as it holds, and is only put on the agenda when that token is
 // made. That's why it can't fire twice, and why it's new if it lapses and returns.
+part proofs/lookups
+
 import ./agenda { Agenda, Turn }
 import ./arena { Id }
 import ./buckets { Bucket, Buckets, Entry }
 import ./chains { Chains }
 import ./facts { Facts, Held }
 import ./history { Origin }
-import ./plan { Goal, Node, Place, Plan, Probe }
+import ./plan { Goal, Node, Place, PlacedCheck, Plan, Probe }
 import ./rules { Fact }
 import ./tokens { Token, Tokens }
 
@@ -183,16 +185,27 @@ fn Network.node_of(self, token: Id<Token>) -> read Node<F, Test> {
 }
 
 fn Network.turn_for(self, goal: Goal, facts: [Id<Held<F>>]) -> Turn {
+  claim @is_turn_for(result, goal, facts)
+
   Turn.new(goal.priority, goal.rule, facts.map(id => @held.at(id).arrival))
 }
 
 fn Network.bucket_for(self, probe: Probe<F, Test>, facts: [Id<Held<F>>]) -> Bucket<F.Value> {
+  claim if @held.has_all(facts) and @plan.index(probe.kind, probe.fields()) == probe.index {
+    is_bucket_for(@plan, result, probe, @held.facts_at(facts))
+  }
+
   key = probe.key.map(((_, source)) => match source {
     :constant(value) => value
     :place(place) => @value_at(facts[place.pattern], place)
   })
 
-  Bucket { index: probe.index, key }
+  bucket = Bucket { index: probe.index, key }
+  proof if @held.has_all(facts) and @plan.index(probe.kind, probe.fields()) == probe.index {
+    key_finds_its_bucket(@plan, bucket, probe, @held.facts_at(facts))
+  }
+
+  bucket
 }
 
 // Searches the rest of a bucket, beginning with `start`.
@@ -203,8 +216,38 @@ fn Network.first_fit(
   start: Id<Entry>?,
   passes: pure fn(Test, [F.Value]) -> Bool,
 ) -> Id<Entry>? {
+  spec can_tell = @held.has_all(facts) and @only_has_finds(start, probe, facts)
+
+  claim if can_tell and result is some(found) {
+    @buckets.is_from(start, found)
+      and @buckets.fact(found) is some(id)
+      and @accepts(probe, facts, id, passes)
+  }
+
+  // It skips none that fits.
+  claim if can_tell {
+    every other: Id<Entry> {
+      if @buckets.is_from(start, other)
+          and @buckets.fact(other) is some(id)
+          and @accepts(probe, facts, id, passes) {
+        @buckets.is_from(result, other)
+      }
+    }
+  }
+
   var entry = try start
   while not @fits(probe, facts, @buckets.fact_of(entry), passes) {
+    invariant entry == start or @buckets.is_from(start, entry)
+    invariant if can_tell {
+      every other: Id<Entry> {
+        if @buckets.is_from(start, other)
+            and @buckets.fact(other) is some(id)
+            and @accepts(probe, facts, id, passes) {
+          @buckets.is_from(entry, other)
+        }
+      }
+    }
+
     entry = try @buckets.entry_after(entry)
   }
 
@@ -219,27 +262,74 @@ fn Network.fits(
   candidate: Id<Held<F>>,
   passes: pure fn(Test, [F.Value]) -> Bool,
 ) -> Bool {
+  claim if @held.has_all(facts)
+      and @held.get(candidate) is some(held)
+      and probe.finds(@held.facts_at(facts), held.fact) {
+    result == @accepts(probe, facts, candidate, passes)
+  }
+
   fact = @held.at(candidate).fact
   probe.required_fields.all(field => fact.field(field) is not none)
     and probe.equal_fields.all(((left, right)) => fact.field(left) == fact.field(right))
-    and probe.checks.all(check => {
-      values = check.arguments.map(place => {
-        @value_at(if place.pattern < facts.size { facts[place.pattern] } else { candidate }, place)
-      })
+    and probe.checks.all(check => @passes_check(check, facts, candidate, passes))
+}
 
-      passes(check.test, values)
-    })
+fn Network.passes_check(
+  self,
+  check: PlacedCheck<F, Test>,
+  facts: [Id<Held<F>>],
+  candidate: Id<Held<F>>,
+  passes: pure fn(Test, [F.Value]) -> Bool,
+) -> Bool {
+  claim if @held.has_all(facts) and @held.get(candidate) is some(held) {
+    result == check.holds(@held.facts_at(facts), held.fact, passes)
+  }
+
+  values = check.arguments.map(place => {
+    @value_at(if place.pattern < facts.size { facts[place.pattern] } else { candidate }, place)
+  })
+
+  prove if @held.has_all(facts) and @held.get(candidate) is some(held) {
+    check.arguments
+        .map(place => place.value(@held.facts_at(facts), held.fact))
+        .filter_map(value => value)
+      == values
+  }
+
+  passes(check.test, values)
 }
 
 fn Network.value_at(self, fact: Id<Held<F>>, place: Place<F>) -> F.Value {
+  claim @held.get(fact) is some(held) and held.fact.field(place.field) == result
+
   @held.at(fact).fact.field(place.field) else panic("a fact has the fields that its pattern names")
 }
 
 // A fact that lacks one of an index's fields isn't in that index.
 fn Network.buckets_for(self, fact: F) -> List<Bucket<F.Value>> {
+  claim every bucket: Bucket<F.Value> { result.has(bucket) == belongs(@plan, fact, bucket) }
+  claim are_distinct(result)
+
   indexes = @plan.indexes.get(fact.kind()) else return []
-  indexes.filter_map((fields, index) => {
+  var buckets = List<Bucket<F.Value>>()
+  for fields, index in indexes {
+    invariant are_distinct(buckets)
+    invariant every bucket: Bucket<F.Value> {
+      buckets.has(bucket) == any done: List<F.Field> {
+        indexes.get(done) == bucket.index
+          and not _rest.has(done)
+          and are_values_of(bucket.key, done, fact)
+      }
+    }
+
     key = fields.filter_map(field => fact.field(field))
-    if key.size == fields.size { Bucket { index, key } } else { none }
-  })
+    prove every values: List<F.Value> {
+      are_values_of(values, fields, fact) == (values == key and key.size == fields.size)
+    }
+
+    prove @plan.index(fact.kind(), fields) == index
+    if key.size == fields.size { buckets.push(Bucket { index, key }) }
+  }
+
+  buckets
 }

@@ -81,7 +81,8 @@ pub spec fn first_field<F: Fact>(pattern: Pattern<F>, name: Text) -> F.Field? {
   pattern.fields[at].0
 }
 
-// A test only passes if each of its arguments has a value, and `passes` returns true for them.
+// A test passes if each of its arguments has a value, unless `passes` returns false for them. If it
+// would panic, so does any call of the engine that has to ask.
 pub spec fn says_yes<Test, Value>(
   passes: pure fn(Test, [Value]) -> Bool,
   test: Test,
@@ -89,14 +90,7 @@ pub spec fn says_yes<Test, Value>(
 ) -> Bool {
   opaque
   values = arguments.filter_map(argument => argument)
-  values.size == arguments.size and values.size <= 1 << 48 and answer(passes, test, values) == true
-}
-
-// To a proof, this is none if `passes` panics.
-fn answer<Test, Value>(
-  passes: pure fn(Test, [Value]) -> Bool,
-  test: Test,
-  values: [Value],
-) -> Bool? {
-  passes(test, values)
+  values.size == arguments.size
+    and values.size <= 1 << 48
+    and if passes(test, values) returns answer { answer }
 }

@@ -8,14 +8,23 @@ pub spec fn Probe.accepts(
   fact: F,
   passes: pure fn(Test, [F.Value]) -> Bool,
 ) -> Bool {
+  @finds(before, fact) and @admits(before, fact, passes)
+}
+
+// Whether a fact meets all that the key doesn't cover.
+pub spec fn Probe.admits(
+  self,
+  before: [F],
+  fact: F,
+  passes: pure fn(Test, [F.Value]) -> Bool,
+) -> Bool {
   opaque
-  @finds(before, fact)
-    and @allows(fact)
-    and every check in @checks { check.holds(before, fact, passes) }
+  @allows(fact) and every check in @checks { check.holds(before, fact, passes) }
 }
 
 // Whether a fact has the kind and the key that the probe looks up.
 pub spec fn Probe.finds(self, before: [F], fact: F) -> Bool {
+  opaque
   fact.kind() == @kind and has_key(fact, @key, before)
 }
 
@@ -156,7 +165,7 @@ proof fn probe_does_as_told<F: Fact, Test>(
 
   unfold probe.is_made_from(pattern, before.size, checks, places)
   unfold search.fits(pattern, fact, patterns, facts)
-  unfold probe.accepts(before, fact, passes)
+  unfold probe.admits(before, fact, passes)
   prove if probe.finds(before, fact) and probe.allows(fact) {
     search.fits(pattern, fact, patterns, facts)
   }
