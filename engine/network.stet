@@ -8,7 +8,7 @@
 //
 // A match keeps its token for as long as it holds, and is only put on the agenda when that token is
 // made. That's why it can't fire twice, and why it's new if it lapses and returns.
-part proofs/lookups
+part proofs/lookups, proofs/states, proofs/steps
 
 import ./agenda { Agenda, Turn }
 import ./arena { Id }
@@ -16,27 +16,38 @@ import ./buckets { Bucket, Buckets, Entry }
 import ./chains { Chains }
 import ./facts { Facts, Held }
 import ./history { Origin }
-import ./plan { Goal, Node, Place, PlacedCheck, Plan, Probe }
+import ./plan { Goal, Node, NodeId, Place, PlacedCheck, Plan, Probe, Step }
 import ./rules { Fact }
-import ./tokens { Token, Tokens }
+import ./tokens { Token, Tokens, leaf_has_nothing_below }
 
 pub type Network<F: Fact, Test: Key + Copy + Owned> {
-  plan: Plan<F, Test>,
+  pub readonly plan: Plan<F, Test>,
   pub readonly held: Facts<F> = Facts.new(),
   buckets: Buckets<F.Value, Held<F>, Token> = Buckets.new(),
   tokens: Tokens<Held<F>> = Tokens.new(),
   blocked: Chains<Entry, Token> = Chains.new(),
   pub readonly agenda: Agenda<Id<Token>> = Agenda.new(),
+  // The fact that's being added or retracted.
+  changing: ProofOnly<Id<Held<F>>?> = proof_only(none),
 }
 
 pub fn Network.new(
   take plan: Plan<F, Test>,
   passes: pure fn(Test, [F.Value]) -> Bool,
 ) -> Network<F, Test> {
-  claim every fact: F { not result.held.set.has(fact) }
+  claim identical(result.plan, old plan) and every fact: F { not result.held.set.has(fact) }
+  claim if (old plan).is_usable() {
+    result.is_in_step(passes) and every token: Id<Token> { not result.has_fired(token) }
+  }
 
   var network = Network<F, Test> { plan }
+  spec empty = network
   network.tokens.spawn(network.plan.roots, none, none)
+  proof if network.plan.is_usable() {
+    prove empty.is_sound(passes)
+    spawning_is_sound(empty, network, network.plan.roots, none, none, passes)
+  }
+
   network.propagate(passes)
   network
 }
@@ -111,7 +122,7 @@ pub fn Network.retract(edit self, fact: F, passes: pure fn(Test, [F.Value]) -> B
     while @blocked.pop_first(entry) is some(token) {
       :absent(probe) = @node_of(token).step else panic("only an absence blocks a token")
       blocker = @first_fit(probe, @tokens.facts_of(token), @buckets.entry_after(entry), passes)
-      @block_or_pass(token, @buckets.bucket_of(entry), blocker)
+      @block_or_pass(token, @buckets.bucket_of(entry), blocker, passes)
     }
 
     @buckets.remove_entry(entry)
@@ -125,27 +136,99 @@ pub fn Network.retract(edit self, fact: F, passes: pure fn(Test, [F.Value]) -> B
 
 // Shows each fresh token to its node, until there are none left.
 fn Network.propagate(edit self, passes: pure fn(Test, [F.Value]) -> Bool) {
-  while @tokens.pop_fresh() is some(token) {
-    facts = @tokens.facts_of(token)
-    node = @plan.nodes[@tokens.node_of(token)]
-    match node.step {
-      :join(probe) => {
-        bucket = @buckets.open(@bucket_for(probe, facts))
-        @buckets.wait(bucket, token)
-        var rest = @buckets.first_entry(bucket)
-        while @first_fit(probe, facts, rest, passes) is some(entry) {
-          @tokens.spawn(node.next, token, @buckets.fact_of(entry))
-          rest = @buckets.entry_after(entry)
-        }
+  spec was_ready =
+    old @changing is none and (old self).is_sound(passes) and (old self).serves_all(passes)
+
+  claim @has_facts_of(old self)
+  claim if was_ready { @is_in_step(passes) and @grew_from(old self) }
+
+  loop {
+    invariant @has_facts_of(old self)
+    invariant if was_ready {
+      @is_sound(passes) and @serves_all(passes) and @grew_from(old self)
+    }
+
+    spec before = self
+    token = @tokens.pop_fresh() else {
+      proof if was_ready { popping_is_sound(before, self, none, passes) }
+      return
+    }
+
+    proof if was_ready { popping_is_sound(before, self, token, passes) }
+    match @node_of(token).step {
+      :join(_) => @join(token, passes)
+      :absent(_) => @try_absence(token, passes)
+      :complete(goal) => {
+        spec popped = self
+        @agenda.add(@turn_for(goal, @tokens.facts_of(token)), token)
+        proof if was_ready { completing_is_sound(popped, self, token, passes) }
       }
-      :absent(probe) => {
-        bucket = @buckets.open(@bucket_for(probe, facts))
-        blocker = @first_fit(probe, facts, @buckets.first_entry(bucket), passes)
-        @block_or_pass(token, bucket, blocker)
-      }
-      :complete(goal) => @agenda.add(@turn_for(goal, facts), token)
     }
   }
+}
+
+fn Network.join(edit self, token: Id<Token>, passes: pure fn(Test, [F.Value]) -> Bool) {
+  spec was_ready = (old self).is_ready_for(token, passes) and (old self).is_join(token)
+
+  claim @only_spawned(old self)
+  claim if was_ready { @is_sound(passes) and @serves_all(passes) }
+
+  facts = @tokens.facts_of(token)
+  bucket = @open_bucket(token, facts)
+  proof if was_ready { opening_is_sound(old self, self, passes) }
+  spec opened = self
+  @buckets.wait(bucket, token)
+  proof if was_ready { waiting_is_sound(opened, self, token, passes) }
+  var rest = @buckets.first_entry(bucket)
+  loop {
+    invariant @only_spawned(old self)
+    invariant if was_ready { @is_joining(token, rest, passes) }
+
+    spec before = self
+    proof if was_ready {
+      bucket_has_only_finds(self, token, @buckets.awaited(token), rest, passes)
+    }
+
+    entry = @first_fit(@probe_of(token), facts, rest, passes) else break
+    @pass(token, @buckets.fact_of(entry))
+    next = @buckets.entry_after(entry)
+    proof if was_ready {
+      joining_goes_on(before, self, token, rest, entry, next, passes)
+    }
+
+    rest = next
+  }
+
+  proof if was_ready { joining_ends(self, token, rest, passes) }
+}
+
+fn Network.try_absence(edit self, token: Id<Token>, passes: pure fn(Test, [F.Value]) -> Bool) {
+  spec was_ready = (old self).is_ready_for(token, passes) and (old self).is_absence(token)
+
+  claim @only_spawned(old self)
+  claim if was_ready { @is_sound(passes) and @serves_all(passes) }
+
+  facts = @tokens.facts_of(token)
+  bucket = @open_bucket(token, facts)
+  proof if was_ready { opening_is_sound(old self, self, passes) }
+  start = @buckets.first_entry(bucket)
+  proof if was_ready {
+    bucket_has_only_finds(self, token, @buckets.named(bucket), start, passes)
+  }
+
+  blocker = @first_fit(@probe_of(token), facts, start, passes)
+  @block_or_pass(token, bucket, blocker, passes)
+}
+
+// Finds or makes the bucket that a token looks in.
+fn Network.open_bucket(edit self, token: Id<Token>, facts: [Id<Held<F>>]) -> Id<Bucket<F.Value>> {
+  claim @has_only_opened(old self)
+  claim if @plan.is_usable() and @held.has_all(facts) and facts == @tokens.facts(token) {
+    @buckets.named(result) is some(bucket) and @looks_in(token, bucket)
+  }
+
+  proof unfold @plan.is_usable()
+  @buckets.open(@bucket_for(@probe_of(token), facts))
 }
 
 fn Network.block_or_pass(
@@ -153,31 +236,87 @@ fn Network.block_or_pass(
   token: Id<Token>,
   bucket: Id<Bucket<F.Value>>,
   blocker: Id<Entry>?,
+  passes: pure fn(Test, [F.Value]) -> Bool,
 ) {
+  spec was_ready = (old self).is_ready_for(token, passes)
+    and (old self).is_absence(token)
+    and (old @buckets).named(bucket) is some(place)
+    and (old self).is_blocker_in(token, place, blocker, passes)
+
+  claim @only_spawned(old self) and @buckets.keeps_entries(old @buckets, none)
+  claim every other: Id<Token> {
+    if (old self).has(other) {
+      @tokens.fact(other) == (old @tokens).fact(other)
+    } else {
+      @tokens.fact(other) is none
+    }
+  }
+
+  claim if was_ready { @is_sound(passes) and @serves_all(passes) }
+
   if blocker is some(entry) {
     @blocked.append(entry, token)
+    proof if was_ready { blocking_is_sound(old self, self, token, passes) }
   } else {
     @buckets.wait(bucket, token)
+    proof if was_ready { waiting_is_sound(old self, self, token, passes) }
+    spec waiting = self
     @pass(token, none)
+    proof if was_ready { passing_is_sound(waiting, self, token, none, passes) }
+    proof if was_ready { unblocked_is_served(waiting, self, token, passes) }
   }
 }
 
 fn Network.pass(edit self, token: Id<Token>, fact: Id<Held<F>>?) {
+  claim @has_passed(old self, token, fact) and @only_spawned(old self)
+
   @tokens.spawn(@plan.nodes[@tokens.node_of(token)].next, token, fact)
 }
 
 fn Network.discard_below(edit self, token: Id<Token>) {
-  while @tokens.leaf_below(token) is some(leaf) { @discard_leaf(leaf) }
+  claim @has_facts_of(old self) and @tokens.is_leaf(token) and @has(token) == (old self).has(token)
+  claim if (old self).can_discard() {
+    @is_pruned_from(old self) and @can_discard() and every other: Id<Token> {
+      if (old self).has(other) and not @has(other) { (old @tokens).is_below(other, token) }
+    }
+  }
+
+  while @tokens.leaf_below(token) is some(leaf) {
+    invariant @has_facts_of(old self) and @has(token) == (old self).has(token)
+    invariant if (old self).can_discard() {
+      @is_pruned_from(old self) and @can_discard() and every other: Id<Token> {
+        if (old self).has(other) and not @has(other) { (old @tokens).is_below(other, token) }
+      }
+    }
+
+    proof leaf_has_nothing_below(@tokens, leaf, leaf)
+    @discard_leaf(leaf)
+  }
 }
 
 fn Network.discard_leaf(edit self, token: Id<Token>) {
+  claim @has_facts_of(old self)
+  claim every other: Id<Token> { @has(other) == ((old self).has(other) and other != token) }
+  claim if (old self).can_discard() { @is_pruned_from(old self) and @can_discard() }
+
   if @node_of(token).step is :complete(goal) {
-    @agenda.remove(@turn_for(goal, @tokens.facts_of(token)))
+    turn = @turn_for(goal, @tokens.facts_of(token))
+    proof if @can_discard() { has_own_turn(self, turn, token) }
+    @agenda.remove(turn)
   }
 
   @buckets.stop_waiting(token)
   _ = @blocked.remove(token)
   @tokens.remove_leaf(token)
+}
+
+fn Network.probe_of(self, token: Id<Token>) -> read Probe<F, Test> {
+  claim @probe(token) is some(probe) and identical(result, probe)
+
+  match @node_of(token).step {
+    :join(probe) | :absent(probe) => probe
+    :complete(_) => panic("a complete match looks for nothing")
+  }
 }
 
 fn Network.node_of(self, token: Id<Token>) -> read Node<F, Test> {
