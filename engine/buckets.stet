@@ -199,6 +199,32 @@ pub spec fn Buckets.waits_from(self, start: Id<Waiter>?, waiter: Id<Waiter>) -> 
     and @waiting.rank(first) <= @waiting.rank(waiter)
 }
 
+// Whether the only change is a new entry for this fact, at the end of each of these buckets.
+pub spec fn Buckets.has_filed(
+  self,
+  before: Buckets<Value, Held, Waiter>,
+  fact: Id<Held>,
+  buckets: [Bucket<Value>],
+) -> Bool {
+  @keeps_waiters(before, none)
+    and (every entry: Id<Entry> {
+      if before.place(entry) is none and @place(entry) is some(bucket) {
+        buckets.has(bucket) and @fact(entry) == fact and every other: Id<Entry> {
+          if @place(other) == bucket and other != entry {
+            before.place(other) == bucket and @rank(other) < @rank(entry)
+          }
+        }
+      } else {
+        @place(entry) == before.place(entry)
+          and @fact(entry) == before.fact(entry)
+          and (@place(entry) is none or @rank(entry) == before.rank(entry))
+      }
+    })
+    and every bucket in buckets {
+      any entry: Id<Entry> { @place(entry) == bucket and @fact(entry) == fact }
+    }
+}
+
 pub spec fn Buckets.keeps_entries(
   self,
   before: Buckets<Value, Held, Waiter>,

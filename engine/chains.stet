@@ -107,19 +107,6 @@ pub fn Chains.remove(edit self, member: Id<Member>) -> Id<Owner>? {
   owner
 }
 
-pub fn Chains.pop_first(edit self, owner: Id<Owner>) -> Id<Member>? {
-  claim result == (old self).first(owner)
-  claim if result is some(member) {
-    @owner(member) is none and @only_moved(member, old self)
-  } else {
-    identical(self, old self)
-  }
-
-  member = try @first(owner)
-  _ = @remove(member)
-  member
-}
-
 // It takes the links alone, since it's used while a ring is broken.
 fn link<Owner, Member>(
   links: [Link<Owner, Member>?],

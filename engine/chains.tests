@@ -20,7 +20,9 @@ test "chains agree with one list of pairs" (steps: List<Step>) {
       }
       :pop_first(owner) => {
         first = model.find_where(pair => pair.0 == owner).map(at => model.remove(at).1)
-        expect chains.pop_first(id(owner))?.index == first
+        found = chains.first(id(owner))
+        expect found?.index == first
+        if found is some(member) { _ = chains.remove(member) }
       }
     }
 

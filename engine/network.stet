@@ -8,7 +8,7 @@
 //
 // A match keeps its token for as long as it holds, and is only put on the agenda when that token is
 // made. That's why it can't fire twice, and why it's new if it lapses and returns.
-part proofs/lookups, proofs/states, proofs/steps
+part proofs/lookups, proofs/states, proofs/steps, proofs/changes
 
 import ./agenda { Agenda, Turn }
 import ./arena { Id }
@@ -18,7 +18,7 @@ import ./facts { Facts, Held }
 import ./history { Origin }
 import ./plan { Goal, Node, NodeId, Place, PlacedCheck, Plan, Probe, Step }
 import ./rules { Fact }
-import ./tokens { Token, Tokens, leaf_has_nothing_below }
+import ./tokens { Token, Tokens, leaf_has_nothing_below, unheld_fact_is_in_no_token }
 
 pub type Network<F: Fact, Test: Key + Copy + Owned> {
   pub readonly plan: Plan<F, Test>,
@@ -68,70 +68,284 @@ pub fn Network.add(
   origin: Origin,
   passes: pure fn(Test, [F.Value]) -> Bool,
 ) -> Bool {
+  spec was_in_step = (old self).is_in_step(passes)
+
+  claim if was_in_step { @is_in_step(passes) }
   claim result == not (old @held).set.has(old fact) and @held.has_added(old @held, old fact, origin)
 
   id = @held.add(fact, origin) else return false
+  @changing = proof_only(some(id))
+  proof if was_in_step { adding_starts(old self, self, id, passes) }
 
   // The fact is shown to the tokens that are already waiting, and only then are new ones sent to
   // find it in its buckets. So a fact that fits two patterns of a rule makes each match once.
-  var joined = List<Id<Token>>(), stopped = List<(Id<Token>, Id<Entry>)>()
-  for bucket in @buckets_for(@held.at(id).fact) {
+  spec started = self
+  var met = @enter(id, passes)
+  proof if was_in_step { filing_is_sound(started, self, id, passes) }
+  @block_all(edit met, passes)
+  spec middle = self
+  @pass_all(met.joined, id, passes)
+  spec passed = self
+  @changing = proof_only(none)
+  proof if was_in_step { adding_ends(passed, self, id, passes) }
+  @propagate(passes)
+  prove if was_in_step { middle.shrank_from(old self) and @grew_from(middle) }
+  true
+}
+
+// The waiting tokens that a new fact joins with, and those that it blocks, each with its entry.
+type Met { joined: List<Id<Token>> = [], stopped: List<(Id<Token>, Id<Entry>)> = [] }
+
+// Puts a new fact in its buckets.
+fn Network.enter(edit self, id: Id<Held<F>>, passes: pure fn(Test, [F.Value]) -> Bool) -> Met {
+  spec was_ready = (old self).is_sound(passes)
+    and every entry: Id<Entry> { (old @buckets).fact(entry) != id }
+
+  claim identical(self, Network<F, Test> { ..old self, buckets: @buckets })
+  claim if was_ready {
+    @held.get(id) is some(held)
+      and (any done: List<Bucket<F.Value>> {
+        @buckets.has_filed(old @buckets, id, done) and every bucket: Bucket<F.Value> {
+          done.has(bucket) == belongs(@plan, held.fact, bucket)
+        }
+      })
+      and @are_joined_by(result.joined, id, passes)
+      and @are_stopped_by(result.stopped, id, passes)
+  }
+
+  var met = Met {}
+  buckets = @buckets_for(@held.at(id).fact)
+  proof if was_ready { waiters_look_in_their_buckets(self, passes) }
+  for done, bucket in buckets {
+    invariant identical(self, Network<F, Test> { ..old self, buckets: @buckets })
+    invariant if was_ready {
+      @buckets.has_filed(old @buckets, id, buckets[..done])
+        and @has_met(met, buckets[..done], none, id, passes)
+    }
+
     bucket_id = @buckets.open(bucket)
     entry = @buckets.add_entry(bucket_id, id)
+    spec seen = buckets[..done + 1]
     var next = @buckets.first_waiter(bucket_id)
     while next is some(token) {
-      match @node_of(token).step {
-        :join(probe) => if @fits(probe, @tokens.facts_of(token), id, passes) { joined.push(token) }
-        :absent(probe) => if @fits(probe, @tokens.facts_of(token), id, passes) {
-          stopped.push((token, entry))
+      invariant if next is some(waiter) { @buckets.awaited(waiter) == bucket }
+      invariant if was_ready { @has_met(met, seen, next, id, passes) }
+
+      if @fits(@probe_of(token), @tokens.facts_of(token), id, passes) {
+        if @node_of(token).step is :join(_) {
+          met.joined.push(token)
+        } else {
+          met.stopped.push((token, entry))
         }
-        :complete(_) => panic("a complete match waits for nothing")
       }
 
       next = @buckets.waiter_after(token)
     }
   }
 
-  // Blocking a token discards its descendants, which may be in either list. They have to be told
-  // apart before any token is made, since that reuses their ids.
-  for (token, entry) in stopped {
-    if not @tokens.has(token) { continue }
-    @discard_below(token)
-    @buckets.stop_waiting(token)
-    @blocked.append(entry, token)
+  prove if was_ready { @buckets.has_filed(old @buckets, id, buckets) }
+  met
+}
+
+// Blocks the tokens in `met.stopped`, and drops those in `met.joined` that have gone as a result.
+fn Network.block_all(edit self, edit met: Met, passes: pure fn(Test, [F.Value]) -> Bool) {
+  spec was_ready = old @changing is some(id)
+    and (old self).is_at_rest(passes)
+    and (old self).are_stopped_by(old met.stopped, id, passes)
+    and (old self).are_joined_by(old met.joined, id, passes)
+
+  claim @has_facts_of(old self)
+  claim if was_ready {
+    @is_at_rest(passes)
+      and @has_only_blocked(old self)
+      and @changing is some(id)
+      and @are_joined_by(met.joined, id, passes)
+      and @are_stopped_by([], id, passes)
   }
 
-  joined.retain(token => @tokens.has(token))
-  for token in joined { @pass(token, id) }
-  @propagate(passes)
-  true
+  proof if was_ready { waiters_look_in_their_buckets(self, passes) }
+  for done, (token, entry) in met.stopped {
+    invariant @has_facts_of(old self)
+    invariant if was_ready {
+      @is_at_rest(passes)
+        and @has_only_blocked(old self)
+        and every at, pair in met.stopped { @is_waiting(pair.0) == (at >= done and @has(pair.0)) }
+    }
+
+    if @tokens.has(token) { @block(token, entry, passes) }
+  }
+
+  // Blocking a token discards its descendants, which may be in either list. They have to be told
+  // apart before any token is made, since that reuses their ids.
+  met.joined.retain(token => @tokens.has(token))
+  prove if was_ready { are_distinct(met.joined) }
+  prove every token: Id<Token> {
+    met.joined.has(token) == ((old met.joined).has(token) and @has(token))
+  }
+}
+
+fn Network.block(
+  edit self,
+  token: Id<Token>,
+  entry: Id<Entry>,
+  passes: pure fn(Test, [F.Value]) -> Bool,
+) {
+  spec was_ready = (old self).is_at_rest(passes) and (old self).is_stopped_by(token, entry, passes)
+
+  claim @has_facts_of(old self)
+  claim if was_ready {
+    @is_at_rest(passes)
+      and @has_only_blocked(old self)
+      and not @is_waiting(token)
+      and @keeps_places(old self, token)
+  }
+
+  proof if was_ready { sound_can_discard(self, passes) }
+  @discard_below(token)
+  proof if was_ready { pruning_is_sound(old self, self, token, passes) }
+  spec pruned = self
+  @buckets.stop_waiting(token)
+  proof if was_ready { stopping_is_sound(pruned, self, token, passes) }
+  spec stopped = self
+  @blocked.append(entry, token)
+  proof if was_ready {
+    prove stopped.is_oldest_blocker(token, entry, passes) by {
+      unfold (old self).serves(token, passes)
+    }
+
+    blocking_is_sound(stopped, self, token, passes)
+  }
+}
+
+fn Network.pass_all(
+  edit self,
+  joined: [Id<Token>],
+  id: Id<Held<F>>,
+  passes: pure fn(Test, [F.Value]) -> Bool,
+) {
+  spec was_ready = (old self).is_sound(passes)
+    and (old self).has_no_holders(id)
+    and (old self).are_joined_by(joined, id, passes)
+
+  claim @only_spawned(old self)
+    and identical(@buckets, old @buckets)
+    and identical(@blocked, old @blocked)
+  claim if was_ready {
+    @is_sound(passes)
+      and @serves_no_less(old self, passes)
+      and every token in joined { @has_children(token, id) }
+  }
+
+  for done, token in joined {
+    invariant @only_spawned(old self)
+      and identical(@buckets, old @buckets)
+      and identical(@blocked, old @blocked)
+    invariant if was_ready {
+      @is_sound(passes) and @serves_no_less(old self, passes) and every at, other in joined {
+        if at < done { @has_children(other, id) } else { @has_no_children(other, id) }
+      }
+    }
+
+    spec before = self
+    @pass(token, id)
+    proof if was_ready {
+      passing_is_sound(before, self, token, id, passes)
+      passed_over_have_no_more(before, self, token, id)
+    }
+  }
 }
 
 // Returns false if the fact isn't held.
 pub fn Network.retract(edit self, fact: F, passes: pure fn(Test, [F.Value]) -> Bool) -> Bool {
+  spec was_in_step = (old self).is_in_step(passes)
+
   claim result == (old @held).set.has(fact) and @held.has_retracted(old @held, fact)
+  claim if was_in_step { @is_in_step(passes) }
 
   id = @held.id_of(fact) else return false
-  while @tokens.any_holder_of(id) is some(token) {
-    @discard_below(token)
-    @discard_leaf(token)
-  }
-
-  while @buckets.any_entry_of(id) is some(entry) {
-    // The older entries have already been tried, so no token ever tries the same one twice.
-    while @blocked.pop_first(entry) is some(token) {
-      :absent(probe) = @node_of(token).step else panic("only an absence blocks a token")
-      blocker = @first_fit(probe, @tokens.facts_of(token), @buckets.entry_after(entry), passes)
-      @block_or_pass(token, @buckets.bucket_of(entry), blocker, passes)
-    }
-
-    @buckets.remove_entry(entry)
-  }
+  @changing = proof_only(some(id))
+  proof if was_in_step { retracting_starts(old self, self, passes) }
+  @discard_holders(id, passes)
+  spec middle = self
+  @remove_entries(id, passes)
+  spec emptied = self
 
   // The tokens that were let through go on only now, when they can no longer find the fact.
   @held.remove(id)
+  @changing = proof_only(none)
+  proof if was_in_step { retracting_ends(emptied, self, id, passes) }
   @propagate(passes)
+  prove if was_in_step { middle.shrank_from(old self) and @grew_from(middle) }
   true
+}
+
+// Discards every token that has this fact.
+fn Network.discard_holders(edit self, id: Id<Held<F>>, passes: pure fn(Test, [F.Value]) -> Bool) {
+  spec was_ready = old @changing == id and (old self).is_at_rest(passes)
+
+  claim @has_facts_of(old self) and @has_no_holders(id)
+  claim if was_ready { @is_at_rest(passes) and @shrank_from(old self) }
+
+  while @tokens.any_holder_of(id) is some(token) {
+    invariant @has_facts_of(old self)
+    invariant if was_ready { @is_at_rest(passes) and @shrank_from(old self) }
+
+    spec before = self
+    proof if was_ready { sound_can_discard(self, passes) }
+    @discard_below(token)
+    @discard_leaf(token)
+    proof if was_ready { discarding_holder_is_sound(before, self, token, passes) }
+  }
+}
+
+// Takes a fact out of its buckets. Each token that it blocked finds another blocker, or passes.
+fn Network.remove_entries(edit self, id: Id<Held<F>>, passes: pure fn(Test, [F.Value]) -> Bool) {
+  spec was_ready = (old self).is_unfiling(id, passes)
+
+  claim @only_spawned(old self) and every entry: Id<Entry> { @buckets.fact(entry) != id }
+  claim if was_ready { @is_unfiling(id, passes) }
+
+  while @buckets.any_entry_of(id) is some(entry) {
+    invariant @only_spawned(old self)
+    invariant if was_ready { @is_unfiling(id, passes) }
+
+    while @blocked.first(entry) is some(token) {
+      invariant @only_spawned(old self) and @buckets.fact(entry) == id
+      invariant if was_ready { @is_unfiling(id, passes) }
+
+      @unblock(token, entry, passes)
+    }
+
+    spec before = self
+    @buckets.remove_entry(entry)
+    proof if was_ready { unfiling_is_sound(before, self, entry, passes) }
+  }
+}
+
+fn Network.unblock(
+  edit self,
+  token: Id<Token>,
+  entry: Id<Entry>,
+  passes: pure fn(Test, [F.Value]) -> Bool,
+) {
+  spec was_ready = (old @buckets).fact(entry) is some(id)
+    and (old self).is_unfiling(id, passes)
+    and (old @blocked).owner(token) == entry
+
+  claim @only_spawned(old self) and @buckets.keeps_entries(old @buckets, none)
+  claim if was_ready { @changing is some(id) and @is_unfiling(id, passes) }
+
+  _ = @blocked.remove(token)
+  proof if was_ready { unblocking_is_sound(old self, self, token, entry, passes) }
+
+  // The older entries have already been tried, so no token ever tries the same one twice.
+  rest = @buckets.entry_after(entry)
+  proof if was_ready {
+    bucket_has_only_finds(self, token, @buckets.place(entry), rest, passes)
+  }
+
+  blocker = @first_fit(@probe_of(token), @tokens.facts_of(token), rest, passes)
+  @block_or_pass(token, @buckets.bucket_of(entry), blocker, passes)
 }
 
 // Shows each fresh token to its node, until there are none left.
