@@ -137,6 +137,11 @@ pub spec fn Facts.facts_at(self, ids: [Id<Held<F>>]) -> [F] {
   @facts_at(ids[..ids.size - 1]) + [held.fact]
 }
 
+// A lower number is an older fact.
+pub spec fn Facts.ages_of(self, facts: [F]) -> [Int] {
+  facts.map(fact => @find(fact)?.arrival else -1)
+}
+
 // Whether this has the facts of `fewer`, with their ids, and one more that has this id.
 pub spec fn Facts.has_just_one_more(self, fewer: Facts<F>, id: Id<Held<F>>) -> Bool {
   fewer.get(id) is none

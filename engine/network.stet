@@ -8,7 +8,7 @@
 //
 // A match keeps its token for as long as it holds, and is only put on the agenda when that token is
 // made. That's why it can't fire twice, and why it's new if it lapses and returns.
-part proofs/lookups, proofs/states, proofs/steps, proofs/changes
+part proofs/lookups, proofs/states, proofs/steps, proofs/changes, proofs/results
 
 import ./agenda { Agenda, Turn }
 import ./arena { Id }
@@ -16,7 +16,10 @@ import ./buckets { Bucket, Buckets, Entry }
 import ./chains { Chains }
 import ./facts { Facts, Held }
 import ./history { Origin }
-import ./plan { Goal, Node, NodeId, Place, PlacedCheck, Plan, Probe, Step }
+import ./plan {
+  Goal, Node, NodeId, Place, PlacedCheck, Plan, Probe, Step, get_through, no_steps,
+  one_step_further,
+}
 import ./rules { Fact }
 import ./tokens { Token, Tokens, leaf_has_nothing_below, unheld_fact_is_in_no_token }
 
@@ -37,7 +40,7 @@ pub fn Network.new(
 ) -> Network<F, Test> {
   claim identical(result.plan, old plan) and every fact: F { not result.held.set.has(fact) }
   claim if (old plan).is_usable() {
-    result.is_in_step(passes) and every token: Id<Token> { not result.has_fired(token) }
+    result.is_in_step(passes) and result.has_every_match_waiting(passes)
   }
 
   var network = Network<F, Test> { plan }
@@ -49,17 +52,25 @@ pub fn Network.new(
   }
 
   network.propagate(passes)
+  proof if network.plan.is_usable() { agenda_only_has_matches(network, passes) }
   network
 }
 
 // Returns the rule's position and the facts of a token that's on the agenda.
 pub fn Network.match_of(self, token: Id<Token>) -> (Size, List<Held<F>>) {
+  claim @goal(token)?.rule == result.0 and result.1.map(held => held.fact) == @matched(token)
+  claim every held in result.1 { @held.find(held.fact) == held }
+
   :complete(goal) = @node_of(token).step else panic("the agenda only has complete matches")
   (goal.rule, @tokens.facts_of(token).map(id => @held.at(id)))
 }
 
 // Takes a match off the agenda. Its token stays, so it isn't found again.
-pub fn Network.mark_fired(edit self, turn: Turn) { @agenda.remove(turn) }
+pub fn Network.mark_fired(edit self, turn: Turn) {
+  claim @has_marked(old self, turn)
+
+  @agenda.remove(turn)
+}
 
 // Returns false if the fact is already held.
 pub fn Network.add(
@@ -70,9 +81,10 @@ pub fn Network.add(
 ) -> Bool {
   spec was_in_step = (old self).is_in_step(passes)
 
-  claim if was_in_step { @is_in_step(passes) }
+  claim if was_in_step { @is_in_step(passes) and @follows(old self, passes) }
   claim result == not (old @held).set.has(old fact) and @held.has_added(old @held, old fact, origin)
 
+  proof if was_in_step { agenda_only_has_matches(self, passes) }
   id = @held.add(fact, origin) else return false
   @changing = proof_only(some(id))
   proof if was_in_step { adding_starts(old self, self, id, passes) }
@@ -89,7 +101,7 @@ pub fn Network.add(
   @changing = proof_only(none)
   proof if was_in_step { adding_ends(passed, self, id, passes) }
   @propagate(passes)
-  prove if was_in_step { middle.shrank_from(old self) and @grew_from(middle) }
+  proof if was_in_step { agenda_follows_change(old self, middle, self, passes) }
   true
 }
 
@@ -260,8 +272,9 @@ pub fn Network.retract(edit self, fact: F, passes: pure fn(Test, [F.Value]) -> B
   spec was_in_step = (old self).is_in_step(passes)
 
   claim result == (old @held).set.has(fact) and @held.has_retracted(old @held, fact)
-  claim if was_in_step { @is_in_step(passes) }
+  claim if was_in_step { @is_in_step(passes) and @follows(old self, passes) }
 
+  proof if was_in_step { agenda_only_has_matches(self, passes) }
   id = @held.id_of(fact) else return false
   @changing = proof_only(some(id))
   proof if was_in_step { retracting_starts(old self, self, passes) }
@@ -275,7 +288,7 @@ pub fn Network.retract(edit self, fact: F, passes: pure fn(Test, [F.Value]) -> B
   @changing = proof_only(none)
   proof if was_in_step { retracting_ends(emptied, self, id, passes) }
   @propagate(passes)
-  prove if was_in_step { middle.shrank_from(old self) and @grew_from(middle) }
+  proof if was_in_step { agenda_follows_change(old self, middle, self, passes) }
   true
 }
 
@@ -685,4 +698,50 @@ fn Network.buckets_for(self, fact: F) -> List<Bucket<F.Value>> {
   }
 
   buckets
+}
+
+// Whether a rule, by its position, has a match of these facts on the agenda.
+pub spec fn Network.has_on_agenda(self, rule: Int, facts: [F]) -> Bool {
+  any turn: Turn {
+    turn.rule == rule and @agenda.get(turn) is some(token) and @matched(token) == facts
+  }
+}
+
+// Whether these facts get through all of a rule's steps now.
+pub spec fn Network.finds(
+  self,
+  rule: Int,
+  facts: [F],
+  passes: pure fn(Test, [F.Value]) -> Bool,
+) -> Bool {
+  @plan.completes(rule, facts, @held.set, passes)
+}
+
+pub spec fn Network.has_every_match_waiting(
+  self,
+  passes: pure fn(Test, [F.Value]) -> Bool,
+) -> Bool {
+  every rule: Size, facts: List<F> { @has_on_agenda(rule, facts) == @finds(rule, facts, passes) }
+}
+
+// Whether the agenda has just the matches that hold now, and were either waiting before or are new.
+pub spec fn Network.follows(
+  self,
+  before: Network<F, Test>,
+  passes: pure fn(Test, [F.Value]) -> Bool,
+) -> Bool {
+  opaque
+  every rule: Size, facts: List<F> {
+    @has_on_agenda(rule, facts)
+      == (@finds(rule, facts, passes)
+        and (before.has_on_agenda(rule, facts) or not before.finds(rule, facts, passes)))
+  }
+}
+
+pub spec fn Network.has_marked(self, before: Network<F, Test>, turn: Turn) -> Bool {
+  identical(self, Network<F, Test> { ..before, agenda: @agenda })
+    and @agenda.get(turn) is none
+    and every other: Turn {
+      other == turn or @agenda.get(other) == before.agenda.get(other)
+    }
 }

@@ -23,6 +23,19 @@ pub spec fn Plan.is_for<F: Fact, Test: Key, Action>(
     }
 }
 
+// Whether these facts get through to the end of the rule at this position.
+pub spec fn Plan.completes(
+  self,
+  rule: Int,
+  facts: [F],
+  held: SpecSet<F>,
+  passes: pure fn(Test, [F.Value]) -> Bool,
+) -> Bool {
+  any id in 0..@nodes.size {
+    @goal(id)?.rule == rule and get_through(@route(id), facts, held, passes)
+  }
+}
+
 // What the network relies on, whatever the rules are.
 pub spec fn Plan.is_usable(self) -> Bool {
   opaque

@@ -469,3 +469,48 @@ proof fn value_is_at_first_place<F: Fact>(name: Text, patterns: [Pattern<F>], fa
   unfold search.value_of(name, patterns, facts)
   unfold first_pattern(name, patterns)
 }
+
+pub proof fn no_steps<F: Fact, Test>(
+  steps: [Step<F, Test>],
+  facts: [F],
+  held: SpecSet<F>,
+  passes: pure fn(Test, [F.Value]) -> Bool,
+) {
+  require steps.size == 0
+  claim get_through(steps, facts, held, passes) == (facts.size == 0)
+}
+
+pub proof fn one_step_further<F: Fact, Test>(
+  steps: [Step<F, Test>],
+  step: Step<F, Test>,
+  facts: [F],
+  held: SpecSet<F>,
+  passes: pure fn(Test, [F.Value]) -> Bool,
+) {
+  claim get_through(steps + [step], facts, held, passes) == match step {
+    :join(probe) => facts.last() is some(last)
+      and held.has(last)
+      and get_through(steps, facts[..facts.size - 1], held, passes)
+      and probe.accepts(facts[..facts.size - 1], last, passes)
+    :absent(probe) => get_through(steps, facts, held, passes) and every other: F {
+      not (held.has(other) and probe.accepts(facts, other, passes))
+    }
+    :complete(_) => false
+  }
+
+  unfold get_through(steps + [step], facts, held, passes)
+  prove every at in 0..=steps.size { (steps + [step])[..at] == steps[..at] }
+  prove facts[..facts.size] == facts
+  if step is :join(_) and facts.size == joins(steps) + 1 {
+    fewer = facts[..facts.size - 1]
+    unfold get_through(steps, fewer, held, passes)
+    prove every at, earlier in steps {
+      earlier.lets_through(joins(steps[..at]), facts, held, passes)
+        == earlier.lets_through(joins(steps[..at]), fewer, held, passes)
+    } by {
+      prove steps == steps[..at] + [earlier] + steps[at + 1..]
+      prove joins(steps[..at]) + joins([earlier]) <= joins(steps)
+      prove facts[..joins(steps[..at])] == fewer[..joins(steps[..at])]
+    }
+  }
+}

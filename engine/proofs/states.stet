@@ -269,7 +269,7 @@ spec fn Network.step(self, token: Id<Token>) -> Step<F, Test>? {
 
 spec fn Network.probe(self, token: Id<Token>) -> Probe<F, Test>? { (try @step(token)).probe() }
 
-spec fn Network.goal(self, token: Id<Token>) -> Goal? { @plan.goal(try @tokens.node(token)) }
+pub spec fn Network.goal(self, token: Id<Token>) -> Goal? { @plan.goal(try @tokens.node(token)) }
 
 spec fn Network.is_join(self, token: Id<Token>) -> Bool { @step(token) is some(:join(_)) }
 
@@ -285,7 +285,7 @@ spec fn Network.is_idle(self, token: Id<Token>) -> Bool {
     and @blocked.owner(token) is none
 }
 
-spec fn Network.matched(self, token: Id<Token>) -> [F] { @held.facts_at(@tokens.facts(token)) }
+pub spec fn Network.matched(self, token: Id<Token>) -> [F] { @held.facts_at(@tokens.facts(token)) }
 
 // Whether a fact joins with a token, or blocks it.
 spec fn Network.takes(
