@@ -3,11 +3,14 @@
 
 pub module
 
+part claims, proofs/rete
+
 import ./engine/history { History, Record }
 import ./engine/matches
 import ./engine/network { Network }
 import ./engine/plan
 import ./engine/rules
+import ./engine/search
 
 pub trait Fact = rules.Fact
 pub type Term<Value> = rules.Term<Value>
@@ -38,6 +41,7 @@ pub type Engine<F: Fact, Test: Key + Copy + Owned, Action: Owned> {
   network: Network<F, Test>,
   history: History<F> = History.new(),
 }
+  claim every pub method { identical(@rules, old @rules) }
 
 // Starts with no facts. A rule that has no patterns may already match.
 pub fn Engine.new(
@@ -49,8 +53,22 @@ pub fn Engine.new(
     result.firing_count() == 0 and every fact: F { not result.held().has(fact) }
   }
 
+  claim if succeeds {
+    identical(result.rules, old rule_list)
+      and result.is_in_step(passes)
+      and every rule: Size, facts: List<F> {
+        result.is_waiting(rule, facts) == result.is_match(rule, facts, result.held(), passes)
+      }
+  }
+
   rules.validate(rule_list)
-  Engine { network: Network.new(plan.compile(rule_list, passes), passes), rules: rule_list }
+  engine = Engine<F, Test, Action> {
+    network: Network.new(plan.compile(rule_list, passes), passes),
+    rules: rule_list,
+  }
+
+  proof network_finds_matches(engine, passes)
+  engine
 }
 
 // Adds a fact, and fires nothing. If an equal fact is already held, it returns false and changes
@@ -63,8 +81,28 @@ pub fn Engine.add(
   claim result == not (old self).held().has(old fact)
   claim @network.held.has_added(old @network.held, old fact, :given)
   claim identical(@history, old @history)
+  claim if (old self).is_in_step(passes) {
+    @is_in_step(passes) and @agenda_follows(old self, passes)
+  }
 
-  @network.add(fact, :given, passes)
+  @add_from(:given, fact, passes)
+}
+
+fn Engine.add_from(
+  edit self,
+  origin: Origin,
+  take fact: F,
+  passes: pure fn(Test, [F.Value]) -> Bool,
+) -> Bool {
+  claim result == not (old self).held().has(old fact)
+  claim @network.held.has_added(old @network.held, old fact, origin)
+  claim if (old self).is_in_step(passes) {
+    @is_in_step(passes) and @agenda_follows(old self, passes)
+  }
+
+  is_new = @network.add(fact, origin, passes)
+  proof if (old self).is_in_step(passes) { engine_follows_network(old self, self, passes) }
+  is_new
 }
 
 // Retracts a fact, and fires nothing. It returns false if the fact isn't held.
@@ -77,8 +115,13 @@ pub fn Engine.retract(
 
   // Conclusions stand, and so do their explanations.
   claim @network.held.has_retracted(old @network.held, fact) and identical(@history, old @history)
+  claim if (old self).is_in_step(passes) {
+    @is_in_step(passes) and @agenda_follows(old self, passes)
+  }
 
-  @network.retract(fact, passes)
+  was_held = @network.retract(fact, passes)
+  proof if (old self).is_in_step(passes) { engine_follows_network(old self, self, passes) }
+  was_held
 }
 
 // Fires matches until none is waiting, or `limit` have fired. `act` is given a rule's action and
@@ -188,5 +231,3 @@ pub fn Engine.explain(self, fact: F) -> List<Firing<F, Test>>? {
     :concluded(number) => @trace(number)
   }
 }
-
-spec fn Engine.held(self) -> SpecSet<F> { @network.held.set }

@@ -5,7 +5,7 @@
 // so rules that begin alike share their first nodes, whatever they call their variables.
 part proofs/probes, proofs/routes, proofs/paths
 
-import ./rules { Absence, Check, Fact, Pattern, Rule, Term, arguments_of }
+import ./rules { Absence, Check, Fact, Pattern, Rule, Term, are_valid, arguments_of }
 import ./search
 
 pub type NodeId = Size

@@ -118,3 +118,35 @@ spec fn Plan.is_mapped_by<F: Fact, Test: Key>(
     if known.get(key) is some(id) { @parent(id) == key.0 and @step(id) == key.1 }
   }
 }
+
+pub proof fn plan_finds_matches<F: Fact, Test: Key, Action>(
+  plan: Plan<F, Test>,
+  rules: [Rule<F, Test, Action>],
+  rule: Size,
+  facts: [F],
+  held: SpecSet<F>,
+  passes: pure fn(Test, [F.Value]) -> Bool,
+) {
+  require are_valid(rules), plan.is_for(rules, passes)
+  claim plan.completes(rule, facts, held, passes)
+    == (rule < rules.size and search.is_match(rules[rule], facts, held, passes))
+
+  unfold plan.is_for(rules, passes)
+  if rule >= rules.size { return }
+  if is_enabled(rules[rule], passes) {
+    prove every id in 0..plan.nodes.size {
+      if plan.goal(id)?.rule == rule {
+        get_through(plan.route(id), facts, held, passes)
+          == search.is_match(rules[rule], facts, held, passes)
+      }
+    } by {
+      steps_find_matches(plan.route(id), rules[rule], facts, held, passes)
+    }
+  } else {
+    unfold search.is_match(rules[rule], facts, held, passes)
+    prove every check in rules[rule].checks {
+      check.arguments.size > 0
+        or check.arguments.map(name => search.value_of(name, rules[rule].patterns, facts)) == []
+    }
+  }
+}
