@@ -37,3 +37,100 @@ spec fn Engine.agenda_follows(
         and (before.is_waiting(rule, facts) or not @is_match(rule, facts, before.held(), passes)))
   }
 }
+
+// The same, after each of these changes in turn.
+spec fn Engine.agenda_follows_all(
+  self,
+  before: Engine<F, Test, Action>,
+  changes: [Change<F>],
+  passes: pure fn(Test, [F.Value]) -> Bool,
+) -> Bool {
+  every rule: Size, facts: List<F> {
+    @is_waiting(rule, facts)
+      == (@is_match(rule, facts, @held(), passes)
+        and (before.is_waiting(rule, facts) or before.has_gap(rule, facts, changes, passes)))
+  }
+}
+
+// The same, once the match that fired has left the agenda.
+spec fn Engine.agenda_follows_firing(
+  self,
+  before: Engine<F, Test, Action>,
+  record: Record<F>,
+  passes: pure fn(Test, [F.Value]) -> Bool,
+) -> Bool {
+  every rule: Size, facts: List<F> {
+    has_fired = rule == record.rule and facts == record.facts()
+    @is_waiting(rule, facts)
+      == (@is_match(rule, facts, @held(), passes)
+        and ((before.is_waiting(rule, facts) and not has_fired)
+          or before.has_gap(rule, facts, record.changes, passes)))
+  }
+}
+
+// Whether a match doesn't hold just before one of these changes.
+spec fn Engine.has_gap(
+  self,
+  rule: Size,
+  facts: [F],
+  changes: [Change<F>],
+  passes: pure fn(Test, [F.Value]) -> Bool,
+) -> Bool {
+  any done in 0..changes.size {
+    not @is_match(rule, facts, held_after(@held(), changes[..done]), passes)
+  }
+}
+
+spec fn held_after<F: Fact>(held: SpecSet<F>, changes: [Change<F>]) -> SpecSet<F> {
+  last = changes.last() else return held
+  earlier = held_after(held, changes[..changes.size - 1])
+  match last {
+    :add(fact) => if earlier.has(fact) { earlier } else { earlier.with_key(fact) }
+    :retract(fact) => if earlier.has(fact) { earlier.without(fact) } else { earlier }
+  }
+}
+
+// A fact that was held throughout keeps its origin and its age. Any other comes from this firing.
+spec fn Engine.facts_follow(
+  self,
+  before: Engine<F, Test, Action>,
+  changes: [Change<F>],
+  number: Size,
+) -> Bool {
+  identical(@held(), held_after(before.held(), changes)) and every fact: F {
+    if before.held().has(fact) and not changes.has(:retract(fact)) {
+      @network.held.find(fact) == before.network.held.find(fact)
+    } else {
+      not @held().has(fact) or @origin_of(fact) == :concluded(number)
+    }
+  }
+}
+
+spec fn Engine.origin_of(self, fact: F) -> Origin? { @network.held.find(fact)?.origin }
+
+spec fn Engine.has_origins_in(self, record: Record<F>) -> Bool {
+  every support in record.supports { @origin_of(support.fact) == support.origin }
+}
+
+// Whether every earlier record is still there, unchanged.
+spec fn Engine.has_history_of(self, before: Engine<F, Test, Action>) -> Bool {
+  before.history.records.is_prefix_of(@history.records)
+}
+
+// Whether a match is waiting, and outranks every other that is.
+spec fn Engine.is_next(self, rule: Size, facts: [F]) -> Bool {
+  @is_waiting(rule, facts) and every other_rule: Size, other_facts: List<F> {
+    if @is_waiting(other_rule, other_facts) and (other_rule != rule or other_facts != facts) {
+      @outranks(rule, facts, other_rule, other_facts)
+    }
+  }
+}
+
+// The higher priority wins, then the rule that's listed first, and then the older facts.
+spec fn Engine.outranks(self, rule: Size, facts: [F], other_rule: Size, other_facts: [F]) -> Bool {
+  priority = @rules.get(rule)?.priority else return false
+  other_priority = @rules.get(other_rule)?.priority else return false
+  if priority != other_priority { return priority > other_priority }
+  if rule != other_rule { return rule < other_rule }
+  @network.held.ages_of(facts) < @network.held.ages_of(other_facts)
+}

@@ -5,6 +5,7 @@ pub module
 
 part claims, proofs/rete
 
+import ./engine/agenda { Turn }
 import ./engine/history { History, Record }
 import ./engine/matches
 import ./engine/network { Network }
@@ -139,7 +140,17 @@ pub fn Engine.run<F: Fact, Test: Key + Copy + Owned, Action: Owned, E>(
     @firing_count() == (old self).firing_count() + limit
   }
 
+  // It changes nothing except by firing the next match, so fire_next's claims cover each firing.
+  claim never uses Network.add except [Engine.fire_next]
+  claim never uses Network.retract except [Engine.fire_next]
+  claim never uses Network.mark_fired except [Engine.fire_next]
+  claim @has_history_of(old self)
+  claim if (old self).is_in_step(passes) { @is_in_step(passes) }
+
   for _ in 0..limit {
+    invariant @has_history_of(old self) and identical(@rules, old @rules)
+    invariant if (old self).is_in_step(passes) { @is_in_step(passes) }
+
     if @agenda_size() == 0 { break }
     @fire_next(passes, act)
   }
@@ -153,6 +164,30 @@ fn Engine.fire_next<F: Fact, Test: Key + Copy + Owned, Action: Owned, E>(
   act: pure fn(Action, Match<F>) -> List<Change<F>> fails E,
 ) fails E {
   claim @firing_count() == (old self).firing_count() + if succeeds { 1 } else { 0 }
+  claim @has_history_of(old self)
+  claim if fails { identical(self, old self) }
+
+  // The new record is of the match that was next, and of what its action returned.
+  claim if succeeds and (old self).is_in_step(passes) and @history.records.last() is some(record) {
+    (old self).is_next(record.rule, record.facts()) and (old self).has_origins_in(record)
+  }
+
+  claim if succeeds
+      and @history.records.last() is some(record)
+      and @rules.get(record.rule) is some(rule) {
+    if act(rule.action, matches.describe_match(rule, record.facts())) returns changes {
+      changes == record.changes
+    }
+  }
+
+  // That match leaves the agenda, and then the recorded changes are made.
+  claim if succeeds and @history.records.last() is some(record) {
+    @facts_follow(old self, record.changes, (old self).firing_count())
+  }
+
+  claim if succeeds and (old self).is_in_step(passes) and @history.records.last() is some(record) {
+    @is_in_step(passes) and @agenda_follows_firing(old self, record, passes)
+  }
 
   next = @network.agenda.first() else panic("a match is waiting")
   (rule, held) = @network.match_of(next.value)
@@ -160,15 +195,50 @@ fn Engine.fire_next<F: Fact, Test: Key + Copy + Owned, Action: Owned, E>(
     act(@rules[rule].action, matches.describe_match(@rules[rule], held.map(each => each.fact)))
 
   // This comes before the changes, which may end the match and bring it back as a new one.
+  spec turn = next.key
   @network.mark_fired(copy next.key)
   supports = held.map(each => Support<F> { fact: each.fact, origin: each.origin })
+  prove supports.map(support => support.fact) == held.map(each => each.fact)
+  proof if (old self).is_in_step(passes) {
+    first_turn_is_next(old self, passes)
+    network.firing_takes_one_match(old @network, @network, turn, passes)
+  }
 
   // allow(slow-guard): It only looks at this match's facts, which were just copied anyway.
   number = @history.add(Record { rule, supports, changes })
-  for change in changes {
+  @apply(changes, number, passes)
+}
+
+// Makes the changes of the firing with this number.
+fn Engine.apply(
+  edit self,
+  changes: [Change<F>],
+  number: Size,
+  passes: pure fn(Test, [F.Value]) -> Bool,
+) {
+  claim identical(@history, old @history) and @facts_follow(old self, changes, number)
+  claim if (old self).is_in_step(passes) {
+    @is_in_step(passes) and @agenda_follows_all(old self, changes, passes)
+  }
+
+  proof if @is_in_step(passes) { only_matches_wait(self, passes) }
+  for done, change in changes {
+    invariant identical(@history, old @history) and identical(@rules, old @rules)
+    invariant @facts_follow(old self, changes[..done], number)
+    invariant if (old self).is_in_step(passes) {
+      @is_in_step(passes) and @agenda_follows_all(old self, changes[..done], passes)
+    }
+
+    spec before = self
     match change {
-      :add(fact) => _ = @network.add(fact, :concluded(number), passes)
-      :retract(fact) => _ = @network.retract(fact, passes)
+      :add(fact) => _ = @add_from(:concluded(number), fact, passes)
+      :retract(fact) => _ = @retract(fact, passes)
+    }
+
+    prove changes[..done + 1] == changes[..done] + [change]
+    prove @facts_follow(old self, changes[..done] + [change], number)
+    proof if (old self).is_in_step(passes) {
+      one_more_change(old self, before, self, changes[..done], change, passes)
     }
   }
 }

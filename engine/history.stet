@@ -66,6 +66,8 @@ pub fn History.trace(self, last: Size) -> List<Size> {
   found
 }
 
+pub spec fn Record.facts(self) -> [F] { @supports.map(support => support.fact) }
+
 spec fn Record.only_cites_before(self, number: Int) -> Bool {
   every support in @supports {
     if support.origin is :concluded(cause) { cause < number }
