@@ -20,7 +20,7 @@ spec fn Engine.is_match(
   rule < @rules.size and search.is_match(@rules[rule], facts, held, passes)
 }
 
-spec fn Engine.is_waiting(self, rule: Size, facts: [F]) -> Bool {
+spec fn Engine.is_waiting(self, rule: Int, facts: [F]) -> Bool {
   @network.has_on_agenda(rule, facts)
 }
 
@@ -127,10 +127,57 @@ spec fn Engine.is_next(self, rule: Size, facts: [F]) -> Bool {
 }
 
 // The higher priority wins, then the rule that's listed first, and then the older facts.
-spec fn Engine.outranks(self, rule: Size, facts: [F], other_rule: Size, other_facts: [F]) -> Bool {
+spec fn Engine.outranks(self, rule: Int, facts: [F], other_rule: Int, other_facts: [F]) -> Bool {
   priority = @rules.get(rule)?.priority else return false
   other_priority = @rules.get(other_rule)?.priority else return false
   if priority != other_priority { return priority > other_priority }
   if rule != other_rule { return rule < other_rule }
   @network.held.ages_of(facts) < @network.held.ages_of(other_facts)
+}
+
+spec data Waiting<F> { rule: Int, facts: List<F> }
+
+// The matches that `agenda` lists and `agenda_size` counts.
+spec fn Engine.line(self) -> [Waiting<F>] {
+  @network.agenda.turns().map(turn => {
+    if @network.agenda.get(turn) is some(token) and @network.goal(token) is some(goal) {
+      Waiting { rule: goal.rule, facts: @network.matched(token) }
+    } else {
+      Waiting { rule: -1, facts: [] }
+    }
+  })
+}
+
+// Those are the waiting matches, once each, and in order of rank.
+pub proof fn line_is_the_agenda<F: Fact, Test: Key + Copy + Owned, Action: Owned>(
+  engine: Engine<F, Test, Action>,
+  passes: pure fn(Test, [F.Value]) -> Bool,
+) {
+  require engine.is_in_step(passes)
+  claim every next in engine.line() { engine.is_waiting(next.rule, next.facts) }
+  claim every rule: Size, facts: List<F> {
+    if engine.is_waiting(rule, facts) {
+      any next in engine.line() { next.rule == rule and next.facts == facts }
+    }
+  }
+
+  claim every at, later in engine.line() {
+    every earlier in engine.line()[..at] {
+      engine.outranks(earlier.rule, earlier.facts, later.rule, later.facts)
+    }
+  }
+
+  turns_are_ranks(engine, passes)
+}
+
+spec fn Engine.is_recorded(self, firing: Firing<F, Test>) -> Bool {
+  @history.records.get(firing.number) is some(record)
+    and @rules.get(record.rule) is some(rule)
+    and firing.describes(rule, record)
+}
+
+// Whether these are a firing and just those that led to it, earliest first.
+spec fn Engine.is_trace_of(self, steps: [Firing<F, Test>], last: Size) -> Bool {
+  (every step in steps { @is_recorded(step) })
+    and @history.is_trace(steps.map(step => step.number), last)
 }

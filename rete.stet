@@ -6,12 +6,14 @@ pub module
 part claims, proofs/rete
 
 import ./engine/agenda { Turn }
-import ./engine/history { History, Record }
+import ./engine/history { History }
 import ./engine/matches
 import ./engine/network { Network }
 import ./engine/plan
 import ./engine/rules
 import ./engine/search
+
+pub type Record<F> = history.Record<F>
 
 pub trait Fact = rules.Fact
 pub type Term<Value> = rules.Term<Value>
@@ -252,6 +254,9 @@ pub fn Engine.has(self, fact: F) -> Bool {
 // Returns the facts that are held, oldest first.
 pub fn Engine.facts(self) -> List<F> {
   claim every fact: F { result.has(fact) == @held().has(fact) }
+  claim every at in 1..result.size {
+    @network.held.ages_of(result)[at - 1] < @network.held.ages_of(result)[at]
+  }
 
   @network.held.oldest_first()
 }
@@ -260,19 +265,30 @@ pub fn Engine.facts(self) -> List<F> {
 // the highest priority. A tie goes to the rule that was listed first, and then to the match whose
 // first fact is oldest, or else whose second is, and so on.
 pub fn Engine.agenda(self) -> List<Match<F>> {
+  claim result.size == @line().size
+  claim every at, next in @line() {
+    @rules.get(next.rule) is some(rule) and result[at].describes(rule, next.facts)
+  }
+
   @network.agenda.in_order().map(token => {
     (rule, held) = @network.match_of(token)
     matches.describe_match(@rules[rule], held.map(each => each.fact))
   })
 }
 
-pub fn Engine.agenda_size(self) -> Size { @network.agenda.size() }
+pub fn Engine.agenda_size(self) -> Size {
+  claim result == @line().size
+
+  @network.agenda.size()
+}
 
 // Counts the firings in all runs so far. They're numbered from 0.
 pub fn Engine.firing_count(self) -> Size { @history.records.size }
 
 pub fn Engine.firing(self, number: Size) -> Firing<F, Test> {
   require number < @firing_count()
+
+  claim result.number == number and @is_recorded(result)
 
   record = @history.records[number]
   matches.describe_firing(@rules[record.rule], number, record)
@@ -281,7 +297,7 @@ pub fn Engine.firing(self, number: Size) -> Firing<F, Test> {
 // Says what added a fact, or returns none if it isn't held. Adding it again while it's held doesn't
 // change that.
 pub fn Engine.origin(self, fact: F) -> Origin? {
-  claim result == @network.held.find(fact)?.origin and (result is not none) == @held().has(fact)
+  claim result == @origin_of(fact) and (result is not none) == @held().has(fact)
 
   @network.held.at(try @network.held.id_of(fact)).origin
 }
@@ -290,12 +306,26 @@ pub fn Engine.origin(self, fact: F) -> Origin? {
 pub fn Engine.trace(self, number: Size) -> List<Firing<F, Test>> {
   require number < @firing_count()
 
-  @history.trace(number).map(step => @firing(step))
+  claim @is_trace_of(result, number)
+
+  numbers = @history.trace(number)
+  steps = numbers.map(step => @firing(step))
+  prove steps.map(step => step.number) == numbers
+  steps
 }
 
 // Returns the firings that led to a fact, ending with the one that added it. The list is empty if
 // the fact was given, and none means that it isn't held.
 pub fn Engine.explain(self, fact: F) -> List<Firing<F, Test>>? {
+  claim (result is not none) == @held().has(fact)
+  claim if result is some(steps) {
+    if @origin_of(fact) is some(:concluded(number)) {
+      @is_trace_of(steps, number)
+    } else {
+      steps.size == 0
+    }
+  }
+
   match try @origin(fact) {
     :given => []
     :concluded(number) => @trace(number)

@@ -43,6 +43,8 @@ pub fn History.trace(self, last: Size) -> List<Size> {
     number == last or any later in result { @cites(later, number) }
   }
 
+  claim @is_trace(result, last)
+
   var found: List<Size> = [last], seen = Set<Size>(), done = 0
   while done < found.size {
     invariant done <= found.size and @is_part_of_trace(found, last)
@@ -71,6 +73,16 @@ pub spec fn Record.facts(self) -> [F] { @supports.map(support => support.fact) }
 spec fn Record.only_cites_before(self, number: Int) -> Bool {
   every support in @supports {
     if support.origin is :concluded(cause) { cause < number }
+  }
+}
+
+// Sums up the claims of `trace`.
+pub spec fn History.is_trace(self, numbers: [Size], last: Size) -> Bool {
+  opaque
+  numbers.is_sorted() and numbers.has(last) and every number in numbers {
+    number <= last
+      and @has_causes_in(number, numbers)
+      and (number == last or any later in numbers { @cites(later, number) })
   }
 }
 

@@ -2,6 +2,7 @@
 // rest is worked out here when it's asked for.
 import ./history { Record, Support }
 import ./rules { Absence, Change, Fact, Pattern, Rule }
+import ./search
 
 // `facts` has one fact for each of the rule's patterns, and `variables` has the value of each
 // variable that those patterns mention.
@@ -26,14 +27,18 @@ pub fn describe_match<F: Fact, Test, Action>(
   rule: Rule<F, Test, Action>,
   take facts: List<F>,
 ) -> Match<F> {
+  claim result.describes(rule, old facts)
+
   Match { rule: rule.name, variables: variables_of(rule.patterns, facts), facts }
 }
 
-pub fn describe_firing<F: Fact, Test: Copy + Owned, Action>(
+pub fn describe_firing<F: Fact, Test: Key + Copy + Owned, Action>(
   rule: Rule<F, Test, Action>,
   number: Size,
   record: Record<F>,
 ) -> Firing<F, Test> {
+  claim result.number == number and result.describes(rule, record)
+
   variables = variables_of(rule.patterns, record.supports.map(support => support.fact))
   absences = rule.absences.map(absence => {
     Absence<F, Test> { ..absence, pattern: filled_in(absence.pattern, variables) }
@@ -50,10 +55,31 @@ pub fn describe_firing<F: Fact, Test: Copy + Owned, Action>(
 }
 
 fn variables_of<F: Fact>(patterns: [Pattern<F>], facts: [F]) -> Map<Text, F.Value> {
+  claim are_variables_of(result, patterns, facts)
+
   var variables = Map<Text, F.Value>()
   for position, pattern in patterns {
-    for (field, term) in pattern.fields {
+    invariant every name: Text {
+      variables.has(name) == (any at in 0..position { patterns[at].mentions(name) })
+        and (not variables.has(name)
+          or variables.get(name) == search.value_of(name, patterns, facts))
+    }
+
+    for done, (field, term) in pattern.fields {
+      invariant every name: Text {
+        variables.has(name)
+            == ((any at in 0..position { patterns[at].mentions(name) })
+              or any at in 0..done { pattern.fields[at].1 is :variable(other) and other == name })
+          and (not variables.has(name)
+            or variables.get(name) == search.value_of(name, patterns, facts))
+      }
+
       if term is :variable(name) and not variables.has(name) {
+        prove search.first_field(pattern, name) == field by {
+          unfold search.first_field(pattern, name)
+        }
+
+        proof unfold search.value_of(name, patterns, facts)
         variables[name] = facts[position].field(field) else panic("the fact matches its pattern")
       }
     }
@@ -63,9 +89,63 @@ fn variables_of<F: Fact>(patterns: [Pattern<F>], facts: [F]) -> Map<Text, F.Valu
 }
 
 fn filled_in<F: Fact>(take pattern: Pattern<F>, variables: Map<Text, F.Value>) -> Pattern<F> {
+  claim is_filled_in(result, old pattern, variables)
+
   for edit part in pattern.fields {
     if part.1 is :variable(name) and variables.get(name) is some(value) { part.1 = :equals(value) }
   }
 
   pattern
+}
+
+pub spec fn Match.describes<F: Fact, Test, Action>(
+  self,
+  rule: Rule<F, Test, Action>,
+  facts: [F],
+) -> Bool {
+  @rule == rule.name and @facts == facts and are_variables_of(@variables, rule.patterns, facts)
+}
+
+pub spec fn Firing.describes<F: Fact, Test: Key, Action>(
+  self,
+  rule: Rule<F, Test, Action>,
+  record: Record<F>,
+) -> Bool {
+  opaque
+  @rule == rule.name
+    and @supports == record.supports
+    and @changes == record.changes
+    and are_variables_of(@variables, rule.patterns, record.facts())
+    and @absences.size == rule.absences.size
+    and every at, absence in rule.absences {
+      @absences[at].checks == absence.checks
+        and is_filled_in(@absences[at].pattern, absence.pattern, @variables)
+    }
+}
+
+spec fn are_variables_of<F: Fact>(
+  variables: Map<Text, F.Value>,
+  patterns: [Pattern<F>],
+  facts: [F],
+) -> Bool {
+  opaque
+  every name: Text {
+    variables.get(name) == search.value_of(name, patterns, facts)
+  }
+}
+
+spec fn is_filled_in<F: Fact>(
+  filled: Pattern<F>,
+  pattern: Pattern<F>,
+  variables: Map<Text, F.Value>,
+) -> Bool {
+  filled.kind == pattern.kind
+    and filled.fields.size == pattern.fields.size
+    and every at, part in pattern.fields {
+      if part.1 is :variable(name) and variables.get(name) is some(value) {
+        filled.fields[at].0 == part.0 and filled.fields[at].1 == :equals(value)
+      } else {
+        filled.fields[at] == part
+      }
+    }
 }
