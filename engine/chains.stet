@@ -91,6 +91,37 @@ pub fn Chains.append(edit self, owner: Id<Owner>, member: Id<Member>) {
     @firsts[owner.index] = member
     @links[member.index] = Link { owner, previous: member, next: member, rank: proof_only(rank) }
   }
+
+  // Saying what became of each link makes the proof several times as fast.
+  prove every other: Id<Owner> {
+    @head(other) == if other == owner { some(first else member) } else { (old self).head(other) }
+  }
+
+  prove @owner(member) == owner and @only_moved(member, old self)
+  spec last = if first is some(head) { (old self).previous(head) } else { none }
+  prove every other: Id<Member> {
+    @next(other)
+      == if other == member {
+        some(first else member)
+      } else if other == last {
+        some(member)
+      } else {
+        (old self).next(other)
+      }
+  }
+
+  prove every other: Id<Member> {
+    @previous(other)
+      == if other == member {
+        some(last else member)
+      } else if other == first {
+        some(member)
+      } else {
+        (old self).previous(other)
+      }
+  }
+
+  prove @rank(member) == if last is some(before) { (old self).rank(before) + 1 } else { 0 }
 }
 
 // Takes a member out of its list, if it's in one, and returns that list's owner.
@@ -104,6 +135,31 @@ pub fn Chains.remove(edit self, member: Id<Member>) -> Id<Owner>? {
   link(edit @links, previous).next = next
   link(edit @links, next).previous = previous
   @links[member.index] = none
+
+  // Saying what became of each link makes the proof several times as fast.
+  prove every other: Id<Owner> {
+    @head(other)
+      == if (old self).head(other) != member {
+        (old self).head(other)
+      } else if next == member {
+        none
+      } else {
+        some(next)
+      }
+  }
+
+  prove @owner(member) is none and @only_moved(member, old self)
+  prove every other: Id<Member> {
+    other == member
+      or @next(other) == if other == previous { some(next) } else { (old self).next(other) }
+  }
+
+  prove every other: Id<Member> {
+    other == member
+      or @previous(other) == if other == next { some(previous) } else { (old self).previous(other) }
+  }
+
+  prove (old self).next(member) == next and (old self).previous(member) == previous
   owner
 }
 
@@ -137,22 +193,39 @@ spec fn Chains.find(self, member: Id<Member>) -> Link<Owner, Member>? {
 }
 
 spec fn Chains.head(self, owner: Id<Owner>) -> Id<Member>? {
+  opaque
   if owner.index < @firsts.size { @firsts[owner.index] } else { none }
+}
+
+spec fn Chains.next(self, member: Id<Member>) -> Id<Member>? {
+  opaque
+  @find(member)?.next
+}
+
+spec fn Chains.previous(self, member: Id<Member>) -> Id<Member>? {
+  opaque
+  @find(member)?.previous
 }
 
 // Its neighbors are in the same list and point back to it, and ranks rise until the ring closes.
 spec fn Chains.is_linked(self, member: Id<Member>) -> Bool {
-  here = @find(member) else return true
-  @head(here.owner) is some(first)
-    and (@find(here.next) is some(next) and next.owner == here.owner and next.previous == member)
-    and (@find(here.previous) is some(last) and last.owner == here.owner and last.next == member)
-    and (here.next == first or @rank(member) < @rank(here.next))
+  owner = @owner(member) else return true
+  first = @head(owner) else return false
+  next = @next(member) else return false
+  previous = @previous(member) else return false
+  @owner(next) == owner
+    and @previous(next) == member
+    and @owner(previous) == owner
+    and @next(previous) == member
+    and (next == first or @rank(member) < @rank(next))
     and (member == first or @rank(first) < @rank(member))
 }
 
 // No member of the same list ranks between this one and its next, or after the last.
 spec fn Chains.are_in_order(self, member: Id<Member>, other: Id<Member>) -> Bool {
-  here = @find(member) else return true
-  if @owner(other) != here.owner or other == member or @rank(other) < @rank(member) { return true }
-  @head(here.owner) != here.next and (other == here.next or @rank(here.next) < @rank(other))
+  owner = @owner(member) else return true
+  if @owner(other) != owner or other == member or @rank(other) < @rank(member) { return true }
+  @next(member) is some(next)
+    and @head(owner) != next
+    and (other == next or @rank(next) < @rank(other))
 }

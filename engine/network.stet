@@ -175,25 +175,26 @@ fn Network.block_all(edit self, edit met: Met, passes: pure fn(Test, [F.Value]) 
       and @are_stopped_by([], id, passes)
   }
 
-  proof if was_ready { waiters_look_in_their_buckets(self, passes) }
+  proof if was_ready { blocking_starts(self, met.stopped, passes) }
   for done, (token, entry) in met.stopped {
     invariant @has_facts_of(old self)
-    invariant if was_ready {
-      @is_at_rest(passes)
-        and @has_only_blocked(old self)
-        and every at, pair in met.stopped { @is_waiting(pair.0) == (at >= done and @has(pair.0)) }
+    invariant if was_ready { @has_blocked_up_to(old self, met.stopped, done, passes) }
+
+    spec before = self
+    proof if was_ready {
+      next_is_still_stopped(old self, self, met.stopped, done, passes)
     }
 
     if @tokens.has(token) { @block(token, entry, passes) }
+    proof if was_ready {
+      blocking_goes_on(old self, before, self, met.stopped, done, passes)
+    }
   }
 
   // Blocking a token discards its descendants, which may be in either list. They have to be told
   // apart before any token is made, since that reuses their ids.
   met.joined.retain(token => @tokens.has(token))
-  prove if was_ready { are_distinct(met.joined) }
-  prove every token: Id<Token> {
-    met.joined.has(token) == ((old met.joined).has(token) and @has(token))
-  }
+  proof if was_ready { blocking_ends(old self, self, old met, met.joined, passes) }
 }
 
 fn Network.block(
@@ -248,22 +249,22 @@ fn Network.pass_all(
       and every token in joined { @has_children(token, id) }
   }
 
+  proof if was_ready { unfold @has_passed_up_to(self, joined, 0, id, passes) }
   for done, token in joined {
     invariant @only_spawned(old self)
       and identical(@buckets, old @buckets)
       and identical(@blocked, old @blocked)
-    invariant if was_ready {
-      @is_sound(passes) and @serves_no_less(old self, passes) and every at, other in joined {
-        if at < done { @has_children(other, id) } else { @has_no_children(other, id) }
-      }
-    }
+    invariant if was_ready { @has_passed_up_to(old self, joined, done, id, passes) }
 
     spec before = self
     @pass(token, id)
     proof if was_ready {
-      passing_is_sound(before, self, token, id, passes)
-      passed_over_have_no_more(before, self, token, id)
+      passing_goes_on(old self, before, self, joined, done, id, passes)
     }
+  }
+
+  proof if was_ready {
+    unfold @has_passed_up_to(old self, joined, joined.size, id, passes)
   }
 }
 

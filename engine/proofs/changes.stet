@@ -392,6 +392,149 @@ proof fn adding_starts<F: Fact, Test: Key + Copy + Owned>(
   }
 }
 
+spec fn Network.has_blocked_up_to(
+  self,
+  start: Network<F, Test>,
+  stopped: [(Id<Token>, Id<Entry>)],
+  done: Int,
+  passes: pure fn(Test, [F.Value]) -> Bool,
+) -> Bool {
+  opaque
+  @is_at_rest(passes)
+    and @has_only_blocked(start)
+    and every at, pair in stopped { @is_waiting(pair.0) == (at >= done and @has(pair.0)) }
+}
+
+proof fn blocking_starts<F: Fact, Test: Key + Copy + Owned>(
+  start: Network<F, Test>,
+  stopped: [(Id<Token>, Id<Entry>)],
+  passes: pure fn(Test, [F.Value]) -> Bool,
+) {
+  require start.is_at_rest(passes),
+    start.changing is some(id) and start.are_stopped_by(stopped, id, passes)
+  claim start.has_blocked_up_to(start, stopped, 0, passes)
+
+  unfold start.has_blocked_up_to(start, stopped, 0, passes)
+  prove every token: Id<Token> { start.waits_rightly(token) } by { unfold start.is_sound(passes) }
+}
+
+proof fn next_is_still_stopped<F: Fact, Test: Key + Copy + Owned>(
+  start: Network<F, Test>,
+  now: Network<F, Test>,
+  stopped: [(Id<Token>, Id<Entry>)],
+  done: Int,
+  passes: pure fn(Test, [F.Value]) -> Bool,
+) {
+  require 0 <= done < stopped.size,
+    now.has_facts_of(start),
+    now.has_blocked_up_to(start, stopped, done, passes)
+  require start.is_stopped_by(stopped[done].0, stopped[done].1, passes)
+  claim now.is_at_rest(passes)
+  claim if now.has(stopped[done].0) { now.is_stopped_by(stopped[done].0, stopped[done].1, passes) }
+
+  unfold now.has_blocked_up_to(start, stopped, done, passes)
+}
+
+proof fn blocking_goes_on<F: Fact, Test: Key + Copy + Owned>(
+  start: Network<F, Test>,
+  before: Network<F, Test>,
+  after: Network<F, Test>,
+  stopped: [(Id<Token>, Id<Entry>)],
+  done: Int,
+  passes: pure fn(Test, [F.Value]) -> Bool,
+) {
+  require 0 <= done < stopped.size, before.has_blocked_up_to(start, stopped, done, passes)
+  require every at, pair in stopped {
+    every earlier in 0..at { stopped[earlier].0 != pair.0 }
+  }
+
+  require if before.has(stopped[done].0) {
+    after.is_at_rest(passes)
+      and after.has_only_blocked(before)
+      and not after.is_waiting(stopped[done].0)
+      and after.keeps_places(before, stopped[done].0)
+  } else {
+    identical(after, before)
+  }
+
+  claim after.has_blocked_up_to(start, stopped, done + 1, passes)
+
+  unfold before.has_blocked_up_to(start, stopped, done, passes)
+  unfold after.has_blocked_up_to(start, stopped, done + 1, passes)
+  prove after.shrank_from(start)
+  prove after.has_only_blocked(start)
+}
+
+proof fn blocking_ends<F: Fact, Test: Key + Copy + Owned>(
+  start: Network<F, Test>,
+  now: Network<F, Test>,
+  met: Met,
+  joined: [Id<Token>],
+  passes: pure fn(Test, [F.Value]) -> Bool,
+) {
+  require now.has_facts_of(start),
+    now.has_blocked_up_to(start, met.stopped, met.stopped.size, passes)
+  require start.changing is some(id)
+    and start.are_stopped_by(met.stopped, id, passes)
+    and start.are_joined_by(met.joined, id, passes)
+  require are_distinct(joined),
+    every token: Id<Token> {
+      joined.has(token) == (met.joined.has(token) and now.has(token))
+    }
+
+  claim now.is_at_rest(passes) and now.has_only_blocked(start)
+  claim now.changing is some(id)
+    and now.are_joined_by(joined, id, passes)
+    and now.are_stopped_by([], id, passes)
+
+  unfold now.has_blocked_up_to(start, met.stopped, met.stopped.size, passes)
+  prove every token: Id<Token> {
+    if now.has(token) and now.changing is some(id) {
+      now.step(token) == start.step(token)
+        and now.takes(token, id, passes) == start.takes(token, id, passes)
+    }
+  }
+}
+
+spec fn Network.has_passed_up_to(
+  self,
+  start: Network<F, Test>,
+  joined: [Id<Token>],
+  done: Int,
+  id: Id<Held<F>>,
+  passes: pure fn(Test, [F.Value]) -> Bool,
+) -> Bool {
+  opaque
+  @is_sound(passes) and @serves_no_less(start, passes) and every at, token in joined {
+    @may_pass(token, id, passes)
+      and if at < done { @has_children(token, id) } else { @has_no_children(token, id) }
+  }
+}
+
+proof fn passing_goes_on<F: Fact, Test: Key + Copy + Owned>(
+  start: Network<F, Test>,
+  before: Network<F, Test>,
+  after: Network<F, Test>,
+  joined: [Id<Token>],
+  done: Int,
+  id: Id<Held<F>>,
+  passes: pure fn(Test, [F.Value]) -> Bool,
+) {
+  require 0 <= done < joined.size, are_distinct(joined), before.only_spawned(start)
+  require before.has_passed_up_to(start, joined, done, id, passes),
+    after.has_passed(before, joined[done], id)
+  claim after.has_passed_up_to(start, joined, done + 1, id, passes)
+
+  unfold before.has_passed_up_to(start, joined, done, id, passes)
+  passing_is_sound(before, after, joined[done], id, passes)
+  passed_over_have_no_more(before, after, joined[done], id)
+  prove after.serves_no_less(start, passes)
+  prove every token in joined { before.has(token) and after.may_pass(token, id, passes) }
+  prove every at in 0..done + 1 { after.has_children(joined[at], id) }
+  prove every at in done + 1..joined.size { after.has_no_children(joined[at], id) }
+  unfold after.has_passed_up_to(start, joined, done + 1, id, passes)
+}
+
 proof fn adding_ends<F: Fact, Test: Key + Copy + Owned>(
   before: Network<F, Test>,
   after: Network<F, Test>,

@@ -20,23 +20,17 @@ proof fn spawning_is_sound<F: Fact, Test: Key + Copy + Owned>(
     and after.serves_no_less(before, passes)
 
   unfold before.is_sound(passes)
-  prove every token: Id<Token>, other: Id<Token> {
-    if after.has(token)
-        and after.tokens.node(token) == after.tokens.node(other)
-        and after.tokens.facts(token) == after.tokens.facts(other) {
-      token == other
-    }
-  } by {
-    unfold before.has_no_twins()
-    cases before.has(token), before.has(other)
+  spawning_makes_no_twins(before, after, nodes, parent, fact, passes)
+  prove after.has_right_entries()
+  prove after.has_right_turns()
+  prove every token: Id<Token> { after.has_right_parent(token, passes) } by {
+    cases before.has(token)
   }
 
-  prove after.has_no_twins()
-  prove every token: Id<Token> { after.has_right_parent(token, passes) }
-  prove every token: Id<Token> {
-    after.waits_rightly(token) and after.is_blocked_rightly(token, passes)
-  }
-
+  prove every token: Id<Token> { after.waits_rightly(token) }
+  prove every token: Id<Token> { after.is_blocked_rightly(token, passes) }
+  prove after.is_sound(passes) by { unfold after.is_sound(passes) }
+  prove after.has_children(parent, fact) by { unfold after.has_children(parent, fact) }
   prove every above: Id<Token>?, id: Id<Held<F>>? {
     if before.has_children(above, id) and (above is none or before.node_at(above) is not none) {
       after.has_children(above, id)
@@ -51,6 +45,40 @@ proof fn spawning_is_sound<F: Fact, Test: Key + Copy + Owned>(
   } by {
     unfold before.serves(token, passes)
     unfold after.serves(token, passes)
+  }
+}
+
+proof fn spawning_makes_no_twins<F: Fact, Test: Key + Copy + Owned>(
+  before: Network<F, Test>,
+  after: Network<F, Test>,
+  nodes: [NodeId],
+  parent: Id<Token>?,
+  fact: Id<Held<F>>?,
+  passes: pure fn(Test, [F.Value]) -> Bool,
+) {
+  require after.tokens.has_spawned(before.tokens, nodes, parent, fact)
+  require before.plan.are_children(nodes, before.node_at(parent)), before.has_no_twins()
+  require every token: Id<Token> { before.has_right_parent(token, passes) }
+  require before.may_pass(parent, fact, passes), before.has_no_children(parent, fact)
+  require parent is none or before.node_at(parent) is not none
+  claim after.has_no_twins()
+
+  unfold before.has_no_twins()
+  unfold after.has_no_twins()
+  prove every token: Id<Token>, other: Id<Token> {
+    if before.has(token)
+        and not before.has(other)
+        and after.tokens.node(token) == after.tokens.node(other) {
+      after.tokens.facts(token) != after.tokens.facts(other)
+    }
+  } by {
+    prove before.has_right_parent(token, passes)
+    prove before.node_at(before.tokens.parent(token)) == before.node_at(parent)
+    prove (before.tokens.fact(token) is none) == (fact is none)
+    prove before.tokens.fact(token) == fact
+    if parent is some(above) and before.tokens.parent(token) is some(rival) {
+      prove before.tokens.facts(rival) == before.tokens.facts(above)
+    }
   }
 }
 
@@ -163,6 +191,12 @@ proof fn popping_is_sound<F: Fact, Test: Key + Copy + Owned>(
 
   unfold before.is_sound(passes)
   children_stay(before, after)
+  prove after.has_right_entries()
+  prove every any_token: Id<Token> { after.has_right_parent(any_token, passes) }
+  prove every any_token: Id<Token> { after.waits_rightly(any_token) }
+  prove every any_token: Id<Token> { after.is_blocked_rightly(any_token, passes) }
+  prove after.has_right_turns()
+  prove after.is_sound(passes) by { unfold after.is_sound(passes) }
   prove every token: Id<Token> { popped == token or after.serves(token, passes) } by {
     unfold before.serves(token, passes)
     unfold after.serves(token, passes)
@@ -191,6 +225,12 @@ proof fn opening_is_sound<F: Fact, Test: Key + Copy + Owned>(
 
   unfold before.is_sound(passes)
   children_stay(before, after)
+  prove after.has_right_entries()
+  prove every any_token: Id<Token> { after.has_right_parent(any_token, passes) }
+  prove every any_token: Id<Token> { after.waits_rightly(any_token) }
+  prove every any_token: Id<Token> { after.is_blocked_rightly(any_token, passes) }
+  prove after.has_right_turns()
+  prove after.is_sound(passes) by { unfold after.is_sound(passes) }
   prove every token: Id<Token> {
     if before.serves(token, passes) { after.serves(token, passes) }
   } by {
@@ -216,6 +256,12 @@ proof fn waiting_is_sound<F: Fact, Test: Key + Copy + Owned>(
 
   unfold before.is_sound(passes)
   children_stay(before, after)
+  prove after.has_right_entries()
+  prove every any_token: Id<Token> { after.has_right_parent(any_token, passes) }
+  prove every any_token: Id<Token> { after.waits_rightly(any_token) }
+  prove every any_token: Id<Token> { after.is_blocked_rightly(any_token, passes) }
+  prove after.has_right_turns()
+  prove after.is_sound(passes) by { unfold after.is_sound(passes) }
   prove every other: Id<Token> { other == token or after.serves(other, passes) } by {
     unfold before.serves(other, passes)
     unfold after.serves(other, passes)
@@ -237,6 +283,12 @@ proof fn blocking_is_sound<F: Fact, Test: Key + Copy + Owned>(
 
   unfold before.is_sound(passes)
   children_stay(before, after)
+  prove after.has_right_entries()
+  prove every any_token: Id<Token> { after.has_right_parent(any_token, passes) }
+  prove every any_token: Id<Token> { after.waits_rightly(any_token) }
+  prove every any_token: Id<Token> { after.is_blocked_rightly(any_token, passes) }
+  prove after.has_right_turns()
+  prove after.is_sound(passes) by { unfold after.is_sound(passes) }
   prove every other: Id<Token> { after.serves(other, passes) } by {
     unfold before.serves(other, passes)
     unfold after.serves(other, passes)
@@ -283,6 +335,12 @@ proof fn agenda_edit_is_sound<F: Fact, Test: Key + Copy + Owned>(
 
   unfold before.is_sound(passes)
   children_stay(before, after)
+  prove after.has_right_entries()
+  prove every any_token: Id<Token> { after.has_right_parent(any_token, passes) }
+  prove every any_token: Id<Token> { after.waits_rightly(any_token) }
+  prove every any_token: Id<Token> { after.is_blocked_rightly(any_token, passes) }
+  prove after.has_right_turns()
+  prove after.is_sound(passes) by { unfold after.is_sound(passes) }
   prove every token: Id<Token> {
     if before.serves(token, passes) { after.serves(token, passes) }
   } by {
