@@ -1,5 +1,7 @@
 // A forward-chaining rule engine. It matches rules against a changing set of facts, and keeps the
 // partial matches in a Rete network, so that a change only costs as much as it affects.
+//
+// claims.stet defines the terms that the claims here use.
 
 pub module
 
@@ -44,7 +46,8 @@ pub type Engine<F: Fact, Test: Key + Copy + Owned, Action: Owned> {
   network: Network<F, Test>,
   history: History<F> = History.new(),
 }
-  claim every pub method { identical(@rules, old @rules) }
+  // No call changes the rules, or the record of an earlier firing.
+  claim every pub method { identical(@rules, old @rules) and @has_history_of(old self) }
 
 // Starts with no facts. A rule that has no patterns may already match.
 pub fn Engine.new(
@@ -84,6 +87,8 @@ pub fn Engine.add(
   claim result == not (old self).held().has(old fact)
   claim @network.held.has_added(old @network.held, old fact, :given)
   claim identical(@history, old @history)
+
+  // The agenda holds exactly the unfired matches.
   claim if (old self).is_in_step(passes) {
     @is_in_step(passes) and @agenda_follows(old self, passes)
   }
@@ -146,7 +151,7 @@ pub fn Engine.run<F: Fact, Test: Key + Copy + Owned, Action: Owned, E>(
   claim never uses Network.add except [Engine.fire_next]
   claim never uses Network.retract except [Engine.fire_next]
   claim never uses Network.mark_fired except [Engine.fire_next]
-  claim @has_history_of(old self)
+  claim never uses History.add except [Engine.fire_next]
   claim if (old self).is_in_step(passes) { @is_in_step(passes) }
 
   for _ in 0..limit {
@@ -168,6 +173,11 @@ fn Engine.fire_next<F: Fact, Test: Key + Copy + Owned, Action: Owned, E>(
   claim @firing_count() == (old self).firing_count() + if succeeds { 1 } else { 0 }
   claim @has_history_of(old self)
   claim if fails { identical(self, old self) }
+
+  // Nothing fires on a fact that has gone, or despite one that should have stopped it.
+  claim if succeeds and (old self).is_in_step(passes) and @history.records.last() is some(record) {
+    (old self).is_match(record.rule, record.facts(), (old self).held(), passes)
+  }
 
   // The new record is of the match that was next, and of what its action returned.
   claim if succeeds and (old self).is_in_step(passes) and @history.records.last() is some(record) {
@@ -203,6 +213,7 @@ fn Engine.fire_next<F: Fact, Test: Key + Copy + Owned, Action: Owned, E>(
   prove supports.map(support => support.fact) == held.map(each => each.fact)
   proof if (old self).is_in_step(passes) {
     first_turn_is_next(old self, passes)
+    only_matches_wait(old self, passes)
     network.firing_takes_one_match(old @network, @network, turn, passes)
   }
 

@@ -8,6 +8,10 @@
 //
 // A match keeps its token for as long as it holds, and is only put on the agenda when that token is
 // made. That's why it can't fire twice, and why it's new if it lapses and returns.
+//
+// proofs/states.stet says all that exactly. `stet doc engine/network.stet --code` prints this file
+// without its proofs. A claim says `if was_ready { … }` in place of a `proved require`, which would
+// make each program that imports the package prove all of this again.
 part proofs/lookups, proofs/states, proofs/steps, proofs/changes, proofs/results
 
 import ./agenda { Agenda, Turn }
@@ -197,6 +201,7 @@ fn Network.block_all(edit self, edit met: Met, passes: pure fn(Test, [F.Value]) 
   proof if was_ready { blocking_ends(old self, self, old met, met.joined, passes) }
 }
 
+// Blocks a token whose absence held until now.
 fn Network.block(
   edit self,
   token: Id<Token>,
@@ -230,6 +235,7 @@ fn Network.block(
   }
 }
 
+// Joins a new fact with the tokens that it fits.
 fn Network.pass_all(
   edit self,
   joined: [Id<Token>],
@@ -336,6 +342,7 @@ fn Network.remove_entries(edit self, id: Id<Held<F>>, passes: pure fn(Test, [F.V
   }
 }
 
+// Finds a token the next blocker after `entry`, or lets it through.
 fn Network.unblock(
   edit self,
   token: Id<Token>,
@@ -395,6 +402,7 @@ fn Network.propagate(edit self, passes: pure fn(Test, [F.Value]) -> Bool) {
   }
 }
 
+// Has a token wait in its bucket, and joins it with the facts there that fit.
 fn Network.join(edit self, token: Id<Token>, passes: pure fn(Test, [F.Value]) -> Bool) {
   spec was_ready = (old self).is_ready_for(token, passes) and (old self).is_join(token)
 

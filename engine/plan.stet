@@ -21,6 +21,7 @@ pub data PlacedCheck<F: Fact, Test> { test: Test, arguments: List<Place<F>> }
 
 // How a partial match finds the facts that fit one more pattern. It looks up `key` in an index,
 // which covers the pattern's constants and known variables, and tries the rest on what it finds.
+// The index already stands for `kind` and the key's fields, which are kept for the proofs.
 pub data Probe<F: Fact, Test> {
   index: IndexId,
   kind: F.Kind,
@@ -40,6 +41,7 @@ pub data Node<F: Fact, Test> {
   above: ProofOnly<Above<F, Test>>,
 }
 
+// A node's parent, and the steps that come before its own.
 pub spec data Above<F: Fact, Test> { parent: NodeId?, route: List<Step<F, Test>> }
 
 pub type Plan<F: Fact, Test> {

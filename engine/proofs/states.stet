@@ -257,7 +257,7 @@ spec fn Network.can_discard(self) -> Bool {
   @plan.is_usable() and @has_no_twins() and @has_right_turns()
 }
 
-// Words for one token.
+// Terms for one token.
 
 spec fn Network.has(self, token: Id<Token>) -> Bool { @tokens.node(token) is not none }
 
@@ -313,7 +313,7 @@ spec fn Network.has_fired(self, token: Id<Token>) -> Bool {
   @goal(token) is not none and not @tokens.is_fresh(token) and not @is_on_agenda(token)
 }
 
-// Words for what a step leaves alone.
+// Terms for what a step leaves alone.
 
 spec fn Network.has_facts_of(self, before: Network<F, Test>) -> Bool {
   identical(@plan, before.plan) and identical(@held, before.held) and @changing == before.changing
