@@ -1,3 +1,4 @@
+import ../tests/generate { Generator, short }
 import ../tests/world { Item, ItemRule, Test, a, b, c, check, no, passes, rule }
 import ./plan { compile }
 
@@ -50,4 +51,16 @@ test "facts that have come and gone leave nothing behind" {
   expect network.tokens.size() == 1
     and network.buckets.size() == 1
     and network.held.oldest_first().is_empty()
+}
+
+// The claims allow an empty bucket to stay open, which would only waste memory.
+test "whatever the rules, a network that has lost its facts is as small as a new one" (seed: u64) {
+  var generator = Generator.new(seed)
+  unused = Network.new(compile(generator.rules(short), passes), passes)
+  var network = copy unused, items = List.filled_by(12, _ => generator.item())
+  for item in items { _ = network.add(item, :given, passes) }
+  generator.rng.shuffle(edit items)
+  for item in items { _ = network.retract(item, passes) }
+  expect network.tokens.size() == unused.tokens.size()
+  expect network.buckets.size() == unused.buckets.size()
 }
