@@ -100,22 +100,47 @@ waiting matches take about 140 MB and a second to make. The record of firings al
 long as the engine lives. test/large.stet times loads of that size.
 
 ## What's proved, and what's tested
-Proved, for the types and functions that this project's own programs give the engine:
-- A run never fires more than its limit. It says `:finished` exactly when the agenda is empty, and
-  otherwise has fired the whole limit.
-- The first match on the agenda has the highest priority there, and among those, the earliest rule.
-  That a run fires that one, and that it was filed under its rule's priority, are only tested.
-- The firings that a trace picks are in order, and include the one asked for and every firing that
-  an included one's facts are recorded as coming from, and no others. That the right facts and
-  origins were recorded is only tested.
+The claims are in rete.stet. claims.stet defines their terms, and engine/search.stet says what a
+match is, with no reference to the network. Those three files are all that you need to read.
+
+Proved, for any rules, facts and sequence of calls:
+- **The agenda holds exactly the unfired matches.** A new engine has every match waiting. After each
+  change, whether you or an action made it, a match is waiting just if it holds, and either was
+  waiting or didn't hold before. Firing takes that one match off the agenda. So a match fires at
+  most once while it holds, and is new if it lapses and returns.
+- **The match that fires holds at that moment, and is the first** by priority, then by the order of
+  the rules, and then by the ages of its facts. `agenda` lists the waiting matches once each in that
+  order, and `agenda_size` counts them.
+- **A run keeps to its limit.** It says `:finished` exactly when the agenda is empty, and otherwise
+  has fired the whole limit. If `act` fails, that firing changes nothing.
+- **Each firing is recorded** with its match's rule and facts, those facts' origins, and the changes
+  that `act` returned for it, which are the ones that are made. No call alters an earlier record.
+  `firing` reports that record, with the match's variables and its rule's absences.
+- **`explain` and `trace` give just the firings that led to a fact or a firing,** earliest first.
+- **Facts are a set.** `add` and `retract` touch no other fact, so conclusions and their origins
+  stand. `has`, `facts` and `origin` report what's held, whether it was given or concluded.
+- **`Engine.new` refuses exactly the invalid lists of rules.**
+
+Where the proofs stop:
+- They're about calls that return. That no call panics or runs forever is only tested.
+- Those about matches suppose that an engine gets the same `passes` in every call. Nothing checks
+  that. They also suppose that your `kind` and `field` return.
+- They're checked for a stand-in type of which nothing is known but its traits, and for the types in
+  demo/ and test/. Importing the package doesn't prove them again for yours.
+- That engine/search.stet says what the spec means can't be proved. The tests compare the engine
+  with a second reading of the spec, in tests/model.tests.
 
 Checked on every firing: it only relies on earlier firings, so no explanation is circular.
 
-Only tested, by running random rules and changes beside a plain engine that searches from scratch
-(tests/model.tests):
-- The agenda holds exactly the unfired matches, in the order given above.
-- A match fires once while it holds, and again if it lapses and returns.
-- Conclusions and their explanations outlast retractions.
+Only tested:
+- Stopping and resuming gives the same firings as one run, and a copy of an engine is independent.
+- An `InvalidRule` names the right rule and problem.
+- A trace has no firing twice, and the facts that one action adds age in the order it gave them.
+- Rules share nodes, and facts that have gone leave nothing in the network. test/large.stet runs
+  large loads and prints their times, but sets no limit on time or memory.
 
-Other tests check that stopping and resuming gives the same firings as one run, and that invalid
-rules are refused.
+The random tests run the engine beside a plain one that searches from scratch. They have rules of up
+to six patterns, values of several types, tags that carry values, actions that fail, and copies.
+
+The proofs are checked three times, once for each set of types, which takes a quarter of an hour or
+more from scratch. While you work on one, run `stet prove demo/main.stet NAME`.
