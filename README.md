@@ -100,8 +100,8 @@ waiting matches take about 140 MB and a second to make. The record of firings al
 long as the engine lives. test/large.stet times loads of that size.
 
 ## What's proved, and what's tested
-The claims are in rete.stet. claims.stet defines their terms, and engine/search.stet says what a
-match is, with no reference to the network. Those three files are all that you need to read.
+The claims are in rete.stet. claims.stet defines most of their terms, and engine/search.stet says
+what a match is, with no reference to the network.
 
 Proved, for any rules, facts and sequence of calls:
 - **The agenda holds exactly the unfired matches.** A new engine has every match waiting. After each
