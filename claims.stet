@@ -112,6 +112,28 @@ spec fn Engine.has_origins_in(self, record: Record<F>) -> Bool {
   every support in record.supports { @origin_of(support.fact) == support.origin }
 }
 
+// Whether `act` succeeds for a record's match, and returns that record's changes.
+spec fn Engine.has_changes_of<F: Fact, Test: Key + Copy + Owned, Action: Owned, E>(
+  self,
+  act: pure fn(Action, Match<F>) -> List<Change<F>> fails E,
+  record: Record<F>,
+) -> Bool {
+  @rules.get(record.rule) is some(rule)
+    and act(rule.action, matches.describe_match(rule, record.facts())) returns changes
+    and changes == record.changes
+}
+
+spec fn Engine.next_action_fails<F: Fact, Test: Key + Copy + Owned, Action: Owned, E>(
+  self,
+  act: pure fn(Action, Match<F>) -> List<Change<F>> fails E,
+  error: E,
+) -> Bool {
+  @line().first() is some(next)
+    and @rules.get(next.rule) is some(rule)
+    and act(rule.action, matches.describe_match(rule, next.facts)) fails other
+    and identical(other, error)
+}
+
 // Whether every earlier record is still there, unchanged.
 spec fn Engine.has_history_of(self, before: Engine<F, Test, Action>) -> Bool {
   before.history.records.is_prefix_of(@history.records)

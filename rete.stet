@@ -172,7 +172,10 @@ fn Engine.fire_next<F: Fact, Test: Key + Copy + Owned, Action: Owned, E>(
 ) fails E {
   claim @firing_count() == (old self).firing_count() + if succeeds { 1 } else { 0 }
   claim @has_history_of(old self)
+
+  // It only fails as the next match's action does, and then changes nothing.
   claim if fails { identical(self, old self) }
+  claim if fails error and (old self).is_in_step(passes) { @next_action_fails(act, error) }
 
   // Nothing fires on a fact that has gone, or despite one that should have stopped it.
   claim if succeeds and (old self).is_in_step(passes) and @history.records.last() is some(record) {
@@ -184,13 +187,7 @@ fn Engine.fire_next<F: Fact, Test: Key + Copy + Owned, Action: Owned, E>(
     (old self).is_next(record.rule, record.facts()) and (old self).has_origins_in(record)
   }
 
-  claim if succeeds
-      and @history.records.last() is some(record)
-      and @rules.get(record.rule) is some(rule) {
-    if act(rule.action, matches.describe_match(rule, record.facts())) returns changes {
-      changes == record.changes
-    }
-  }
+  claim if succeeds and @history.records.last() is some(record) { @has_changes_of(act, record) }
 
   // That match leaves the agenda, and then the recorded changes are made.
   claim if succeeds and @history.records.last() is some(record) {
