@@ -111,8 +111,9 @@ Proved, for any rules, facts and sequence of calls:
 - **The match that fires holds at that moment, and is the first** by priority, then by the order of
   the rules, and then by the ages of its facts. `agenda` lists the waiting matches once each in that
   order, and `agenda_size` counts them.
-- **A run keeps to its limit.** It says `:finished` exactly when the agenda is empty, and otherwise
-  has fired the whole limit. If `act` fails, that firing changes nothing.
+- **A run does nothing but fire the next match, and keeps to its limit.** It says `:finished`
+  exactly when the agenda is empty, and otherwise has fired the whole limit. If `act` fails, so does
+  the run. That match is then still waiting, and the earlier firings stand.
 - **Each firing is recorded** with its match's rule and facts, those facts' origins, and the changes
   that `act` returned for it, which are the ones that are made. No call alters an earlier record.
   `firing` reports that record, with the match's variables and its rule's absences.

@@ -112,6 +112,56 @@ spec fn Engine.has_origins_in(self, record: Record<F>) -> Bool {
   every support in record.supports { @origin_of(support.fact) == support.origin }
 }
 
+// Whether firing the next match any number of times, and doing nothing else, leads here from
+// `start`.
+spec fn Engine.comes_by_firings<F: Fact, Test: Key + Copy + Owned, Action: Owned, E>(
+  self,
+  start: Engine<F, Test, Action>,
+  passes: pure fn(Test, [F.Value]) -> Bool,
+  act: pure fn(Action, Match<F>) -> List<Change<F>> fails E,
+) -> Bool {
+  any trail: Trail<Engine<F, Test, Action>> {
+    @is_reached_through(trail.states, start, passes, act)
+  }
+}
+
+// The states that a run has been through. A plain List in an `any` would have a limit on its size.
+spec data Trail<State> { states: List<State> }
+
+spec fn Engine.is_reached_through<F: Fact, Test: Key + Copy + Owned, Action: Owned, E>(
+  self,
+  states: [Engine<F, Test, Action>],
+  start: Engine<F, Test, Action>,
+  passes: pure fn(Test, [F.Value]) -> Bool,
+  act: pure fn(Action, Match<F>) -> List<Change<F>> fails E,
+) -> Bool {
+  states.size > 0
+    and identical(states[0], start)
+    and identical(states[states.size - 1], self)
+    and every at in 1..states.size { states[at].has_fired_next(states[at - 1], passes, act) }
+}
+
+// The last record is of the match that was next, and of what its action returned. That match has
+// left the agenda, and then the recorded changes have been made.
+spec fn Engine.has_fired_next<F: Fact, Test: Key + Copy + Owned, Action: Owned, E>(
+  self,
+  before: Engine<F, Test, Action>,
+  passes: pure fn(Test, [F.Value]) -> Bool,
+  act: pure fn(Action, Match<F>) -> List<Change<F>> fails E,
+) -> Bool {
+  opaque
+  identical(@rules, before.rules)
+    and @has_history_of(before)
+    and @firing_count() == before.firing_count() + 1
+    and @history.records.last() is some(record)
+    and before.is_match(record.rule, record.facts(), before.held(), passes)
+    and before.is_next(record.rule, record.facts())
+    and before.has_origins_in(record)
+    and @has_changes_of(act, record)
+    and @facts_follow(before, record.changes, before.firing_count())
+    and @agenda_follows_firing(before, record, passes)
+}
+
 // Whether `act` succeeds for a record's match, and returns that record's changes.
 spec fn Engine.has_changes_of<F: Fact, Test: Key + Copy + Owned, Action: Owned, E>(
   self,

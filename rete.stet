@@ -147,19 +147,28 @@ pub fn Engine.run<F: Fact, Test: Key + Copy + Owned, Action: Owned, E>(
     @firing_count() == (old self).firing_count() + limit
   }
 
-  // It changes nothing except by firing the next match, so fire_next's claims cover each firing.
+  // It does nothing but fire the next match, again and again. If it fails, that's as the next
+  // match's action does, and the firings before it stand.
+  claim if (old self).is_in_step(passes) { @comes_by_firings(old self, passes, act) }
+  claim if fails error and (old self).is_in_step(passes) { @next_action_fails(act, error) }
+  claim if (old self).is_in_step(passes) { @is_in_step(passes) }
+
+  // Only a firing makes these calls, whatever `passes` it's given.
   claim never uses Network.add except [Engine.fire_next]
   claim never uses Network.retract except [Engine.fire_next]
   claim never uses Network.mark_fired except [Engine.fire_next]
   claim never uses History.add except [Engine.fire_next]
-  claim if (old self).is_in_step(passes) { @is_in_step(passes) }
 
+  spec var trail = Trail<Engine<F, Test, Action>> { states: [self] }
   for _ in 0..limit {
     invariant @has_history_of(old self) and identical(@rules, old @rules)
-    invariant if (old self).is_in_step(passes) { @is_in_step(passes) }
+    invariant if (old self).is_in_step(passes) {
+      @is_in_step(passes) and @is_reached_through(trail.states, old self, passes, act)
+    }
 
     if @agenda_size() == 0 { break }
     @fire_next(passes, act)
+    spec trail = Trail { states: trail.states + [self] }
   }
 
   if @agenda_size() == 0 { :finished } else { :limit_reached }
@@ -182,20 +191,14 @@ fn Engine.fire_next<F: Fact, Test: Key + Copy + Owned, Action: Owned, E>(
     (old self).is_match(record.rule, record.facts(), (old self).held(), passes)
   }
 
-  // The new record is of the match that was next, and of what its action returned.
-  claim if succeeds and (old self).is_in_step(passes) and @history.records.last() is some(record) {
-    (old self).is_next(record.rule, record.facts()) and (old self).has_origins_in(record)
+  claim if succeeds and (old self).is_in_step(passes) {
+    @is_in_step(passes) and @has_fired_next(old self, passes, act)
   }
 
-  claim if succeeds and @history.records.last() is some(record) { @has_changes_of(act, record) }
-
-  // That match leaves the agenda, and then the recorded changes are made.
+  // These two hold even for an engine that has been given different `passes`.
   claim if succeeds and @history.records.last() is some(record) {
-    @facts_follow(old self, record.changes, (old self).firing_count())
-  }
-
-  claim if succeeds and (old self).is_in_step(passes) and @history.records.last() is some(record) {
-    @is_in_step(passes) and @agenda_follows_firing(old self, record, passes)
+    @has_changes_of(act, record)
+      and @facts_follow(old self, record.changes, (old self).firing_count())
   }
 
   next = @network.agenda.first() else panic("a match is waiting")
