@@ -115,8 +115,9 @@ Proved, for any rules, facts and sequence of calls:
   exactly when the agenda is empty, and otherwise has fired the whole limit. If `act` fails, so does
   the run. That match is then still waiting, and the earlier firings stand.
 - **Each firing is recorded** with its match's rule and facts, those facts' origins, and the changes
-  that `act` returned for it, which are the ones that are made. No call alters an earlier record.
-  `firing` reports that record, with the match's variables and its rule's absences.
+  that `act` returned for it. Just those changes are made, in order, and each new fact is the
+  newest. No call alters an earlier record. `firing` reports that record, with the match's variables
+  and its rule's absences.
 - **`explain` and `trace` give just the firings that led to a fact or a firing,** earliest first.
 - **Facts are a set.** `add` and `retract` touch no other fact, so conclusions and their origins
   stand. `has`, `facts` and `origin` report what's held, whether it was given or concluded.
@@ -136,7 +137,7 @@ Checked on every firing: it only relies on earlier firings, so no explanation is
 Only tested:
 - Stopping and resuming gives the same firings as one run, and a copy of an engine is independent.
 - An `InvalidRule` names the right rule and problem.
-- A trace has no firing twice, and the facts that one action adds age in the order it gave them.
+- A trace has no firing twice.
 - Rules share nodes, and facts that have gone leave nothing in the network. test/large.stet runs
   large loads and prints their times, but sets no limit on time or memory.
 

@@ -106,6 +106,44 @@ spec fn Engine.facts_follow(
   }
 }
 
+// Each change is made in turn, just as `add` or `retract` would. So each new fact is the newest.
+spec fn Engine.ages_follow(
+  self,
+  before: Engine<F, Test, Action>,
+  changes: [Change<F>],
+  number: Size,
+) -> Bool {
+  any trail: Trail<Facts<F>> {
+    are_steps(trail.states, before.network.held, @network.held, changes, number)
+  }
+}
+
+spec fn are_steps<F: Fact>(
+  states: [Facts<F>],
+  first: Facts<F>,
+  last: Facts<F>,
+  changes: [Change<F>],
+  number: Size,
+) -> Bool {
+  states.size == changes.size + 1
+    and identical(states[0], first)
+    and identical(states[changes.size], last)
+    and every at, change in changes { is_step(states[at], states[at + 1], change, number) }
+}
+
+spec fn is_step<F: Fact>(
+  before: Facts<F>,
+  after: Facts<F>,
+  change: Change<F>,
+  number: Size,
+) -> Bool {
+  opaque
+  match change {
+    :add(fact) => after.has_added(before, fact, :concluded(number))
+    :retract(fact) => after.has_retracted(before, fact)
+  }
+}
+
 spec fn Engine.origin_of(self, fact: F) -> Origin? { @network.held.find(fact)?.origin }
 
 spec fn Engine.has_origins_in(self, record: Record<F>) -> Bool {
@@ -125,7 +163,8 @@ spec fn Engine.comes_by_firings<F: Fact, Test: Key + Copy + Owned, Action: Owned
   }
 }
 
-// The states that a run has been through. A plain List in an `any` would have a limit on its size.
+// The states that something has been through. A plain List in an `any` would have a limit on its
+// size.
 spec data Trail<State> { states: List<State> }
 
 spec fn Engine.is_reached_through<F: Fact, Test: Key + Copy + Owned, Action: Owned, E>(
@@ -159,6 +198,7 @@ spec fn Engine.has_fired_next<F: Fact, Test: Key + Copy + Owned, Action: Owned, 
     and before.has_origins_in(record)
     and @has_changes_of(act, record)
     and @facts_follow(before, record.changes, before.firing_count())
+    and @ages_follow(before, record.changes, before.firing_count())
     and @agenda_follows_firing(before, record, passes)
 }
 

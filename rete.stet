@@ -8,6 +8,7 @@ pub module
 part claims, proofs/rete
 
 import ./engine/agenda { Turn }
+import ./engine/facts { Facts }
 import ./engine/history { History }
 import ./engine/matches
 import ./engine/network { Network }
@@ -230,14 +231,17 @@ fn Engine.apply(
   passes: pure fn(Test, [F.Value]) -> Bool,
 ) {
   claim identical(@history, old @history) and @facts_follow(old self, changes, number)
+  claim @ages_follow(old self, changes, number)
   claim if (old self).is_in_step(passes) {
     @is_in_step(passes) and @agenda_follows_all(old self, changes, passes)
   }
 
   proof if @is_in_step(passes) { only_matches_wait(self, passes) }
+  spec var trail = Trail<Facts<F>> { states: [@network.held] }
   for done, change in changes {
     invariant identical(@history, old @history) and identical(@rules, old @rules)
     invariant @facts_follow(old self, changes[..done], number)
+    invariant are_steps(trail.states, old @network.held, @network.held, changes[..done], number)
     invariant if (old self).is_in_step(passes) {
       @is_in_step(passes) and @agenda_follows_all(old self, changes[..done], passes)
     }
@@ -248,6 +252,7 @@ fn Engine.apply(
       :retract(fact) => _ = @retract(fact, passes)
     }
 
+    spec trail = Trail { states: trail.states + [@network.held] }
     prove changes[..done + 1] == changes[..done] + [change]
     prove @facts_follow(old self, changes[..done] + [change], number)
     proof if (old self).is_in_step(passes) {
