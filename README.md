@@ -118,7 +118,8 @@ Proved, for any rules, facts and sequence of calls:
   that `act` returned for it. Just those changes are made, in order, and each new fact is the
   newest. No call alters an earlier record. `firing` reports that record, with the match's variables
   and its rule's absences.
-- **`explain` and `trace` give just the firings that led to a fact or a firing,** earliest first.
+- **`explain` and `trace` give just the firings that led to a fact or a firing,** once each and
+  earliest first.
 - **Facts are a set.** `add` and `retract` touch no other fact, so conclusions and their origins
   stand. `has`, `facts` and `origin` report what's held, whether it was given or concluded.
 - **`Engine.new` refuses exactly the invalid lists of rules.**
@@ -137,7 +138,6 @@ Checked on every firing: it only relies on earlier firings, so no explanation is
 Only tested:
 - Stopping and resuming gives the same firings as one run, and a copy of an engine is independent.
 - An `InvalidRule` names the right rule and problem.
-- A trace has no firing twice.
 - Rules share nodes, and facts that have gone leave nothing in the network. test/large.stet runs
   large loads and prints their times, but sets no limit on time or memory.
 

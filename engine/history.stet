@@ -35,6 +35,9 @@ pub fn History.trace(self, last: Size) -> List<Size> {
 
   claim result.is_sorted() and result.has(last) and every number in result { number <= last }
 
+  // No step is repeated.
+  claim has_no_repeats(result)
+
   // No step is missing.
   claim every number in result { @has_causes_in(number, result) }
 
@@ -49,6 +52,7 @@ pub fn History.trace(self, last: Size) -> List<Size> {
   while done < found.size {
     invariant done <= found.size and @is_part_of_trace(found, last)
     invariant every number in seen { found.has(number) }
+    invariant has_no_repeats(found) and every number in found { number == last or seen.has(number) }
     invariant every at in 0..done { @has_causes_in(found[at], found) }
 
     current = found[done]
@@ -79,11 +83,18 @@ spec fn Record.only_cites_before(self, number: Int) -> Bool {
 // Sums up the claims of `trace`.
 pub spec fn History.is_trace(self, numbers: [Size], last: Size) -> Bool {
   opaque
-  numbers.is_sorted() and numbers.has(last) and every number in numbers {
-    number <= last
-      and @has_causes_in(number, numbers)
-      and (number == last or any later in numbers { @cites(later, number) })
-  }
+  numbers.is_sorted()
+    and has_no_repeats(numbers)
+    and numbers.has(last)
+    and every number in numbers {
+      number <= last
+        and @has_causes_in(number, numbers)
+        and (number == last or any later in numbers { @cites(later, number) })
+    }
+}
+
+spec fn has_no_repeats(numbers: [Size]) -> Bool {
+  every number: Size { numbers.count(other => other == number) <= 1 }
 }
 
 spec fn History.cites(self, later: Int, earlier: Int) -> Bool {
