@@ -122,7 +122,8 @@ Proved, for any rules, facts and sequence of calls:
   earliest first.
 - **Facts are a set.** `add` and `retract` touch no other fact, so conclusions and their origins
   stand. `has`, `facts` and `origin` report what's held, whether it was given or concluded.
-- **`Engine.new` refuses exactly the invalid lists of rules.**
+- **`Engine.new` refuses exactly the invalid lists of rules.** It names the first invalid rule, and a
+  problem which that rule has.
 
 Where the proofs stop:
 - They're about calls that return. That no call panics or runs forever is only tested.
@@ -137,7 +138,6 @@ Checked on every firing: it only relies on earlier firings, so no explanation is
 
 Only tested:
 - Stopping and resuming gives the same firings as one run, and a copy of an engine is independent.
-- An `InvalidRule` names the right rule and problem.
 - Rules share nodes, and facts that have gone leave nothing in the network. test/large.stet runs
   large loads and prints their times, but sets no limit on time or memory.
 

@@ -56,6 +56,7 @@ pub fn Engine.new(
   passes: pure fn(Test, [F.Value]) -> Bool,
 ) -> Engine<F, Test, Action> fails InvalidRule {
   claim succeeds == rules.are_valid(old rule_list)
+  claim if fails refusal { refusal.is_first_in(old rule_list) }
   claim if succeeds {
     result.firing_count() == 0 and every fact: F { not result.held().has(fact) }
   }

@@ -64,6 +64,7 @@ pub InvalidRule is Shown {
 // Fails for the first rule that has a problem.
 pub fn validate<F: Fact, Test, Action>(rules: [Rule<F, Test, Action>]) fails InvalidRule {
   claim succeeds == are_valid(rules)
+  claim if fails refusal { refusal.is_first_in(rules) }
 
   var names = Set<Text>()
   for done, rule in rules {
@@ -82,6 +83,7 @@ pub fn validate<F: Fact, Test, Action>(rules: [Rule<F, Test, Action>]) fails Inv
 
 fn Rule.problem(self) -> Problem? {
   claim (result is none) == @is_valid()
+  claim if result is some(problem) { @has_problem(problem) }
 
   bound = @patterns.flat_map(pattern => pattern.variables())
   prove every name: Text { bound.has(name) == @binds(name) }
@@ -105,6 +107,14 @@ fn Absence.problem(self, bound: [Text]) -> Problem? {
       and every part in @pattern.fields {
         if part.1 is :variable(name) { bound.has(name) or @has_use_for(name) }
       })
+
+  claim if result is some(problem) {
+    match problem {
+      :duplicate_name => false
+      :unbound_variable(name) => not bound.has(name) and @only_tests(name)
+      :lone_variable(name) => not bound.has(name) and @only_mentions(name)
+    }
+  }
 
   own = @pattern.variables()
   tested = arguments_of(@checks)
@@ -156,6 +166,42 @@ pub spec fn Rule.is_valid(self) -> Bool {
           if part.1 is :variable(name) { @binds(name) or absence.has_use_for(name) }
         }
     }
+}
+
+// Whether this names the first invalid rule, and a problem which that rule has.
+pub spec fn InvalidRule.is_first_in<F: Fact, Test, Action>(
+  self,
+  rules: [Rule<F, Test, Action>],
+) -> Bool {
+  any at, rule in rules {
+    rule.name == @rule
+      and are_valid(rules[..at])
+      and if @problem is :duplicate_name {
+        any earlier in 0..at { rules[earlier].name == rule.name }
+      } else {
+        rule.has_problem(@problem)
+      }
+  }
+}
+
+spec fn Rule.has_problem(self, problem: Problem) -> Bool {
+  match problem {
+    :duplicate_name => false
+    :unbound_variable(name) => not @binds(name)
+      and ((any check in @checks { check.arguments.has(name) })
+        or any absence in @absences { absence.only_tests(name) })
+    :lone_variable(name) => not @binds(name)
+      and any absence in @absences { absence.only_mentions(name) }
+  }
+}
+
+// Whether a check has this variable, and the pattern doesn't.
+spec fn Absence.only_tests(self, name: Text) -> Bool {
+  not @pattern.mentions(name) and any check in @checks { check.arguments.has(name) }
+}
+
+spec fn Absence.only_mentions(self, name: Text) -> Bool {
+  @pattern.mentions(name) and not @has_use_for(name)
 }
 
 spec fn Rule.binds(self, name: Text) -> Bool {
