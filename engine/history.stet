@@ -52,12 +52,13 @@ pub fn History.trace(self, last: Size) -> List<Size> {
   while done < found.size {
     invariant done <= found.size and @is_part_of_trace(found, last)
     invariant every number in seen { found.has(number) }
-    invariant has_no_repeats(found) and every number in found { number == last or seen.has(number) }
+    invariant were_seen_once(found, seen, last)
     invariant every at in 0..done { @has_causes_in(found[at], found) }
 
     current = found[done]
     supports = @records[current].supports
     for tried, support in supports {
+      invariant were_seen_once(found, seen, last) and @is_part_of_trace(found, last)
       invariant every at in 0..tried {
         if supports[at].origin is :concluded(cause) { found.has(cause) }
       }
@@ -111,5 +112,11 @@ spec fn History.has_causes_in(self, number: Int, numbers: [Size]) -> Bool {
 spec fn History.is_part_of_trace(self, numbers: [Size], last: Int) -> Bool {
   numbers.size > 0 and numbers[0] == last and every number in numbers {
     number <= last and (number == last or any later in numbers { @cites(later, number) })
+  }
+}
+
+spec fn were_seen_once(found: [Size], seen: Set<Size>, last: Size) -> Bool {
+  every number: Size {
+    found.count(other => other == number) <= if number == last or seen.has(number) { 1 } else { 0 }
   }
 }
