@@ -99,6 +99,19 @@ share none make a partial match for every combination of facts, and nothing limi
 waiting matches take about 140 MB and a second to make. The record of firings also grows for as
 long as the engine lives. test/large.stet times loads of that size.
 
+Some work is done even when no match comes of it:
+- **An absence is tried as soon as its variables are known.** One that shares none, such as "the
+  game isn't paused", comes before all of the patterns. Each time that it stops holding and holds
+  again, the rule's partial matches are all made again, which takes 2 ms for 10,000.
+- **A check is tried for each partial match and fact that share values,** even if it only reads that
+  fact. 30,000 of each take 20 s. If few facts pass a check, list its pattern first.
+- **When a blocker is retracted, everything that it blocked moves to the next oldest.** Retracting
+  30,000 blockers of the same 30,000 partial matches, oldest first, takes 26 s.
+- **A partial match waits once for each different pattern that may follow it,** at up to about 180
+  bytes each. 200 rules that begin alike and then differ take 700 MB for 20,000 facts.
+- **Each firing keeps its own copy of its facts.** If a fact holds something large, such as a
+  document, put that in a `Frozen`, which the copies share.
+
 ## What's proved, and what's tested
 The claims are in rete.stet. claims.stet defines most of their terms, and engine/search.stet says
 what a match is, with no reference to the network.

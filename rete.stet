@@ -1,5 +1,5 @@
 // A forward-chaining rule engine. It matches rules against a changing set of facts, and keeps the
-// partial matches in a Rete network, so that a change only costs as much as it affects.
+// partial matches in a Rete network, so that a change doesn't start the search again.
 //
 // claims.stet defines the terms that the claims here use.
 
