@@ -158,4 +158,5 @@ The random tests run the engine beside a plain one that searches from scratch. T
 to six patterns, values of several types, tags that carry values, actions that fail, and copies.
 
 The proofs are checked three times, once for each set of types, which takes a quarter of an hour or
-more from scratch. While you work on one, run `stet prove demo/main.stet NAME`.
+more from scratch. While you work on one, run `stet prove rete.stet NAME`, which uses the stand-in.
+The demo's actions can't fail, so with its types the claims about failure are reported as empty.
