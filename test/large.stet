@@ -1,19 +1,26 @@
 // Runs large loads through an engine, checks their answers, and prints how long each took.
+part blockers
+
+import random
 import rete { Absence, Change, Check, Engine, Fact, Match, Pattern, Rule, Term }
 
-type Kind = order | customer | hold | edge | path
-type Field = first | second
-data Pair { kind: Kind, first: Int, second: Int = 0 }
+type Kind = order | customer | hold | edge | path | pending | claim | paid
+type Field = first | second | assessor
+data Pair { kind: Kind, first: Int, second: Int = 0, assessor: Int? = none }
 
 Pair is Fact {
   fn kind(self) -> Kind { @kind }
   fn field(self, name: Field) -> Int? {
-    if name == :first { @first } else { @second }
+    match name {
+      :first => @first
+      :second => @second
+      :assessor => @assessor
+    }
   }
 }
 
 type Test = less
-type Action = nothing | add_path | count_up
+type Action = nothing | add_path | count_up | screen | pay
 
 fn passes(_test: Test, values: [Int]) -> Bool { values[0] < values[1] }
 
@@ -27,6 +34,8 @@ fn act(action: Action, found: Match<Pair>) -> List<Change<Pair>> {
       :retract(found.facts[0]),
       :add(Pair { kind: :order, first: found.facts[0].first + 1 }),
     ]
+    :screen => [:retract(found.facts[0])]
+    :pay => [:add(Pair { kind: :paid, first: found.variables["id"] })]
   }
 }
 
@@ -152,10 +161,14 @@ fn largest_first() {
   }
 }
 
-fn timed<E>(title: Str, load: fn() fails E) fails E {
+fn time_of<E>(load: fn() fails E) -> Duration fails E {
   start = Clock.monotonic()
   load()
-  Console.print("{(Clock.monotonic() - start).ms()} ms: {title}")
+  Clock.monotonic() - start
+}
+
+fn timed<E>(title: Str, load: fn() fails E) fails E {
+  Console.print("{time_of(load).ms()} ms: {title}")
 }
 
 fn main() {
@@ -165,4 +178,5 @@ fn main() {
   timed("conclude the 500,500 paths along 1,000 edges", all_paths)
   timed("fire a looping rule a million times, and trace all of it", long_loop)
   timed("retract the largest of 3,000 facts until none is left", largest_first)
+  time_batches()
 }
