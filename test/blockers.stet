@@ -110,3 +110,84 @@ fn time_batches() {
 
   confirm_time("replace its one blocker 30,000 times", 1s, steady_stream)
 }
+
+// Each kind of thing that an absence with no checks can ask of a pending fact.
+type Demand = nothing | same_batch | batch_one | has_assessor | own_assessor
+
+fn Demand.absence(self) -> Absence<Pair, Test> {
+  same_batch = (Field.second, Term<Int>.variable("batch"))
+  fields: List<(Field, Term<Int>)> = match self {
+    :nothing => []
+    :same_batch => [same_batch]
+    :batch_one => [(:second, :equals(1))]
+    :has_assessor => [same_batch, (:assessor, :anything)]
+    :own_assessor => [same_batch, (:first, :variable("own")), (:assessor, :variable("own"))]
+  }
+
+  Absence { pattern: Pattern { kind: :pending, fields } }
+}
+
+// It meets every demand.
+fn blocker(id: Int) -> Pair { Pair { ..pending(id), assessor: id } }
+
+// A pending fact of the same batch that doesn't block, if there can be one.
+fn Demand.bystander(self, id: Int) -> Pair? {
+  match self {
+    :has_assessor => pending(id)
+    :own_assessor => Pair { ..pending(id), assessor: id + 1 }
+    else => none
+  }
+}
+
+type Maker = caller | action
+data Clearing { demand: Demand, order: Order, maker: Maker }
+
+// Half of the claims come before their blockers, and half after. Each blocker is replaced by a new
+// one, and then those are all retracted.
+fn Clearing.run(self, blockers: Size, claims: Size) {
+  ids = @order.ids(blockers)
+  var changes = List<Change<Pair>>()
+  for done, id in ids {
+    changes += [:add(blocker(blockers + done + 1)), :retract(blocker(id))]
+  }
+
+  for id in ids { changes.push(:retract(blocker(blockers + id))) }
+
+  var engine = engine_for([
+    Rule { name: "clear", priority: 1, action: :make(changes) },
+    Rule<Pair, Test, Action> { ..pay(), absences: [@demand.absence()] },
+  ])
+
+  for fact in ids.filter_map(id => @demand.bystander(id)) { engine.add(fact, passes) }
+  for id in 0..claims / 2 { engine.add(claimed(id), passes) }
+  for id in 1..=blockers { engine.add(blocker(id), passes) }
+  for id in claims / 2..claims { engine.add(claimed(id), passes) }
+  confirm(engine.agenda_size(), 1)
+  if @maker == :caller {
+    for change in changes {
+      match change {
+        :add(fact) => engine.add(fact, passes)
+        :retract(fact) => engine.retract(fact, passes)
+      }
+    }
+  } else {
+    _ = engine.run(1, passes, act)
+  }
+
+  // Every claim is waiting, and so is "clear" unless it has fired.
+  confirm(engine.agenda_size(), claims + if @maker == :caller { 1 } else { 0 })
+}
+
+// Blockers and matches together should take about as long as the two do apart, on any machine. If
+// the work grows with their product, it takes hundreds of times as long.
+fn time_every_clearing() {
+  for demand in Demand.all {
+    for order in Order.all {
+      for maker in Maker.all {
+        clearing = Clearing { demand, order, maker }
+        apart = time_of(() => clearing.run(10_000, 1)) + time_of(() => clearing.run(1, 10_000))
+        confirm_time("{clearing}", apart * 5, () => clearing.run(10_000, 10_000))
+      }
+    }
+  }
+}

@@ -20,7 +20,7 @@ Pair is Fact {
 }
 
 type Test = less
-type Action = nothing | add_path | count_up | screen | pay
+type Action = nothing | add_path | count_up | screen | pay | make(List<Change<Pair>>)
 
 fn passes(_test: Test, values: [Int]) -> Bool { values[0] < values[1] }
 
@@ -36,6 +36,7 @@ fn act(action: Action, found: Match<Pair>) -> List<Change<Pair>> {
     ]
     :screen => [:retract(found.facts[0])]
     :pay => [:add(Pair { kind: :paid, first: found.variables["id"] })]
+    :make(changes) => changes
   }
 }
 
@@ -179,4 +180,5 @@ fn main() {
   timed("fire a looping rule a million times, and trace all of it", long_loop)
   timed("retract the largest of 3,000 facts until none is left", largest_first)
   time_batches()
+  time_every_clearing()
 }
