@@ -21,8 +21,8 @@ import ./chains { Chains }
 import ./facts { Facts, Held }
 import ./history { Origin }
 import ./plan {
-  Goal, Node, NodeId, Place, PlacedCheck, Plan, Probe, Step, get_through, no_steps,
-  one_step_further,
+  Goal, Index, Node, NodeId, Place, PlacedCheck, Plan, Probe, Step, get_through, has_fields,
+  no_steps, one_step_further,
 }
 import ./rules { Fact }
 import ./tokens { Token, Tokens, leaf_has_nothing_below, unheld_fact_is_in_no_token }
@@ -566,7 +566,7 @@ fn Network.turn_for(self, goal: Goal, facts: [Id<Held<F>>]) -> Turn {
 }
 
 fn Network.bucket_for(self, probe: Probe<F, Test>, facts: [Id<Held<F>>]) -> Bucket<F.Value> {
-  claim if @held.has_all(facts) and @plan.index(probe.kind, probe.fields()) == probe.index {
+  claim if @held.has_all(facts) and @plan.index(probe.kind, probe.wanted_index()) == probe.index {
     is_bucket_for(@plan, result, probe, @held.facts_at(facts))
   }
 
@@ -576,7 +576,7 @@ fn Network.bucket_for(self, probe: Probe<F, Test>, facts: [Id<Held<F>>]) -> Buck
   })
 
   bucket = Bucket { index: probe.index, key }
-  proof if @held.has_all(facts) and @plan.index(probe.kind, probe.fields()) == probe.index {
+  proof if @held.has_all(facts) and @plan.index(probe.kind, probe.wanted_index()) == probe.index {
     key_finds_its_bucket(@plan, bucket, probe, @held.facts_at(facts))
   }
 
@@ -643,10 +643,15 @@ fn Network.fits(
     result == @accepts(probe, facts, candidate, passes)
   }
 
-  fact = @held.at(candidate).fact
-  probe.required_fields.all(field => fact.field(field) is not none)
-    and probe.equal_fields.all(((left, right)) => fact.field(left) == fact.field(right))
+  fields_fit(@held.at(candidate).fact, probe.required_fields, probe.equal_fields)
     and probe.checks.all(check => @passes_check(check, facts, candidate, passes))
+}
+
+fn fields_fit<F: Fact>(fact: F, required: [F.Field], equal: [(F.Field, F.Field)]) -> Bool {
+  claim result == has_fields(fact, required, equal)
+
+  required.all(field => fact.field(field) is not none)
+    and equal.all(((left, right)) => fact.field(left) == fact.field(right))
 }
 
 fn Network.passes_check(
@@ -680,30 +685,31 @@ fn Network.value_at(self, fact: Id<Held<F>>, place: Place<F>) -> F.Value {
   @held.at(fact).fact.field(place.field) else panic("a fact has the fields that its pattern names")
 }
 
-// A fact that lacks one of an index's fields isn't in that index.
 fn Network.buckets_for(self, fact: F) -> List<Bucket<F.Value>> {
   claim every bucket: Bucket<F.Value> { result.has(bucket) == belongs(@plan, fact, bucket) }
   claim are_distinct(result)
 
   indexes = @plan.indexes.get(fact.kind()) else return []
   var buckets = List<Bucket<F.Value>>()
-  for fields, index in indexes {
+  for index, id in indexes {
     invariant are_distinct(buckets)
     invariant every bucket: Bucket<F.Value> {
-      buckets.has(bucket) == any done: List<F.Field> {
+      buckets.has(bucket) == any done: Index<F.Field> {
         indexes.get(done) == bucket.index
           and not _rest.has(done)
-          and are_values_of(bucket.key, done, fact)
+          and is_key_in(done, bucket.key, fact)
       }
     }
 
+    if not fields_fit(fact, index.required_fields, index.equal_fields) { continue }
+    fields = index.fields
     key = fields.filter_map(field => fact.field(field))
     prove every values: List<F.Value> {
       are_values_of(values, fields, fact) == (values == key and key.size == fields.size)
     }
 
-    prove @plan.index(fact.kind(), fields) == index
-    if key.size == fields.size { buckets.push(Bucket { index, key }) }
+    prove @plan.index(fact.kind(), index) == id
+    if key.size == fields.size { buckets.push(Bucket { index: id, key }) }
   }
 
   buckets

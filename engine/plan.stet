@@ -19,6 +19,14 @@ pub type Source<F: Fact> = constant(F.Value) | place(Place<F>)
 
 pub data PlacedCheck<F: Fact, Test> { test: Test, arguments: List<Place<F>> }
 
+// The facts of one kind, by the values of `fields`. It leaves out a fact that lacks one of those or
+// of `required_fields`, or that has different values in a pair of `equal_fields`.
+pub data Index<Field> {
+  fields: List<Field>,
+  required_fields: List<Field> = [],
+  equal_fields: List<(Field, Field)> = [],
+}
+
 // How a partial match finds the facts that fit one more pattern. It looks up `key` in an index,
 // which covers the pattern's constants and known variables, and tries the rest on what it finds.
 // The index already stands for `kind` and the key's fields, which are kept for the proofs.
@@ -29,7 +37,9 @@ pub data Probe<F: Fact, Test> {
   required_fields: List<F.Field>,
   equal_fields: List<(F.Field, F.Field)>,
   checks: List<PlacedCheck<F, Test>>,
-}
+  // Whether its index covers the whole pattern, so that every fact which it finds fits.
+  is_exact: Bool,
+} where not is_exact or checks.is_empty()
 
 pub data Goal { rule: Size, priority: Int }
 
@@ -47,8 +57,8 @@ pub spec data Above<F: Fact, Test> { parent: NodeId?, route: List<Step<F, Test>>
 pub type Plan<F: Fact, Test> {
   pub readonly nodes: List<Node<F, Test>> = [],
   pub readonly roots: List<NodeId> = [],
-  // For each kind of fact, the lists of fields by which it's looked up.
-  pub readonly indexes: Map<F.Kind, Map<List<F.Field>, IndexId>> = Map(),
+  // For each kind of fact, the ways in which it's looked up.
+  pub readonly indexes: Map<F.Kind, Map<Index<F.Field>, IndexId>> = Map(),
   index_count: Size = 0,
 }
   // The nodes form a forest.
@@ -60,13 +70,11 @@ pub type Plan<F: Fact, Test> {
 
   // No two indexes have the same id.
   claim every kind: F.Kind {
-    every fields: List<F.Field> {
-      if @index(kind, fields) is some(id) {
+    every index: Index<F.Field> {
+      if @index(kind, index) is some(id) {
         id < @index_count and every other_kind: F.Kind {
-          every other_fields: List<F.Field> {
-            if @index(other_kind, other_fields) == id {
-              other_kind == kind and other_fields == fields
-            }
+          every other_index: Index<F.Field> {
+            if @index(other_kind, other_index) == id { other_kind == kind and other_index == index }
           }
         }
       }
@@ -183,7 +191,13 @@ fn Plan.steps_for<F: Fact, Test: Key + Copy + Owned, Action>(
       var own_places = places.filter((_, place) => place.pattern < matched)
       bind(edit own_places, absence.pattern, matched)
       prove are_own_places(own_places, rule.patterns, absence, matched)
-      probe = @probe(absence.pattern, matched, absence.checks, own_places)
+      probe = @probe(
+        absence.pattern,
+        matched,
+        absence.checks,
+        own_places,
+        is_exact: absence.checks.is_empty(),
+      )
       prove probe.is_absence_for(rule.patterns, absence, matched)
       proof one_more_step(steps, :absent(probe), rule)
       steps.push(:absent(probe))
@@ -192,7 +206,7 @@ fn Plan.steps_for<F: Fact, Test: Key + Copy + Owned, Action>(
     if rule.patterns.get(matched) is some(pattern) {
       ready = rule.checks.filter(check => patterns_needed(check.arguments, places) == matched + 1)
       prove are_ready(ready, rule, matched)
-      probe = @probe(pattern, matched, ready, places)
+      probe = @probe(pattern, matched, ready, places, is_exact: false)
       prove probe.is_join_for(rule, matched)
       proof one_more_step(steps, :join(probe), rule)
       steps.push(:join(probe))
@@ -280,9 +294,10 @@ fn Plan.probe<F: Fact, Test: Copy + Owned>(
   position: Size,
   checks: [Check<Test>],
   places: Map<Text, Place<F>>,
+  is_exact: Bool,
 ) -> Probe<F, Test> {
   claim result.is_made_from(pattern, position, checks, places)
-  claim @has_indexes_of(old self) and @index(result.kind, result.fields()) == result.index
+  claim @has_indexes_of(old self) and @index(result.kind, result.wanted_index()) == result.index
 
   var key = List<(F.Field, Source<F>)>()
   var required_fields = List<F.Field>(), equal_fields = List<(F.Field, F.Field)>()
@@ -312,8 +327,15 @@ fn Plan.probe<F: Fact, Test: Copy + Owned>(
     }
   }
 
+  fields = key.map(part => part.0)
+  index: Index<F.Field> = if is_exact {
+    Index { fields, required_fields, equal_fields }
+  } else {
+    Index { fields }
+  }
+
   Probe {
-    index: @index_for(pattern.kind, key.map(part => part.0)),
+    index: @index_for(pattern.kind, index),
     kind: pattern.kind,
     key,
     required_fields,
@@ -322,13 +344,14 @@ fn Plan.probe<F: Fact, Test: Copy + Owned>(
       test: check.test,
       arguments: check.arguments.map(name => places[name]),
     }),
+    is_exact,
   }
 }
 
-fn Plan.index_for(edit self, kind: F.Kind, fields: List<F.Field>) -> IndexId {
-  claim @has_indexes_of(old self) and @index(kind, fields) == result
+fn Plan.index_for(edit self, kind: F.Kind, index: Index<F.Field>) -> IndexId {
+  claim @has_indexes_of(old self) and @index(kind, index) == result
 
-  id = @indexes.get_or_insert(kind, Map()).get_or_insert(fields, @index_count)
+  id = @indexes.get_or_insert(kind, Map()).get_or_insert(index, @index_count)
   if id == @index_count { @index_count += 1 }
   id
 }

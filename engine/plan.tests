@@ -40,5 +40,16 @@ test "a check with no arguments is settled at the start" {
 
 test "patterns that look up the same fields share an index" {
   plan = compile([rule("r", ["a 1 p", "a p q"]), rule("s", ["a 2", "b 2"])], passes)
-  expect plan.index_count == 2 and plan.indexes[:a].keys() == [[:x]]
+  expect plan.index_count == 2 and plan.indexes[:a].keys() == [Index { fields: [:x] }]
+}
+
+test "only an absence with no checks has an index that covers its whole pattern" {
+  absences =
+    [no("a own own"), no("a p"), no("a p *"), no("a p own", [check(:even_sum, "own")])].list()
+  plan = compile([rule("r", ["b p", "a p *"], absences: absences)], passes)
+  expect plan.indexes[:a].keys() == [
+    Index { fields: [], required_fields: [:x], equal_fields: [(:x, :y)] },
+    Index { fields: [:x] },
+    Index { fields: [:x], required_fields: [:y] },
+  ]
 }

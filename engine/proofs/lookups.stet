@@ -4,9 +4,14 @@ part of network
 // Whether a fact belongs in a bucket.
 spec fn belongs<F: Fact, Test>(plan: Plan<F, Test>, fact: F, bucket: Bucket<F.Value>) -> Bool {
   opaque
-  any fields: List<F.Field> {
-    plan.index(fact.kind(), fields) == bucket.index and are_values_of(bucket.key, fields, fact)
+  any index: Index<F.Field> {
+    plan.index(fact.kind(), index) == bucket.index and is_key_in(index, bucket.key, fact)
   }
+}
+
+spec fn is_key_in<F: Fact>(index: Index<F.Field>, key: [F.Value], fact: F) -> Bool {
+  are_values_of(key, index.fields, fact)
+    and has_fields(fact, index.required_fields, index.equal_fields)
 }
 
 spec fn are_values_of<F: Fact>(values: [F.Value], fields: [F.Field], fact: F) -> Bool {
@@ -30,7 +35,8 @@ proof fn key_finds_its_bucket<F: Fact, Test>(
   probe: Probe<F, Test>,
   before: [F],
 ) {
-  require plan.index(probe.kind, probe.fields()) == bucket.index, bucket.key.size == probe.key.size
+  require plan.index(probe.kind, probe.wanted_index()) == bucket.index,
+    bucket.key.size == probe.key.size
   require every at, part in probe.key { part.1.value(before) == bucket.key[at] }
   claim is_bucket_for(plan, bucket, probe, before)
 

@@ -47,14 +47,19 @@ pub spec fn Plan.is_usable(self) -> Bool {
 }
 
 pub spec fn Plan.can_look_up(self, step: Step<F, Test>) -> Bool {
-  if step.probe() is some(probe) { @index(probe.kind, probe.fields()) == probe.index }
+  if step.probe() is some(probe) { @index(probe.kind, probe.wanted_index()) == probe.index }
 }
 
-pub spec fn Plan.index(self, kind: F.Kind, fields: List<F.Field>) -> IndexId? {
-  (try @indexes.get(kind)).get(fields)
+pub spec fn Plan.index(self, kind: F.Kind, index: Index<F.Field>) -> IndexId? {
+  (try @indexes.get(kind)).get(index)
 }
 
 pub spec fn Probe.fields(self) -> List<F.Field> { @key.map(part => part.0) }
+
+pub spec fn Probe.wanted_index(self) -> Index<F.Field> {
+  if not @is_exact { return Index { fields: @fields() } }
+  Index { fields: @fields(), required_fields: @required_fields, equal_fields: @equal_fields }
+}
 
 pub spec fn Step.probe(self) -> Probe<F, Test>? {
   match self {
@@ -103,8 +108,8 @@ spec fn Plan.grew_from(self, before: Plan<F, Test>) -> Bool {
 
 spec fn Plan.has_indexes_of(self, before: Plan<F, Test>) -> Bool {
   every kind: F.Kind {
-    every fields: List<F.Field> {
-      if before.index(kind, fields) is some(id) { @index(kind, fields) == id }
+    every index: Index<F.Field> {
+      if before.index(kind, index) is some(id) { @index(kind, index) == id }
     }
   }
 }

@@ -22,10 +22,10 @@ pub spec fn Probe.admits(
   @allows(fact) and every check in @checks { check.holds(before, fact, passes) }
 }
 
-// Whether a fact has the kind and the key that the probe looks up.
+// Whether a fact is in the probe's index, under the key that it looks up.
 pub spec fn Probe.finds(self, before: [F], fact: F) -> Bool {
   opaque
-  fact.kind() == @kind and has_key(fact, @key, before)
+  fact.kind() == @kind and has_key(fact, @key, before) and if @is_exact { @allows(fact) }
 }
 
 pub spec fn Probe.allows(self, fact: F) -> Bool {
@@ -58,7 +58,7 @@ spec fn has_key<F: Fact>(fact: F, key: [(F.Field, Source<F>)], before: [F]) -> B
   }
 }
 
-spec fn has_fields<F: Fact>(fact: F, required: [F.Field], equal: [(F.Field, F.Field)]) -> Bool {
+pub spec fn has_fields<F: Fact>(fact: F, required: [F.Field], equal: [(F.Field, F.Field)]) -> Bool {
   (every field in required { fact.field(field) is not none })
     and every pair in equal { fact.field(pair.0) == fact.field(pair.1) }
 }
