@@ -3,6 +3,9 @@
 // A bucket holds the facts that have the same values in an index's fields, and the partial matches
 // that are waiting for such a fact. Every node that uses the index shares its buckets, so a new
 // fact is only shown to partial matches that it might fit, however many rules there are.
+//
+// It also lists the partial matches that it holds back for as long as it has any fact at all. Those
+// aren't shown new facts.
 import ./arena { Arena, Id }
 import ./chains { Chains }
 import ./plan { IndexId }
@@ -19,6 +22,7 @@ pub type Buckets<Value: Key + Copy + Owned, Held, Waiter> {
   by_bucket: Chains<Bucket<Value>, Entry> = Chains.new(),
   by_fact: Chains<Held, Entry> = Chains.new(),
   waiting: Chains<Bucket<Value>, Waiter> = Chains.new(),
+  held_back: Chains<Bucket<Value>, Waiter> = Chains.new(),
 }
   // Equal buckets have one id.
   claim every bucket: Bucket<Value> {
@@ -35,20 +39,25 @@ pub type Buckets<Value: Key + Copy + Owned, Held, Waiter> {
   claim every waiter: Id<Waiter> {
     if @waiting.owner(waiter) is some(bucket) { @named(bucket) is not none }
   }
+  claim every waiter: Id<Waiter> {
+    if @held_back.owner(waiter) is some(bucket) { @named(bucket) is not none }
+  }
 
   // An entry is in both of its lists, or in neither.
   claim every entry: Id<Entry> { (@by_bucket.owner(entry) is none) == (@fact(entry) is none) }
 
 pub fn Buckets.new() -> Buckets<Value, Held, Waiter> {
   claim every entry: Id<Entry> { result.place(entry) is none }
-  claim every waiter: Id<Waiter> { result.awaited(waiter) is none }
+  claim every waiter: Id<Waiter> {
+    result.awaited(waiter) is none and result.barrier(waiter) is none
+  }
 
   Buckets {}
 }
 
 pub fn Buckets.size(self) -> Int { @buckets.size() }
 
-// Finds or makes a bucket. It lasts until it's left with no entries and no waiters.
+// Finds or makes a bucket. It lasts until it's left with nothing in it.
 pub fn Buckets.open(edit self, take bucket: Bucket<Value>) -> Id<Bucket<Value>> {
   claim @named(result) == old bucket
   claim @keeps_entries(old self, none) and @keeps_waiters(old self, none)
@@ -126,7 +135,7 @@ pub fn Buckets.fact_of(self, entry: Id<Entry>) -> Id<Held> {
 
 pub fn Buckets.wait(edit self, bucket: Id<Bucket<Value>>, waiter: Id<Waiter>) {
   claim (old self).awaited(waiter) is none and @awaited(waiter) is not none
-  claim @awaited(waiter) == @named(bucket)
+  claim @awaited(waiter) == @named(bucket) and @barrier(waiter) == (old self).barrier(waiter)
   claim every id: Id<Bucket<Value>> { @named(id) == (old self).named(id) }
   claim @keeps_entries(old self, none) and @keeps_waiters(old self, waiter)
 
@@ -137,6 +146,7 @@ pub fn Buckets.wait(edit self, bucket: Id<Bucket<Value>>, waiter: Id<Waiter>) {
 // Does nothing if it isn't waiting.
 pub fn Buckets.stop_waiting(edit self, waiter: Id<Waiter>) {
   claim @awaited(waiter) is none
+    and @barrier(waiter) == (old self).barrier(waiter)
     and @keeps_entries(old self, none)
     and @keeps_waiters(old self, waiter)
 
@@ -161,10 +171,41 @@ pub fn Buckets.waiter_after(self, waiter: Id<Waiter>) -> Id<Waiter>? {
   @waiting.after(waiter)
 }
 
+// Lists a waiter as held back by this entry's whole bucket.
+pub fn Buckets.hold_back(edit self, entry: Id<Entry>, waiter: Id<Waiter>) {
+  claim @barrier(waiter) == @place(entry) and @awaited(waiter) == (old self).awaited(waiter)
+  claim @keeps_entries(old self, none) and @keeps_waiters(old self, waiter)
+
+  @held_back.append(@bucket_of(entry), waiter)
+}
+
+// Does nothing if it isn't held back. It has to be released before its bucket's last entry goes.
+pub fn Buckets.release(edit self, waiter: Id<Waiter>) {
+  claim @barrier(waiter) is none and @awaited(waiter) == (old self).awaited(waiter)
+  claim @keeps_entries(old self, none) and @keeps_waiters(old self, waiter)
+
+  _ = @held_back.remove(waiter)
+}
+
+// Returns a waiter that this entry's bucket holds back, unless the bucket has another entry.
+pub fn Buckets.any_held_back_only_by(self, entry: Id<Entry>) -> Id<Waiter>? {
+  claim if result is some(waiter) {
+    @is_held_back_only_by(waiter, entry)
+  } else {
+    every waiter: Id<Waiter> { not @is_held_back_only_by(waiter, entry) }
+  }
+
+  bucket = @bucket_of(entry)
+  waiter = try @held_back.first(bucket)
+  if @first_entry(bucket) == entry and @entry_after(entry) is none { waiter } else { none }
+}
+
 fn Buckets.close_if_empty(edit self, bucket: Id<Bucket<Value>>) {
   claim @keeps_entries(old self, none) and @keeps_waiters(old self, none)
 
-  if @by_bucket.first(bucket) is none and @waiting.first(bucket) is none {
+  if @by_bucket.first(bucket) is none
+      and @waiting.first(bucket) is none
+      and @held_back.first(bucket) is none {
     @ids.swap_remove(@buckets.remove(bucket))
   }
 }
@@ -182,6 +223,17 @@ pub spec fn Buckets.rank(self, entry: Id<Entry>) -> Int { @by_bucket.rank(entry)
 
 pub spec fn Buckets.awaited(self, waiter: Id<Waiter>) -> Bucket<Value>? {
   @named(try @waiting.owner(waiter))
+}
+
+// The bucket that holds a waiter back.
+pub spec fn Buckets.barrier(self, waiter: Id<Waiter>) -> Bucket<Value>? {
+  @named(try @held_back.owner(waiter))
+}
+
+pub spec fn Buckets.is_held_back_only_by(self, waiter: Id<Waiter>, entry: Id<Entry>) -> Bool {
+  @place(entry) is some(bucket) and @barrier(waiter) == bucket and every other: Id<Entry> {
+    if @place(other) == bucket { other == entry }
+  }
 }
 
 // Whether a walk along a bucket, beginning with `start`, would come to this entry.
@@ -244,6 +296,7 @@ pub spec fn Buckets.keeps_waiters(
   except: Id<Waiter>?,
 ) -> Bool {
   every waiter: Id<Waiter> {
-    waiter == except or @awaited(waiter) == before.awaited(waiter)
+    waiter == except
+      or (@awaited(waiter) == before.awaited(waiter) and @barrier(waiter) == before.barrier(waiter))
   }
 }

@@ -22,3 +22,21 @@ test "a bucket lasts until its last entry and its last waiter have gone" {
   if is_waiter_first { buckets.remove_entry(newer) } else { buckets.stop_waiting(Id { index: 0 }) }
   expect buckets.size() == 0 and buckets.ids.is_empty() and buckets.entries.size() == 0
 }
+
+test "a waiter that's held back only comes up for its bucket's last entry" {
+  var buckets = Buckets<Int, Int, Int>.new()
+  bucket = buckets.open(Bucket { index: 0, key: [7] })
+  older = buckets.add_entry(bucket, Id { index: 5 })
+  waiter = Id<Int> { index: 3 }
+  buckets.hold_back(older, waiter)
+  newer = buckets.add_entry(bucket, Id { index: 2 })
+  (first, last) = each((older, newer), (newer, older))
+  expect buckets.first_waiter(bucket) is none and buckets.any_held_back_only_by(first) is none
+
+  buckets.remove_entry(first)
+  expect buckets.any_held_back_only_by(last) == waiter
+  buckets.release(waiter)
+  expect buckets.any_held_back_only_by(last) is none
+  buckets.remove_entry(last)
+  expect buckets.size() == 0
+}

@@ -3,7 +3,9 @@
 // Between calls, each token is in one of these states, by its node:
 // - At a join, it waits in its bucket, and has children for each fact there that fits.
 // - At an absence that holds, it waits in its bucket, and has children.
-// - At an absence that doesn't, it's listed under the oldest entry that blocks it, and has none.
+// - At an absence that doesn't, it has none. If the absence has checks, it's listed under the
+//   oldest entry that blocks it. Otherwise every entry in its bucket blocks it, so the bucket holds
+//   it back, and nothing looks at it until the last of them goes.
 // - At the end of a rule, it's a match, and is on the agenda unless it has fired.
 //
 // A match keeps its token for as long as it holds, and is only put on the agenda when that token is
@@ -225,14 +227,33 @@ fn Network.block(
   @buckets.stop_waiting(token)
   proof if was_ready { stopping_is_sound(pruned, self, token, passes) }
   spec stopped = self
-  @blocked.append(entry, token)
+  @list_as_blocked(token, entry)
   proof if was_ready {
     prove stopped.is_oldest_blocker(token, entry, passes) by {
       unfold (old self).serves(token, passes)
     }
 
-    blocking_is_sound(stopped, self, token, passes)
+    blocking_is_sound(stopped, self, token, entry, passes)
   }
+}
+
+fn Network.list_as_blocked(edit self, token: Id<Token>, entry: Id<Entry>) {
+  claim @has_only_relisted(old self, token)
+  claim if not (old self).is_blocked(token) { @is_listed_for(token, entry) }
+
+  if @probe_of(token).is_exact {
+    @buckets.hold_back(entry, token)
+  } else {
+    @blocked.append(entry, token)
+  }
+}
+
+// Does nothing if the token isn't listed as blocked.
+fn Network.unlist(edit self, token: Id<Token>) {
+  claim @has_only_relisted(old self, token) and not @is_blocked(token)
+
+  @buckets.release(token)
+  _ = @blocked.remove(token)
 }
 
 // Joins a new fact with the tokens that it fits.
@@ -318,7 +339,7 @@ fn Network.discard_holders(edit self, id: Id<Held<F>>, passes: pure fn(Test, [F.
   }
 }
 
-// Takes a fact out of its buckets. Each token that it blocked finds another blocker, or passes.
+// Takes a fact out of its buckets. Each token that relied on it finds another blocker, or passes.
 fn Network.remove_entries(edit self, id: Id<Held<F>>, passes: pure fn(Test, [F.Value]) -> Bool) {
   spec was_ready = (old self).is_unfiling(id, passes)
 
@@ -329,7 +350,7 @@ fn Network.remove_entries(edit self, id: Id<Held<F>>, passes: pure fn(Test, [F.V
     invariant @only_spawned(old self)
     invariant if was_ready { @is_unfiling(id, passes) }
 
-    while @blocked.first(entry) is some(token) {
+    while (@blocked.first(entry) else @buckets.any_held_back_only_by(entry)) is some(token) {
       invariant @only_spawned(old self) and @buckets.fact(entry) == id
       invariant if was_ready { @is_unfiling(id, passes) }
 
@@ -351,12 +372,12 @@ fn Network.unblock(
 ) {
   spec was_ready = (old @buckets).fact(entry) is some(id)
     and (old self).is_unfiling(id, passes)
-    and (old @blocked).owner(token) == entry
+    and (old self).relies_on(token, entry)
 
   claim @only_spawned(old self) and @buckets.keeps_entries(old @buckets, none)
   claim if was_ready { @changing is some(id) and @is_unfiling(id, passes) }
 
-  _ = @blocked.remove(token)
+  @unlist(token)
   proof if was_ready { unblocking_is_sound(old self, self, token, entry, passes) }
 
   // The older entries have already been tried, so no token ever tries the same one twice.
@@ -491,8 +512,8 @@ fn Network.block_or_pass(
   claim if was_ready { @is_sound(passes) and @serves_all(passes) }
 
   if blocker is some(entry) {
-    @blocked.append(entry, token)
-    proof if was_ready { blocking_is_sound(old self, self, token, passes) }
+    @list_as_blocked(token, entry)
+    proof if was_ready { blocking_is_sound(old self, self, token, entry, passes) }
   } else {
     @buckets.wait(bucket, token)
     proof if was_ready { waiting_is_sound(old self, self, token, passes) }
@@ -542,7 +563,7 @@ fn Network.discard_leaf(edit self, token: Id<Token>) {
   }
 
   @buckets.stop_waiting(token)
-  _ = @blocked.remove(token)
+  @unlist(token)
   @tokens.remove_leaf(token)
 }
 

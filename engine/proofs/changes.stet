@@ -248,6 +248,7 @@ proof fn stopping_is_sound<F: Fact, Test: Key + Copy + Owned>(
     before.serves_all_but(token, passes),
     before.tokens.is_leaf(token)
   require before.is_absence(token), before.is_waiting(token), not after.is_waiting(token)
+  require after.buckets.barrier(token) == before.buckets.barrier(token)
   claim after.is_ready_for(token, passes)
   claim before.buckets.awaited(token) is some(bucket) and after.looks_in(token, bucket)
 
@@ -270,16 +271,16 @@ proof fn unblocking_is_sound<F: Fact, Test: Key + Copy + Owned>(
   entry: Id<Entry>,
   passes: pure fn(Test, [F.Value]) -> Bool,
 ) {
-  require identical(after, Network<F, Test> { ..before, blocked: after.blocked }),
-    after.blocked.only_moved(token, before.blocked)
+  require after.has_only_relisted(before, token)
   require before.is_sound(passes),
     before.serves_all(passes),
-    before.blocked.owner(token) == entry,
-    after.blocked.owner(token) is none
+    before.relies_on(token, entry),
+    not after.is_blocked(token)
   claim after.is_ready_for(token, passes)
     and after.is_absence(token)
     and after.is_oldest_blocker(token, entry, passes)
 
+  barrier_has_only_blockers(before, token, passes)
   unfold before.is_sound(passes)
   children_stay(before, after)
   prove every other: Id<Token> { after.has_right_parent(other, passes) }
@@ -302,7 +303,7 @@ proof fn unfiling_is_sound<F: Fact, Test: Key + Copy + Owned>(
   require after.buckets.keeps_entries(before.buckets, entry),
     after.buckets.keeps_waiters(before.buckets, none)
   require before.is_sound(passes), before.changing is some(id) and before.buckets.fact(entry) == id
-  require every token: Id<Token> { before.blocked.owner(token) != entry }
+  require every token: Id<Token> { not before.relies_on(token, entry) }
   claim after.is_sound(passes) and after.serves_no_less(before, passes)
 
   unfold before.is_sound(passes)

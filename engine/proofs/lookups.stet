@@ -48,6 +48,17 @@ proof fn key_finds_its_bucket<F: Fact, Test>(
   }
 }
 
+proof fn exact_probe_accepts_its_finds<F: Fact, Test>(
+  probe: Probe<F, Test>,
+  before: [F],
+  passes: pure fn(Test, [F.Value]) -> Bool,
+) {
+  require probe.is_exact
+  claim every fact: F {
+    if probe.finds(before, fact) { probe.admits(before, fact, passes) }
+  }
+}
+
 spec fn Network.accepts(
   self,
   probe: Probe<F, Test>,

@@ -213,6 +213,7 @@ proof fn route_has_token<F: Fact, Test: Key + Copy + Owned>(
       }
     } by {
       prove network.is_blocked_rightly(parent, passes) by { unfold network.is_sound(passes) }
+      barrier_has_only_blockers(network, parent, passes)
       prove network.serves(parent, passes)
       unfold network.serves(parent, passes)
       fact = if step is :join(_) { network.held.id(facts[facts.size - 1]) } else { none }

@@ -104,7 +104,7 @@ spec fn Network.may_pass(
 
 spec fn Network.waits_rightly(self, token: Id<Token>) -> Bool {
   if @buckets.awaited(token) is some(bucket) {
-    @looks_in(token, bucket) and not @tokens.is_fresh(token) and @blocked.owner(token) is none
+    @looks_in(token, bucket) and not @tokens.is_fresh(token) and not @is_blocked(token)
   }
 }
 
@@ -113,9 +113,15 @@ spec fn Network.is_blocked_rightly(
   token: Id<Token>,
   passes: pure fn(Test, [F.Value]) -> Bool,
 ) -> Bool {
-  if @blocked.owner(token) is some(entry) {
-    @is_absence(token) and not @tokens.is_fresh(token) and @is_oldest_blocker(token, entry, passes)
-  }
+  (if @is_blocked(token) { @is_absence(token) and not @tokens.is_fresh(token) })
+    and (if @blocked.owner(token) is some(entry) {
+      not @is_exact(token) and @is_oldest_blocker(token, entry, passes)
+    })
+    and if @buckets.barrier(token) is some(bucket) {
+      @is_exact(token)
+        and @looks_in(token, bucket)
+        and any entry: Id<Entry> { @buckets.place(entry) == bucket }
+    }
 }
 
 spec fn Network.is_oldest_blocker(
@@ -162,9 +168,7 @@ spec fn Network.serves_all_but(
 
 spec fn Network.serves(self, token: Id<Token>, passes: pure fn(Test, [F.Value]) -> Bool) -> Bool {
   opaque
-  if @probe(token) is none or @tokens.is_fresh(token) or @blocked.owner(token) is not none {
-    return true
-  }
+  if @probe(token) is none or @tokens.is_fresh(token) or @is_blocked(token) { return true }
 
   @is_waiting(token) and (@is_join(token) or @has_children(token, none)) and every id: Id<Held<F>> {
     if id != @changing and @takes(token, id, passes) {
@@ -277,12 +281,31 @@ spec fn Network.is_absence(self, token: Id<Token>) -> Bool { @step(token) is som
 
 spec fn Network.is_waiting(self, token: Id<Token>) -> Bool { @buckets.awaited(token) is not none }
 
+spec fn Network.is_exact(self, token: Id<Token>) -> Bool {
+  @probe(token) is some(probe) and probe.is_exact
+}
+
+spec fn Network.is_blocked(self, token: Id<Token>) -> Bool {
+  @blocked.owner(token) is not none or @buckets.barrier(token) is not none
+}
+
+// Whether a token is listed just where it should be, if this entry is its oldest blocker.
+spec fn Network.is_listed_for(self, token: Id<Token>, entry: Id<Entry>) -> Bool {
+  if @is_exact(token) {
+    @buckets.barrier(token) == @buckets.place(entry) and @blocked.owner(token) is none
+  } else {
+    @blocked.owner(token) == entry and @buckets.barrier(token) is none
+  }
+}
+
+// Whether a blocked token has to be looked at again when this entry goes.
+spec fn Network.relies_on(self, token: Id<Token>, entry: Id<Entry>) -> Bool {
+  @blocked.owner(token) == entry or @buckets.is_held_back_only_by(token, entry)
+}
+
 // Whether a token's node is about to deal with it.
 spec fn Network.is_idle(self, token: Id<Token>) -> Bool {
-  @has(token)
-    and not @tokens.is_fresh(token)
-    and not @is_waiting(token)
-    and @blocked.owner(token) is none
+  @has(token) and not @tokens.is_fresh(token) and not @is_waiting(token) and not @is_blocked(token)
 }
 
 pub spec fn Network.matched(self, token: Id<Token>) -> [F] { @held.facts_at(@tokens.facts(token)) }
@@ -349,6 +372,15 @@ spec fn Network.has_only_opened(self, before: Network<F, Test>) -> Bool {
     and @buckets.keeps_waiters(before.buckets, none)
 }
 
+// Whether the only change is where, if anywhere, this token is listed as blocked.
+spec fn Network.has_only_relisted(self, before: Network<F, Test>, token: Id<Token>) -> Bool {
+  identical(self, Network<F, Test> { ..before, buckets: @buckets, blocked: @blocked })
+    and @blocked.only_moved(token, before.blocked)
+    and @buckets.keeps_entries(before.buckets, none)
+    and @buckets.keeps_waiters(before.buckets, token)
+    and @buckets.awaited(token) == before.buckets.awaited(token)
+}
+
 // Whether no token has gone, and the same matches have fired.
 spec fn Network.grew_from(self, before: Network<F, Test>) -> Bool {
   identical(@plan, before.plan) and every token: Id<Token> {
@@ -374,6 +406,7 @@ spec fn Network.keeps_places(self, before: Network<F, Test>, except: Id<Token>?)
   @buckets.keeps_entries(before.buckets, none) and every token: Id<Token> {
     if @has(token) and token != except {
       @buckets.awaited(token) == before.buckets.awaited(token)
+        and @buckets.barrier(token) == before.buckets.barrier(token)
         and @blocked.owner(token) == before.blocked.owner(token)
     }
   }
@@ -402,10 +435,11 @@ spec fn Network.is_pruned_from(self, before: Network<F, Test>) -> Bool {
     and (every token: Id<Token> {
       @tokens.is_fresh(token) == before.tokens.is_fresh(token)
         and if before.has(token) and not @has(token) {
-          not @is_waiting(token) and @blocked.owner(token) is none
+          not @is_waiting(token) and not @is_blocked(token)
         } else {
           @tokens.keeps(before.tokens, token)
             and @buckets.awaited(token) == before.buckets.awaited(token)
+            and @buckets.barrier(token) == before.buckets.barrier(token)
             and @blocked.owner(token) == before.blocked.owner(token)
         }
     })

@@ -249,6 +249,7 @@ proof fn waiting_is_sound<F: Fact, Test: Key + Copy + Owned>(
   require after.buckets.keeps_entries(before.buckets, none),
     after.buckets.keeps_waiters(before.buckets, token)
   require before.is_ready_for(token, passes),
+    not after.is_blocked(token),
     after.buckets.awaited(token) is some(bucket) and before.looks_in(token, bucket)
   claim after.is_sound(passes)
     and after.serves_all_but(token, passes)
@@ -272,13 +273,12 @@ proof fn blocking_is_sound<F: Fact, Test: Key + Copy + Owned>(
   before: Network<F, Test>,
   after: Network<F, Test>,
   token: Id<Token>,
+  entry: Id<Entry>,
   passes: pure fn(Test, [F.Value]) -> Bool,
 ) {
-  require identical(after, Network<F, Test> { ..before, blocked: after.blocked }),
-    after.blocked.only_moved(token, before.blocked)
+  require after.has_only_relisted(before, token)
   require before.is_ready_for(token, passes), before.is_absence(token)
-  require after.blocked.owner(token) is some(entry)
-    and before.is_oldest_blocker(token, entry, passes)
+  require after.is_listed_for(token, entry), before.is_oldest_blocker(token, entry, passes)
   claim after.is_sound(passes) and after.serves_all(passes)
 
   unfold before.is_sound(passes)
@@ -366,6 +366,26 @@ proof fn unblocked_is_served<F: Fact, Test: Key + Copy + Owned>(
   bucket_has_only_finds(before, token, before.buckets.awaited(token), none, passes)
   unfold before.is_sound(passes)
   unfold after.serves(token, passes)
+}
+
+// Any entry in the bucket that holds a token back is a blocker.
+proof fn barrier_has_only_blockers<F: Fact, Test: Key + Copy + Owned>(
+  network: Network<F, Test>,
+  token: Id<Token>,
+  passes: pure fn(Test, [F.Value]) -> Bool,
+) {
+  require network.is_sound(passes)
+  claim every entry: Id<Entry> {
+    if network.buckets.place(entry) is some(bucket) and network.buckets.barrier(token) == bucket {
+      network.buckets.fact(entry) is some(id) and network.takes(token, id, passes)
+    }
+  }
+
+  unfold network.is_sound(passes)
+  if network.buckets.barrier(token) is some(bucket) and network.probe(token) is some(probe) {
+    unfold is_bucket_for(network.plan, bucket, probe, network.matched(token))
+    exact_probe_accepts_its_finds(probe, network.matched(token), passes)
+  }
 }
 
 // A token's bucket has every fact that it takes, and only facts that its probe is looking for.
