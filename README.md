@@ -74,13 +74,14 @@ so use an Int or a Decimal. If your fields have different types, have `field` re
 | `action` | Your tag. `act` turns it and the match into facts to add or retract, which is done in order. |
 
 A match fires at most once while it holds. If one of its facts is retracted or an absence stops
-holding, even partway through an action's changes, it lapses, and it's new if it returns. Retracting
-a fact doesn't take back what was concluded from it.
+holding, it lapses, and it's new if it returns. An action's changes are made one at a time, so
+retracting a fact and adding it back makes its matches new. Retracting a fact doesn't take back what
+was concluded from it.
 
 ## Calls
 | Call | What it does |
 |-|-|
-| `Engine.new(rules, passes)` | Makes an engine with no facts. It fails with `InvalidRule` for a repeated name, a check on an unknown variable, or a variable that only appears once, in an absence. |
+| `Engine.new(rules, passes)` | Makes an engine with no facts, whose rules are then fixed. It fails with `InvalidRule` for a repeated name, a check on an unknown variable, or a variable that only appears once, in an absence. |
 | `add(fact, passes)`, `retract(fact, passes)` | Change the facts and the agenda, and say whether anything changed. They fire nothing. |
 | `run(limit, passes, act)` | Fires up to `limit` matches, and returns `:finished` or `:limit_reached`. Call it again to resume. If `act` fails, so does `run`, and that match is still waiting. |
 | `has(fact)`, `facts()` | Read the facts, oldest first. |
@@ -89,8 +90,14 @@ a fact doesn't take back what was concluded from it.
 | `explain(fact)` | Returns the firings that led to a fact that's held, earliest first. |
 | `firing_count()`, `firing(number)`, `trace(number)` | Read any firing, or it and all that led to it, even if its facts have gone. Each has its rule, supporting facts, variables, required absences and changes. |
 
-Give one engine the same `passes` in every call, since it remembers the answers. An engine is a
-plain value, so you can copy one to try something out.
+**`passes` must always answer alike,** so give one engine the same function in every call. The
+engine remembers the answers, and if they change, matches are missed silently. Make anything that
+varies, such as today's date, a fact.
+
+An explanation gives each absence, and leaves out the firing that retracted a blocker. If one rule
+waives a hold and another then pays, the payment's explanation only says that there was no hold.
+
+An engine is a plain value, so you can copy one to try something out.
 
 ## Time and memory
 Patterns are joined in the order you list them, by hashing on their constants and shared variables.
@@ -99,14 +106,19 @@ share none make a partial match for every combination of facts, and nothing limi
 waiting matches take about 140 MB and a second to make. The record of firings also grows for as
 long as the engine lives. test/large.stet times loads of that size.
 
+An absence with no checks can wait for a batch of any size. Adding or retracting one of its blockers
+while another remains takes no longer as more matches are held back. Clearing them, in any order,
+takes time in step with the blockers plus those matches, which is under 0.1 s for 30,000 of each.
+
 Some work is done even when no match comes of it:
 - **An absence is tried as soon as its variables are known.** One that shares none, such as "the
   game isn't paused", comes before all of the patterns. Each time that it stops holding and holds
   again, the rule's partial matches are all made again, which takes 2 ms for 10,000.
 - **A check is tried for each partial match and fact that share values,** even if it only reads that
   fact. 30,000 of each take 20 s. If few facts pass a check, list its pattern first.
-- **When a blocker is retracted, everything that it blocked moves to the next oldest.** Retracting
-  30,000 blockers of the same 30,000 partial matches, oldest first, takes 26 s.
+- **Clearing an absence that has checks can cost its blockers times its partial matches.** When a
+  blocker is retracted, everything that it blocked looks for the next oldest. Retracting 30,000
+  blockers of the same 30,000 partial matches, oldest first, takes about a minute.
 - **A partial match waits once for each different pattern that may follow it,** at up to about 180
   bytes each. 200 rules that begin alike and then differ take 700 MB for 20,000 facts.
 - **Each firing keeps its own copy of its facts.** If a fact holds something large, such as a
@@ -151,8 +163,9 @@ Checked on every firing: it only relies on earlier firings, so no explanation is
 
 Only tested:
 - Stopping and resuming gives the same firings as one run, and a copy of an engine is independent.
-- Rules share nodes, and facts that have gone leave nothing in the network. test/large.stet runs
-  large loads and prints their times, but sets no limit on time or memory.
+- Rules share nodes, and facts that have gone leave nothing in the network.
+- The time that an absence with no checks takes to clear. test/large.stet fails if one of the loads
+  in test/blockers.stet is slow. It only prints its other loads' times, and doesn't limit memory.
 
 The random tests run the engine beside a plain one that searches from scratch. They have rules of up
 to six patterns, values of several types, tags that carry values, actions that fail, and copies.
