@@ -14,6 +14,13 @@ None.
 7. Clearing the blockers of an absence with no checks takes time in step with the blockers plus the
    matches that they held back. Adding or retracting one while another remains takes no longer as
    more are held back. That goes for any order, and whether the caller or an action does it.
+8. After any change, every total is what counting from scratch would give. A sum may panic on
+   overflow, but never wraps, and a missing conversion is refused and never gives a silent 0.
+9. Adding or retracting one fact is one change, so no match lapses partway through it. A total that
+   changes without failing a check doesn't make its match new.
+10. A conclusion that rests on a total can be traced to every fact in it, even after they've gone.
+11. Updating a total with no checks of its own, for one fact, takes no longer as it counts more
+    facts.
 
 ## Other rules
 - A fact that's retracted and added again counts as the newest, for ties and in `facts()`.
@@ -23,3 +30,5 @@ None.
 - A pattern doesn't match a fact for which `field` returns none on a field that it names.
 - A rule with no patterns has one match, with no facts, while its checks and absences hold.
 - Asking for a firing by a number that hasn't been reached is the caller's bug, and panics.
+- A fact that a sum leaves out isn't in a firing's record of that sum. One whose amount is 0 is.
+- A rule with several problems is refused for a clash with a total's name before any other.
