@@ -23,6 +23,8 @@ pub type Term<Value> = rules.Term<Value>
 pub type Pattern<F: Fact> = rules.Pattern<F>
 pub type Check<Test> = rules.Check<Test>
 pub type Absence<F: Fact, Test> = rules.Absence<F, Test>
+pub type Measure<Field> = rules.Measure<Field>
+pub type Total<F: Fact, Test> = rules.Total<F, Test>
 pub type Rule<F: Fact, Test, Action> = rules.Rule<F, Test, Action>
 pub type Change<F> = rules.Change<F>
 pub type InvalidRule = rules.InvalidRule

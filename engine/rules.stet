@@ -10,6 +10,12 @@ pub trait Fact: Key + Copy + Owned {
 
   // Returns none if this fact has no such field. No pattern that names the field then matches it.
   field(self, name: Self.Field) -> Self.Value? uses nothing
+
+  // Only totals need these two, and a rule is refused if it needs one that you've left out. The
+  // first makes a total into a variable's value. The second reads a field for a sum, and returns
+  // none if the value isn't a whole number.
+  value_from_int(_number: Int) -> Self.Value? uses nothing { none }
+  value_to_int(_value: Self.Value) -> Int? uses nothing { none }
 }
 
 // What a field has to hold. A variable has the same value wherever it appears in a match.
@@ -25,6 +31,18 @@ pub data Check<Test> { test: Test, arguments: List<Text> }
 // any of the rule's own patterns belongs to this absence alone.
 pub data Absence<F: Fact, Test> { pattern: Pattern<F>, checks: List<Check<Test>> = [] }
 
+// A sum leaves out a fact whose field is missing, or isn't a whole number.
+pub type Measure<Field> = count | sum(Field)
+
+// Counts or adds up the facts that match the pattern and pass all of the checks. Its variables work
+// as an absence's do. Its name is a variable for the rule's own checks, and for the action.
+pub data Total<F: Fact, Test> {
+  name: Text,
+  measure: Measure<F.Field>,
+  pattern: Pattern<F>,
+  checks: List<Check<Test>> = [],
+}
+
 // A rule matches one fact for each pattern, when all of its checks and absences hold.
 pub data Rule<F: Fact, Test, Action> {
   name: Text,
@@ -32,6 +50,7 @@ pub data Rule<F: Fact, Test, Action> {
   patterns: List<Pattern<F>> = [],
   checks: List<Check<Test>> = [],
   absences: List<Absence<F, Test>> = [],
+  totals: List<Total<F, Test>> = [],
   action: Action,
 }
 
@@ -48,6 +67,16 @@ pub type Problem =
   // An absence has a variable that appears nowhere else. That's usually a misspelling, which would
   // let unrelated facts block the rule. To accept any value, write `:anything`.
   | lone_variable(Text)
+  // The same, in a total.
+  | lone_variable_in_total(Text)
+  // A total's name is also another total's, or a variable in one of the rule's patterns, absences
+  // or totals.
+  | total_name_in_use(Text)
+  // A check inside an absence or a total names a total, which only the rule's own checks can.
+  | nested_total(Text)
+  // This total needs `value_from_int`, and `value_to_int` too if it's a sum. One of those is
+  // missing, or they disagree.
+  | no_conversion(Text)
 
 pub InvalidRule is Shown {
   fn text(self) -> Text {
@@ -55,6 +84,11 @@ pub InvalidRule is Shown {
       :duplicate_name => "another rule has the same name"
       :unbound_variable(name) => "a check uses the variable \"{name}\", which no pattern binds"
       :lone_variable(name) => "an absence has the variable \"{name}\", which appears nowhere else"
+      :lone_variable_in_total(name) =>
+        "a total has the variable \"{name}\", which appears nowhere else"
+      :total_name_in_use(name) => "the total \"{name}\" has the name of a variable or another total"
+      :nested_total(name) => "a check inside an absence or a total uses the total \"{name}\""
+      :no_conversion(name) => "the total \"{name}\" needs the fact type's value_from_int, and for a sum a value_to_int that undoes it"
     }
 
     "rule \"{@rule}\": {reason}"
@@ -87,48 +121,106 @@ fn Rule.problem(self) -> Problem? {
 
   bound = @patterns.flat_map(pattern => pattern.variables())
   prove every name: Text { bound.has(name) == @binds(name) }
-  if arguments_of(@checks).first_where(name => not bound.has(name)) is some(name) {
+
+  // A clash comes first, since it can make another variable look unbound or lone.
+  if @clashing_total() is some(name) { return :total_name_in_use(name) }
+  if arguments_of(@checks).first_where(name => not bound.has(name) and not @has_total(name))
+      is some(name) {
     return :unbound_variable(name)
   }
 
   for absence in @absences {
-    if absence.problem(bound) is some(problem) { return problem }
+    if first_unknown(absence.pattern, absence.checks, bound) is some(name) { return @unknown(name) }
+    if first_lone(absence.pattern, absence.checks, bound) is some(name) {
+      return :lone_variable(name)
+    }
+  }
+
+  for total in @totals {
+    if first_unknown(total.pattern, total.checks, bound) is some(name) { return @unknown(name) }
+    if first_lone(total.pattern, total.checks, bound) is some(name) {
+      return :lone_variable_in_total(name)
+    }
+
+    if not total.has_conversions() { return :no_conversion(total.name) }
   }
 
   none
 }
 
-// `bound` has the variables of the rule's patterns.
-fn Absence.problem(self, bound: [Text]) -> Problem? {
-  claim (result is none)
-    == ((every check in @checks {
-      every name in check.arguments { bound.has(name) or @pattern.mentions(name) }
-    })
-      and every part in @pattern.fields {
-        if part.1 is :variable(name) { bound.has(name) or @has_use_for(name) }
-      })
+// The problem with a check inside an absence or a total, which has a name that it can't know.
+fn Rule.unknown(self, name: Text) -> Problem {
+  if @has_total(name) { :nested_total(name) } else { :unbound_variable(name) }
+}
 
-  claim if result is some(problem) {
-    match problem {
-      :duplicate_name => false
-      :unbound_variable(name) => not bound.has(name) and @only_tests(name)
-      :lone_variable(name) => not bound.has(name) and @only_mentions(name)
-    }
-  }
+internal fn Rule.has_total(self, name: Text) -> Bool {
+  claim result == @names_total(name)
 
-  own = @pattern.variables()
-  tested = arguments_of(@checks)
-  for name in tested {
-    if not bound.has(name) and not own.has(name) { return :unbound_variable(name) }
-  }
+  @totals.any(total => total.name == name)
+}
 
-  for name in own {
-    if not bound.has(name) and not tested.has(name) and own.count(other => other == name) == 1 {
-      return :lone_variable(name)
+fn Rule.clashing_total(self) -> Text? {
+  claim (result is none) == every total in @totals { not @has_clash(total.name) }
+  claim if result is some(name) { @names_total(name) and @has_clash(name) }
+
+  for total in @totals {
+    name = total.name
+    if @totals.count(other => other.name == name) > 1
+        or @patterns.any(pattern => pattern.variables().has(name))
+        or @absences.any(absence => absence.pattern.variables().has(name))
+        or @totals.any(other => other.pattern.variables().has(name)) {
+      return name
     }
   }
 
   none
+}
+
+// These two take the pattern and the checks of an absence or a total. `bound` has the variables of
+// the rule's patterns.
+fn first_unknown<F: Fact, Test>(
+  pattern: Pattern<F>,
+  checks: [Check<Test>],
+  bound: [Text],
+) -> Text? {
+  claim (result is none) == every check in checks {
+    every name in check.arguments { bound.has(name) or pattern.mentions(name) }
+  }
+
+  claim if result is some(name) { not bound.has(name) and only_tests(pattern, checks, name) }
+
+  own = pattern.variables()
+  for name in arguments_of(checks) {
+    if not bound.has(name) and not own.has(name) { return name }
+  }
+
+  none
+}
+
+fn first_lone<F: Fact, Test>(pattern: Pattern<F>, checks: [Check<Test>], bound: [Text]) -> Text? {
+  claim (result is none) == every part in pattern.fields {
+    if part.1 is :variable(name) { bound.has(name) or has_use_for(pattern, checks, name) }
+  }
+
+  claim if result is some(name) { not bound.has(name) and only_mentions(pattern, checks, name) }
+
+  own = pattern.variables()
+  tested = arguments_of(checks)
+  for name in own {
+    if not bound.has(name) and not tested.has(name) and own.count(other => other == name) == 1 {
+      return name
+    }
+  }
+
+  none
+}
+
+// It tries 1 and not 0, which a conversion that's only a placeholder might get right.
+fn Total.has_conversions(self) -> Bool {
+  claim result == @can_convert()
+
+  one = F.value_from_int(1) else return false
+  @measure is :count or F.value_to_int(one) == 1
 }
 
 // Lists a variable once for each time that it appears.
@@ -156,16 +248,38 @@ pub spec fn are_valid<F: Fact, Test, Action>(rules: [Rule<F, Test, Action>]) -> 
 
 pub spec fn Rule.is_valid(self) -> Bool {
   (every check in @checks {
-    every name in check.arguments { @binds(name) }
+    every name in check.arguments { @binds(name) or @names_total(name) }
   })
-    and every absence in @absences {
-      (every check in absence.checks {
-        every name in check.arguments { @binds(name) or absence.pattern.mentions(name) }
-      })
-        and every part in absence.pattern.fields {
-          if part.1 is :variable(name) { @binds(name) or absence.has_use_for(name) }
-        }
+    and (every absence in @absences { @can_have(absence.pattern, absence.checks) })
+    and every total in @totals {
+      @can_have(total.pattern, total.checks) and not @has_clash(total.name) and total.can_convert()
     }
+}
+
+// Whether an absence or a total that has this pattern and these checks uses its variables rightly.
+spec fn Rule.can_have(self, pattern: Pattern<F>, checks: [Check<Test>]) -> Bool {
+  (every check in checks {
+    every name in check.arguments { @binds(name) or pattern.mentions(name) }
+  })
+    and every part in pattern.fields {
+      if part.1 is :variable(name) { @binds(name) or has_use_for(pattern, checks, name) }
+    }
+}
+
+pub spec fn Rule.names_total(self, name: Text) -> Bool {
+  any total in @totals { total.name == name }
+}
+
+// Whether a total's name is also another's, or a variable in any pattern.
+spec fn Rule.has_clash(self, name: Text) -> Bool {
+  @totals.count(total => total.name == name) > 1
+    or @binds(name)
+    or (any absence in @absences { absence.pattern.mentions(name) })
+    or any total in @totals { total.pattern.mentions(name) }
+}
+
+spec fn Total.can_convert(self) -> Bool {
+  F.value_from_int(1) is some(one) and if @measure is :sum(_) { F.value_to_int(one) == 1 }
 }
 
 // Whether this names the first invalid rule, and a problem which that rule has.
@@ -188,28 +302,42 @@ spec fn Rule.has_problem(self, problem: Problem) -> Bool {
   match problem {
     :duplicate_name => false
     :unbound_variable(name) => not @binds(name)
-      and ((any check in @checks { check.arguments.has(name) })
-        or any absence in @absences { absence.only_tests(name) })
+      and not @names_total(name)
+      and ((any check in @checks { check.arguments.has(name) }) or @only_tests_inside(name))
     :lone_variable(name) => not @binds(name)
-      and any absence in @absences { absence.only_mentions(name) }
+      and any absence in @absences { only_mentions(absence.pattern, absence.checks, name) }
+    :lone_variable_in_total(name) => not @binds(name)
+      and any total in @totals { only_mentions(total.pattern, total.checks, name) }
+    :total_name_in_use(name) => @names_total(name) and @has_clash(name)
+    :nested_total(name) => @names_total(name) and @only_tests_inside(name)
+    :no_conversion(name) => any total in @totals { total.name == name and not total.can_convert() }
   }
 }
 
-// Whether a check has this variable, and the pattern doesn't.
-spec fn Absence.only_tests(self, name: Text) -> Bool {
-  not @pattern.mentions(name) and any check in @checks { check.arguments.has(name) }
+spec fn Rule.only_tests_inside(self, name: Text) -> Bool {
+  (any absence in @absences { only_tests(absence.pattern, absence.checks, name) })
+    or any total in @totals { only_tests(total.pattern, total.checks, name) }
 }
 
-spec fn Absence.only_mentions(self, name: Text) -> Bool {
-  @pattern.mentions(name) and not @has_use_for(name)
+// Whether a check has this variable, and the pattern doesn't.
+spec fn only_tests<F: Fact, Test>(pattern: Pattern<F>, checks: [Check<Test>], name: Text) -> Bool {
+  not pattern.mentions(name) and any check in checks { check.arguments.has(name) }
+}
+
+spec fn only_mentions<F: Fact, Test>(
+  pattern: Pattern<F>,
+  checks: [Check<Test>],
+  name: Text,
+) -> Bool {
+  pattern.mentions(name) and not has_use_for(pattern, checks, name)
 }
 
 spec fn Rule.binds(self, name: Text) -> Bool {
   any pattern in @patterns { pattern.mentions(name) }
 }
 
-spec fn Absence.has_use_for(self, name: Text) -> Bool {
-  @pattern.mention_count(name) > 1 or any check in @checks { check.arguments.has(name) }
+spec fn has_use_for<F: Fact, Test>(pattern: Pattern<F>, checks: [Check<Test>], name: Text) -> Bool {
+  pattern.mention_count(name) > 1 or any check in checks { check.arguments.has(name) }
 }
 
 pub spec fn Pattern.mentions(self, name: Text) -> Bool {

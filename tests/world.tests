@@ -1,5 +1,5 @@
 // A small world for the tests, in which a fact is a letter with one or two values.
-import ../rete { Absence, Change, Check, Fact, Match, Pattern, Rule, Term }
+import ../rete { Absence, Change, Check, Fact, Match, Pattern, Rule, Term, Total }
 
 pub type Kind = a | b | c
 pub type Field = x | y
@@ -15,6 +15,11 @@ pub Item is Fact {
       :x => @x
       :y => @y
     }
+  }
+
+  fn value_from_int(number: Int) -> Value? { :number(number) }
+  fn value_to_int(value: Value) -> Int? {
+    if value is :number(number) { number } else { none }
   }
 }
 
@@ -94,6 +99,15 @@ pub fn no(text: Str, checks: List<Check<Test>> = []) -> Absence<Item, Test> {
   Absence { pattern: pattern(text), checks }
 }
 
+pub fn count(name: Str, text: Str, checks: List<Check<Test>> = []) -> Total<Item, Test> {
+  Total { name, measure: :count, pattern: pattern(text), checks }
+}
+
+// Adds up the field y.
+pub fn sum(name: Str, text: Str, checks: List<Check<Test>> = []) -> Total<Item, Test> {
+  Total { name, measure: :sum(:y), pattern: pattern(text), checks }
+}
+
 pub fn rule(
   name: Str,
   patterns: [Str],
@@ -101,6 +115,7 @@ pub fn rule(
   absences: List<Absence<Item, Test>> = [],
   priority: Int = 0,
   action: Action = :nothing,
+  totals: List<Total<Item, Test>> = [],
 ) -> ItemRule {
-  Rule { name, priority, patterns: patterns.map(pattern), checks, absences, action }
+  Rule { name, priority, patterns: patterns.map(pattern), checks, absences, totals, action }
 }
