@@ -3,9 +3,13 @@
 // A match is named by its rule's position and its facts. engine/search.stet says when one holds.
 part of rete
 
-// A new engine is in step, and stays so as long as each call is given the same `passes`.
+// A new engine that has no totals is in step, and stays so as long as each call is given the same
+// `passes`.
 spec fn Engine.is_in_step(self, passes: pure fn(Test, [F.Value]) -> Bool) -> Bool {
-  rules.are_valid(@rules) and @network.plan.is_for(@rules, passes) and @network.is_in_step(passes)
+  rules.are_valid(@rules)
+    and rules.have_no_totals(@rules)
+    and @network.plan.is_for(@rules, passes)
+    and @network.is_in_step(passes)
 }
 
 spec fn Engine.held(self) -> SpecSet<F> { @network.held.set }
@@ -209,7 +213,7 @@ spec fn Engine.has_changes_of<F: Fact, Test: Key + Copy + Owned, Action: Owned, 
   record: Record<F>,
 ) -> Bool {
   @rules.get(record.rule) is some(rule)
-    and act(rule.action, matches.describe_match(rule, record.facts())) returns changes
+    and act(rule.action, matches.describe_match(rule, record.facts(), [])) returns changes
     and changes == record.changes
 }
 
@@ -220,7 +224,7 @@ spec fn Engine.next_action_fails<F: Fact, Test: Key + Copy + Owned, Action: Owne
 ) -> Bool {
   @line().first() is some(next)
     and @rules.get(next.rule) is some(rule)
-    and act(rule.action, matches.describe_match(rule, next.facts)) fails other
+    and act(rule.action, matches.describe_match(rule, next.facts, [])) fails other
     and identical(other, error)
 }
 

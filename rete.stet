@@ -63,12 +63,11 @@ pub fn Engine.new(
     result.firing_count() == 0 and every fact: F { not result.held().has(fact) }
   }
 
-  claim if succeeds {
-    identical(result.rules, old rule_list)
-      and result.is_in_step(passes)
-      and every rule: Size, facts: List<F> {
-        result.is_waiting(rule, facts) == result.is_match(rule, facts, result.held(), passes)
-      }
+  claim if succeeds { identical(result.rules, old rule_list) }
+  claim if succeeds and rules.have_no_totals(old rule_list) {
+    result.is_in_step(passes) and every rule: Size, facts: List<F> {
+      result.is_waiting(rule, facts) == result.is_match(rule, facts, result.held(), passes)
+    }
   }
 
   rules.validate(rule_list)
@@ -77,7 +76,7 @@ pub fn Engine.new(
     rules: rule_list,
   }
 
-  proof network_finds_matches(engine, passes)
+  proof if rules.have_no_totals(engine.rules) { network_finds_matches(engine, passes) }
   engine
 }
 
@@ -207,8 +206,11 @@ fn Engine.fire_next<F: Fact, Test: Key + Copy + Owned, Action: Owned, E>(
 
   next = @network.agenda.first() else panic("a match is waiting")
   (rule, held) = @network.match_of(next.value)
-  changes =
-    act(@rules[rule].action, matches.describe_match(@rules[rule], held.map(each => each.fact)))
+  totals = @network.totals_of(next.value)
+  changes = act(
+    @rules[rule].action,
+    matches.describe_match(@rules[rule], held.map(each => each.fact), totals),
+  )
 
   // This comes before the changes, which may end the match and bring it back as a new one.
   spec turn = next.key
@@ -291,7 +293,7 @@ pub fn Engine.agenda(self) -> List<Match<F>> {
 
   @network.agenda.in_order().map(token => {
     (rule, held) = @network.match_of(token)
-    matches.describe_match(@rules[rule], held.map(each => each.fact))
+    matches.describe_match(@rules[rule], held.map(each => each.fact), @network.totals_of(token))
   })
 }
 

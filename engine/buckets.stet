@@ -65,6 +65,8 @@ pub fn Buckets.open(edit self, take bucket: Bucket<Value>) -> Id<Bucket<Value>> 
   @ids.get_or_insert_by(bucket, () => @buckets.add(bucket))
 }
 
+pub fn Buckets.find(self, bucket: Bucket<Value>) -> Id<Bucket<Value>>? { @ids.get(bucket) }
+
 // A bucket's entries stay in the order they were added.
 pub fn Buckets.add_entry(edit self, bucket: Id<Bucket<Value>>, fact: Id<Held>) -> Id<Entry> {
   claim (old self).place(result) is none and @fact(result) == fact

@@ -1,11 +1,11 @@
 // Matches and firings as their user sees them. The engine only keeps which facts matched, and the
 // rest is worked out here when it's asked for.
 import ./history { Record, Support }
-import ./rules { Absence, Change, Fact, Pattern, Rule }
+import ./rules { Absence, Change, Fact, Pattern, Rule, total_as_value }
 import ./search
 
 // `facts` has one fact for each of the rule's patterns, and `variables` has the value of each
-// variable that those patterns mention.
+// variable that those patterns mention, and of each of the rule's totals.
 pub data Match<F: Fact> { rule: Text, facts: List<F>, variables: Map<Text, F.Value> }
 
 pub data Firing<F: Fact, Test> {
@@ -22,14 +22,19 @@ pub data Firing<F: Fact, Test> {
   changes: List<Change<F>>,
 }
 
-// The facts have to match the rule's patterns.
+// The facts have to match the rule's patterns, and `totals` has a value for each of its totals.
 pub fn describe_match<F: Fact, Test, Action>(
   rule: Rule<F, Test, Action>,
   take facts: List<F>,
+  totals: [Int],
 ) -> Match<F> {
   claim result.describes(rule, old facts)
 
-  Match { rule: rule.name, variables: variables_of(rule.patterns, facts), facts }
+  Match {
+    rule: rule.name,
+    variables: with_totals(variables_of(rule.patterns, facts), rule, totals),
+    facts,
+  }
 }
 
 pub fn describe_firing<F: Fact, Test: Key + Copy + Owned, Action>(
@@ -55,7 +60,7 @@ pub fn describe_firing<F: Fact, Test: Key + Copy + Owned, Action>(
 }
 
 fn variables_of<F: Fact>(patterns: [Pattern<F>], facts: [F]) -> Map<Text, F.Value> {
-  claim are_variables_of(result, patterns, facts)
+  claim every name: Text { result.get(name) == search.value_of(name, patterns, facts) }
 
   var variables = Map<Text, F.Value>()
   for position, pattern in patterns {
@@ -88,6 +93,26 @@ fn variables_of<F: Fact>(patterns: [Pattern<F>], facts: [F]) -> Map<Text, F.Valu
   variables
 }
 
+fn with_totals<F: Fact, Test, Action>(
+  take variables: Map<Text, F.Value>,
+  rule: Rule<F, Test, Action>,
+  totals: [Int],
+) -> Map<Text, F.Value> {
+  claim every name: Text {
+    rule.names_total(name) or result.get(name) == (old variables).get(name)
+  }
+
+  for at, total in rule.totals {
+    invariant every name: Text {
+      rule.names_total(name) or variables.get(name) == (old variables).get(name)
+    }
+
+    variables[total.name] = total_as_value<F>(totals[at])
+  }
+
+  variables
+}
+
 fn filled_in<F: Fact>(take pattern: Pattern<F>, variables: Map<Text, F.Value>) -> Pattern<F> {
   claim is_filled_in(result, old pattern, variables)
 
@@ -103,7 +128,7 @@ pub spec fn Match.describes<F: Fact, Test, Action>(
   rule: Rule<F, Test, Action>,
   facts: [F],
 ) -> Bool {
-  @rule == rule.name and @facts == facts and are_variables_of(@variables, rule.patterns, facts)
+  @rule == rule.name and @facts == facts and are_variables_of(@variables, rule, facts)
 }
 
 pub spec fn Firing.describes<F: Fact, Test: Key, Action>(
@@ -115,7 +140,7 @@ pub spec fn Firing.describes<F: Fact, Test: Key, Action>(
   @rule == rule.name
     and @supports == record.supports
     and @changes == record.changes
-    and are_variables_of(@variables, rule.patterns, record.facts())
+    and are_variables_of(@variables, rule, record.facts())
     and @absences.size == rule.absences.size
     and every at, absence in rule.absences {
       @absences[at].checks == absence.checks
@@ -123,14 +148,15 @@ pub spec fn Firing.describes<F: Fact, Test: Key, Action>(
     }
 }
 
-spec fn are_variables_of<F: Fact>(
+// It says nothing of the totals' values.
+spec fn are_variables_of<F: Fact, Test, Action>(
   variables: Map<Text, F.Value>,
-  patterns: [Pattern<F>],
+  rule: Rule<F, Test, Action>,
   facts: [F],
 ) -> Bool {
   opaque
   every name: Text {
-    variables.get(name) == search.value_of(name, patterns, facts)
+    rule.names_total(name) or variables.get(name) == search.value_of(name, rule.patterns, facts)
   }
 }
 

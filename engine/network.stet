@@ -9,12 +9,14 @@
 // - At the end of a rule, it's a match, and is on the agenda unless it has fired.
 //
 // A match keeps its token for as long as it holds, and is only put on the agenda when that token is
-// made. That's why it can't fire twice, and why it's new if it lapses and returns.
+// made. That's why it can't fire twice, and why it's new if it lapses and returns. If its
+// rule has totals, they decide when it holds, and totals.stet puts it on the agenda and takes it
+// off.
 //
 // proofs/states.stet says all that exactly. `stet doc engine/network.stet --code` prints this file
 // without its proofs. A claim says `if was_ready { … }` in place of a `proved require`, which would
 // make each program that imports the package prove all of this again.
-part proofs/lookups, proofs/states, proofs/steps, proofs/changes, proofs/results
+part totals, proofs/lookups, proofs/states, proofs/steps, proofs/changes, proofs/results
 
 import ./agenda { Agenda, Turn }
 import ./arena { Id }
@@ -26,7 +28,7 @@ import ./plan {
   Goal, Index, Node, NodeId, Place, PlacedCheck, Plan, Probe, Step, get_through, has_fields,
   no_steps, one_step_further,
 }
-import ./rules { Fact }
+import ./rules { Fact, amount_of, total_as_value }
 import ./tokens { Token, Tokens, leaf_has_nothing_below, unheld_fact_is_in_no_token }
 
 pub type Network<F: Fact, Test: Key + Copy + Owned> {
@@ -36,6 +38,8 @@ pub type Network<F: Fact, Test: Key + Copy + Owned> {
   tokens: Tokens<Held<F>> = Tokens.new(),
   blocked: Chains<Entry, Token> = Chains.new(),
   pub readonly agenda: Agenda<Id<Token>> = Agenda.new(),
+  candidates: Map<Id<Token>, Candidate<F>> = Map(),
+  groups: Map<Bucket<F.Value>, Group> = Map(),
   // The fact that's being added or retracted.
   changing: ProofOnly<Id<Held<F>>?> = proof_only(none),
 }
@@ -45,7 +49,7 @@ pub fn Network.new(
   passes: pure fn(Test, [F.Value]) -> Bool,
 ) -> Network<F, Test> {
   claim identical(result.plan, old plan) and every fact: F { not result.held.set.has(fact) }
-  claim if (old plan).is_usable() {
+  claim if (old plan).is_usable() and (old plan).countings.is_empty() {
     result.is_in_step(passes) and result.has_every_match_waiting(passes)
   }
 
@@ -58,7 +62,10 @@ pub fn Network.new(
   }
 
   network.propagate(passes)
-  proof if network.plan.is_usable() { agenda_only_has_matches(network, passes) }
+  proof if network.plan.is_usable() and network.plan.countings.is_empty() {
+    agenda_only_has_matches(network, passes)
+  }
+
   network
 }
 
@@ -101,6 +108,7 @@ pub fn Network.add(
   var met = @enter(id, passes)
   proof if was_in_step { filing_is_sound(started, self, id, passes) }
   @block_all(edit met, passes)
+  @recount(id, :added, passes)
   spec middle = self
   @pass_all(met.joined, id, passes)
   spec passed = self
@@ -307,6 +315,7 @@ pub fn Network.retract(edit self, fact: F, passes: pure fn(Test, [F.Value]) -> B
   @changing = proof_only(some(id))
   proof if was_in_step { retracting_starts(old self, self, passes) }
   @discard_holders(id, passes)
+  @recount(id, :retracted, passes)
   spec middle = self
   @remove_entries(id, passes)
   spec emptied = self
@@ -392,8 +401,10 @@ fn Network.unblock(
 
 // Shows each fresh token to its node, until there are none left.
 fn Network.propagate(edit self, passes: pure fn(Test, [F.Value]) -> Bool) {
-  spec was_ready =
-    old @changing is none and (old self).is_sound(passes) and (old self).serves_all(passes)
+  spec was_ready = (old @plan).countings.is_empty()
+    and old @changing is none
+    and (old self).is_sound(passes)
+    and (old self).serves_all(passes)
 
   claim @has_facts_of(old self)
   claim if was_ready { @is_in_step(passes) and @grew_from(old self) }
@@ -414,6 +425,7 @@ fn Network.propagate(edit self, passes: pure fn(Test, [F.Value]) -> Bool) {
     match @node_of(token).step {
       :join(_) => @join(token, passes)
       :absent(_) => @try_absence(token, passes)
+      :complete(goal) if @plan.countings.has(goal.rule) => @add_candidate(token, goal, passes)
       :complete(goal) => {
         spec popped = self
         @agenda.add(@turn_for(goal, @tokens.facts_of(token)), token)
@@ -560,6 +572,7 @@ fn Network.discard_leaf(edit self, token: Id<Token>) {
     turn = @turn_for(goal, @tokens.facts_of(token))
     proof if @can_discard() { has_own_turn(self, turn, token) }
     @agenda.remove(turn)
+    if @plan.countings.has(goal.rule) { @remove_candidate(token) }
   }
 
   @buckets.stop_waiting(token)
@@ -723,6 +736,7 @@ fn Network.buckets_for(self, fact: F) -> List<Bucket<F.Value>> {
     }
 
     if not fields_fit(fact, index.required_fields, index.equal_fields) { continue }
+    if index.measure is some(measure) and amount_of(fact, measure) is none { continue }
     fields = index.fields
     key = fields.filter_map(field => fact.field(field))
     prove every values: List<F.Value> {

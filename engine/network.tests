@@ -1,6 +1,7 @@
 import ../tests/generate { Generator, short }
-import ../tests/world { Item, ItemRule, Test, a, b, c, check, no, passes, rule }
+import ../tests/world { Item, ItemRule, Test, a, b, c, check, count, no, passes, rule, sum }
 import ./plan { compile }
+import ./rules { Check }
 
 fn network_for(rule: ItemRule) -> Network<Item, Test> {
   Network.new(compile([rule], passes), passes)
@@ -9,6 +10,8 @@ fn network_for(rule: ItemRule) -> Network<Item, Test> {
 fn Network.matches(self) -> List<List<F>> {
   @agenda.in_order().map(token => @match_of(token).1.map(held => held.fact))
 }
+
+fn Network.totals(self) -> List<List<Int>> { @agenda.in_order().map(token => @totals_of(token)) }
 
 test "patterns are joined by their shared variables, whichever fact comes first" {
   var network = network_for(rule("r", ["a p", "b p"]))
@@ -63,4 +66,42 @@ test "whatever the rules, a network that has lost its facts is as small as a new
   for item in items { _ = network.retract(item, passes) }
   expect network.tokens.size() == unused.tokens.size()
   expect network.buckets.size() == unused.buckets.size()
+}
+
+test "a total selects its facts by the match's variables, whichever come first" {
+  totals =
+    [count("n", "b p"), sum("s", "b p"), sum("above", "b p q", [check(:rising, "p q")])].list()
+  var network = network_for(rule("r", ["a p"], totals: totals))
+  var items = [b(1, 5), b(1, -2), b(1), b(2, 9)].list()
+  items.insert(each(0..=4), a(1))
+  for item in items + [a(3)] { _ = network.add(item, :given, passes) }
+  expect network.totals() == [[3, 3, 5], [0, 0, 0]]
+  _ = network.retract(b(1, 5), passes)
+  expect network.totals() == [[2, -2, 0], [0, 0, 0]]
+}
+
+test "a fact that fills a pattern is also in each total once" {
+  var network = network_for(rule("r", ["a p"], totals: [count("n", "a"), count("m", "a")]))
+  for item in [a(1), a(2), a(3)] { _ = network.add(item, :given, passes) }
+  _ = network.retract(a(2), passes)
+  expect network.totals() == [[2, 2], [2, 2]]
+}
+
+test "a match waits only while the checks on its totals pass" {
+  var network = network_for(rule("r", ["a p"], [check(:rising, "p n")], totals: [count("n", "b")]))
+  for item in [a(0), a(1), a(2), b(1), b(2)] { _ = network.add(item, :given, passes) }
+  expect network.matches() == [[a(0)], [a(1)]]
+  _ = network.retract(b(1), passes)
+  expect network.matches() == [[a(0)]]
+}
+
+test "a sum that fits is exact, even if some of its facts wouldn't fit without the rest" {
+  checks = each(List<Check<Test>>(), [check(:even_sum, "")])
+  var network = network_for(rule("r", ["a"], totals: [sum("s", "b", checks)]))
+  largest = Int.max_value()
+  for item in [b(1, largest), b(2, largest), b(3, -largest), a(1)] {
+    _ = network.add(item, :given, passes)
+  }
+
+  expect network.totals() == [[largest]]
 }

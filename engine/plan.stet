@@ -3,9 +3,13 @@
 // A rule becomes a path of nodes: a join for each pattern, a node for each absence, and one that
 // completes the match. Nodes refer to values by where they're found and not by a variable's name,
 // so rules that begin alike share their first nodes, whatever they call their variables.
+// A rule's totals, and the checks that use them, come after its last node.
 part proofs/probes, proofs/routes, proofs/paths
 
-import ./rules { Absence, Check, Fact, Pattern, Rule, Term, are_valid, arguments_of }
+import ./rules {
+  Absence, Check, Fact, Measure, Pattern, Rule, Term, Total, are_valid, arguments_of,
+  have_no_totals,
+}
 import ./search
 
 pub type NodeId = Size
@@ -25,6 +29,8 @@ pub data Index<Field> {
   fields: List<Field>,
   required_fields: List<Field> = [],
   equal_fields: List<(Field, Field)> = [],
+  // Only totals' indexes have this, and they also leave out the facts that it does.
+  measure: Measure<Field>? = none,
 }
 
 // How a partial match finds the facts that fit one more pattern. It looks up `key` in an index,
@@ -54,12 +60,24 @@ pub data Node<F: Fact, Test> {
 // A node's parent, and the steps that come before its own.
 pub spec data Above<F: Fact, Test> { parent: NodeId?, route: List<Step<F, Test>> }
 
+// A rule's totals, each as the probe that finds its facts, and those of its checks that use them.
+pub data Counting<F: Fact, Test> { probes: List<Probe<F, Test>>, checks: List<TotalCheck<F, Test>> }
+
+pub data TotalCheck<F: Fact, Test> { test: Test, arguments: List<Argument<F>> }
+
+// A total is given by its position in the rule.
+pub type Argument<F: Fact> = place(Place<F>) | total(Size)
+
 pub type Plan<F: Fact, Test> {
   pub readonly nodes: List<Node<F, Test>> = [],
   pub readonly roots: List<NodeId> = [],
   // For each kind of fact, the ways in which it's looked up.
   pub readonly indexes: Map<F.Kind, Map<Index<F.Field>, IndexId>> = Map(),
   index_count: Size = 0,
+  // For each rule that has totals, by its position.
+  pub readonly countings: Map<Size, Counting<F, Test>> = Map(),
+  // For each index that totals use.
+  pub readonly measures: Map<IndexId, Measure<F.Field>> = Map(),
 }
   // The nodes form a forest.
   claim every id in 0..@nodes.size {
@@ -87,8 +105,10 @@ pub fn compile<F: Fact, Test: Key + Copy + Owned, Action>(
   passes: pure fn(Test, [F.Value]) -> Bool,
 ) -> Plan<F, Test> {
   claim result.is_usable() and result.is_for(rules, passes)
+  claim if have_no_totals(rules) { result.countings.is_empty() }
 
   var plan = Plan<F, Test> {}, known = Map<(NodeId?, Step<F, Test>), NodeId>()
+  plan.add_countings(rules)
   for position, rule in rules {
     invariant plan.is_usable()
       and plan.is_for(rules[..position], passes)
@@ -108,6 +128,58 @@ fn is_ruled_out<F: Fact, Test, Action>(
   claim result == not is_enabled(rule, passes)
 
   rule.checks.any(check => check.arguments.is_empty() and not passes(check.test, []))
+}
+
+fn Plan.add_countings<F: Fact, Test: Key + Copy + Owned, Action>(
+  edit self,
+  rules: [Rule<F, Test, Action>],
+) {
+  claim identical(@nodes, old @nodes)
+  claim if have_no_totals(rules) { identical(@countings, old @countings) }
+
+  for position, rule in rules {
+    invariant identical(@nodes, old @nodes)
+    invariant if have_no_totals(rules) { identical(@countings, old @countings) }
+
+    if rule.totals.is_empty() { continue }
+    places = first_places(rule.patterns)
+    var probes = List<Probe<F, Test>>()
+    for total in rule.totals {
+      probes.push(@probe_for_total(total, rule.patterns.size, places))
+    }
+
+    checks = rule.checks.filter(check => rule.tests_total(check)).map(check => TotalCheck<F, Test> {
+      test: check.test,
+      arguments: check.arguments.map(
+        name => match rule.totals.find_where(total => total.name == name) {
+          some(at) => Argument<F>.total(at)
+          none => :place(places[name])
+        }
+      ),
+    })
+
+    @countings[position] = Counting { probes, checks }
+  }
+}
+
+// `places` has the variables of the rule's patterns, of which there are `matched`.
+fn Plan.probe_for_total<F: Fact, Test: Copy + Owned>(
+  edit self,
+  total: Total<F, Test>,
+  matched: Size,
+  take places: Map<Text, Place<F>>,
+) -> Probe<F, Test> {
+  bind(edit places, total.pattern, matched)
+  probe = @probe(
+    total.pattern,
+    matched,
+    total.checks,
+    places,
+    is_exact: total.checks.is_empty(),
+    measure: total.measure,
+  )
+  @measures[probe.index] = total.measure
+  probe
 }
 
 // Adds the nodes that no earlier rule has, and then the one that completes a match.
@@ -204,7 +276,10 @@ fn Plan.steps_for<F: Fact, Test: Key + Copy + Owned, Action>(
     }
 
     if rule.patterns.get(matched) is some(pattern) {
-      ready = rule.checks.filter(check => patterns_needed(check.arguments, places) == matched + 1)
+      ready = rule.checks.filter(
+        check => patterns_needed(check.arguments, places) == matched + 1
+          and not rule.tests_total(check)
+      )
       prove are_ready(ready, rule, matched)
       probe = @probe(pattern, matched, ready, places, is_exact: false)
       prove probe.is_join_for(rule, matched)
@@ -295,9 +370,11 @@ fn Plan.probe<F: Fact, Test: Copy + Owned>(
   checks: [Check<Test>],
   places: Map<Text, Place<F>>,
   is_exact: Bool,
+  measure: Measure<F.Field>? = none,
 ) -> Probe<F, Test> {
   claim result.is_made_from(pattern, position, checks, places)
-  claim @has_indexes_of(old self) and @index(result.kind, result.wanted_index()) == result.index
+  claim @has_indexes_of(old self)
+  claim if measure is none { @index(result.kind, result.wanted_index()) == result.index }
 
   var key = List<(F.Field, Source<F>)>()
   var required_fields = List<F.Field>(), equal_fields = List<(F.Field, F.Field)>()
@@ -329,9 +406,9 @@ fn Plan.probe<F: Fact, Test: Copy + Owned>(
 
   fields = key.map(part => part.0)
   index: Index<F.Field> = if is_exact {
-    Index { fields, required_fields, equal_fields }
+    Index { fields, required_fields, equal_fields, measure }
   } else {
-    Index { fields }
+    Index { fields, measure }
   }
 
   Probe {

@@ -95,6 +95,18 @@ pub InvalidRule is Shown {
   }
 }
 
+// What a fact adds to a total, or none if it's left out.
+internal fn amount_of<F: Fact>(fact: F, measure: Measure<F.Field>) -> Int? {
+  match measure {
+    :count => 1
+    :sum(field) => F.value_to_int(try fact.field(field))
+  }
+}
+
+internal fn total_as_value<F: Fact>(total: Int) -> F.Value {
+  F.value_from_int(total) else panic("value_from_int has a value for each total")
+}
+
 // Fails for the first rule that has a problem.
 pub fn validate<F: Fact, Test, Action>(rules: [Rule<F, Test, Action>]) fails InvalidRule {
   claim succeeds == are_valid(rules)
@@ -157,6 +169,12 @@ internal fn Rule.has_total(self, name: Text) -> Bool {
   claim result == @names_total(name)
 
   @totals.any(total => total.name == name)
+}
+
+internal fn Rule.tests_total(self, check: Check<Test>) -> Bool {
+  claim result == @needs_totals_for(check)
+
+  check.arguments.any(name => @has_total(name))
 }
 
 fn Rule.clashing_total(self) -> Text? {
@@ -268,6 +286,18 @@ spec fn Rule.can_have(self, pattern: Pattern<F>, checks: [Check<Test>]) -> Bool 
 
 pub spec fn Rule.names_total(self, name: Text) -> Bool {
   any total in @totals { total.name == name }
+}
+
+pub spec fn Rule.needs_totals_for(self, check: Check<Test>) -> Bool {
+  opaque
+
+  claim if @totals.size == 0 { not result }
+
+  any name in check.arguments { @names_total(name) }
+}
+
+pub spec fn have_no_totals<F: Fact, Test, Action>(rules: [Rule<F, Test, Action>]) -> Bool {
+  every rule in rules { rule.totals.size == 0 }
 }
 
 // Whether a total's name is also another's, or a variable in any pattern.

@@ -1,6 +1,6 @@
 // What a match is, as a search from scratch would decide it. The claims about the agenda are stated
 // in these terms, and none of this is compiled. It's written from the spec, and shares nothing with
-// the plan or the network, so keep it that way.
+// the plan or the network, so keep it that way. It doesn't cover rules that have totals.
 import ./rules { Absence, Check, Fact, Pattern, Rule }
 
 // Whether `facts`, one for each pattern, match the rule while just the facts in `held` are held.

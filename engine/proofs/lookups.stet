@@ -12,6 +12,7 @@ spec fn belongs<F: Fact, Test>(plan: Plan<F, Test>, fact: F, bucket: Bucket<F.Va
 spec fn is_key_in<F: Fact>(index: Index<F.Field>, key: [F.Value], fact: F) -> Bool {
   are_values_of(key, index.fields, fact)
     and has_fields(fact, index.required_fields, index.equal_fields)
+    and if index.measure is some(measure) { amount_of(fact, measure) is not none }
 }
 
 spec fn are_values_of<F: Fact>(values: [F.Value], fields: [F.Field], fact: F) -> Bool {

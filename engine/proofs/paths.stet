@@ -132,7 +132,7 @@ pub proof fn plan_finds_matches<F: Fact, Test: Key, Action>(
   held: SpecSet<F>,
   passes: pure fn(Test, [F.Value]) -> Bool,
 ) {
-  require are_valid(rules), plan.is_for(rules, passes)
+  require are_valid(rules), have_no_totals(rules), plan.is_for(rules, passes)
   claim plan.completes(rule, facts, held, passes)
     == (rule < rules.size and search.is_match(rules[rule], facts, held, passes))
 

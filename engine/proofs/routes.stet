@@ -94,7 +94,8 @@ spec fn Probe.is_join_for<F: Fact, Test: Key, Action>(
   }
 }
 
-// Whether these are the rule's checks whose last variable gets its value from this pattern.
+// Whether these are the rule's checks that use no total, and whose last variable gets its value
+// from this pattern.
 spec fn are_ready<F: Fact, Test: Key, Action>(
   checks: [Check<Test>],
   rule: Rule<F, Test, Action>,
@@ -103,7 +104,9 @@ spec fn are_ready<F: Fact, Test: Key, Action>(
   opaque
   every check: Check<Test> {
     checks.has(check)
-      == (rule.checks.has(check) and needed(check.arguments, rule.patterns) == position + 1)
+      == (rule.checks.has(check)
+        and needed(check.arguments, rule.patterns) == position + 1
+        and not rule.needs_totals_for(check))
   }
 }
 
@@ -238,7 +241,10 @@ pub proof fn steps_find_matches<F: Fact, Test: Key, Action>(
   held: SpecSet<F>,
   passes: pure fn(Test, [F.Value]) -> Bool,
 ) {
-  require rule.is_valid(), are_steps_for(steps, rule), is_enabled(rule, passes)
+  require rule.totals.size == 0,
+    rule.is_valid(),
+    are_steps_for(steps, rule),
+    is_enabled(rule, passes)
   claim get_through(steps, facts, held, passes) == search.is_match(rule, facts, held, passes)
 
   unfold are_steps_for(steps, rule)
@@ -313,7 +319,8 @@ spec fn passes_join<F: Fact, Test, Action>(
     and facts.size == rule.patterns.size
     and search.fits(rule.patterns[position], facts[position], rule.patterns, facts)
     and every check in rule.checks {
-      if needed(check.arguments, rule.patterns) == position + 1 {
+      if needed(check.arguments, rule.patterns) == position + 1
+          and not rule.needs_totals_for(check) {
         search.holds(check, rule.patterns, facts, passes)
       }
     }
