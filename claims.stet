@@ -213,7 +213,10 @@ spec fn Engine.has_changes_of<F: Fact, Test: Key + Copy + Owned, Action: Owned, 
   record: Record<F>,
 ) -> Bool {
   @rules.get(record.rule) is some(rule)
-    and act(rule.action, matches.describe_match(rule, record.facts(), [])) returns changes
+    and act(
+      rule.action,
+      matches.describe_match(rule, record.facts(), record.values()),
+    ) returns changes
     and changes == record.changes
 }
 
@@ -224,7 +227,7 @@ spec fn Engine.next_action_fails<F: Fact, Test: Key + Copy + Owned, Action: Owne
 ) -> Bool {
   @line().first() is some(next)
     and @rules.get(next.rule) is some(rule)
-    and act(rule.action, matches.describe_match(rule, next.facts, [])) fails other
+    and act(rule.action, matches.describe_match(rule, next.facts, next.totals)) fails other
     and identical(other, error)
 }
 
@@ -251,15 +254,15 @@ spec fn Engine.outranks(self, rule: Int, facts: [F], other_rule: Int, other_fact
   @network.held.ages_of(facts) < @network.held.ages_of(other_facts)
 }
 
-spec data Waiting<F> { rule: Int, facts: List<F> }
+spec data Waiting<F> { rule: Int, facts: List<F>, totals: List<Int> }
 
 // The matches that `agenda` lists and `agenda_size` counts.
 spec fn Engine.line(self) -> [Waiting<F>] {
   @network.agenda.turns().map(turn => {
     if @network.agenda.get(turn) is some(token) and @network.goal(token) is some(goal) {
-      Waiting { rule: goal.rule, facts: @network.matched(token) }
+      Waiting { rule: goal.rule, facts: @network.matched(token), totals: @network.totals_of(token) }
     } else {
-      Waiting { rule: -1, facts: [] }
+      Waiting { rule: -1, facts: [], totals: [] }
     }
   })
 }

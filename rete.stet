@@ -16,6 +16,8 @@ import ./engine/plan
 import ./engine/rules
 import ./engine/search
 
+pub type Counted<F> = history.Counted<F>
+
 pub type Record<F> = history.Record<F>
 
 pub trait Fact = rules.Fact
@@ -31,6 +33,7 @@ pub type InvalidRule = rules.InvalidRule
 pub type Problem = rules.Problem
 pub type Match<F: Fact> = matches.Match<F>
 pub type Firing<F: Fact, Test> = matches.Firing<F, Test>
+pub type Tally<F: Fact, Test> = matches.Tally<F, Test>
 pub type Support<F> = history.Support<F>
 pub type Origin = history.Origin
 
@@ -212,6 +215,8 @@ fn Engine.fire_next<F: Fact, Test: Key + Copy + Owned, Action: Owned, E>(
     matches.describe_match(@rules[rule], held.map(each => each.fact), totals),
   )
 
+  counted = @network.counted_by(next.value, passes)
+
   // This comes before the changes, which may end the match and bring it back as a new one.
   spec turn = next.key
   @network.mark_fired(copy next.key)
@@ -224,7 +229,7 @@ fn Engine.fire_next<F: Fact, Test: Key + Copy + Owned, Action: Owned, E>(
   }
 
   // allow(slow-guard): It only looks at this match's facts, which were just copied anyway.
-  number = @history.add(Record { rule, supports, changes })
+  number = @history.add(Record { rule, supports, totals: counted, changes })
   @apply(changes, number, passes)
 }
 

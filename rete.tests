@@ -1,5 +1,5 @@
 import ./tests/world {
-  Action, ItemRule, Refused, Value, a, act, b, c, check, no, passes, pattern, rule,
+  Action, ItemRule, Refused, Value, a, act, b, c, check, no, passes, pattern, rule, sum,
 }
 
 test "an engine isn't made from an invalid rule" {
@@ -147,6 +147,37 @@ test "a firing records its rule, its facts and what had to be absent" {
     absences: [no("c 1 own", larger)],
     changes: [:add(b(2))],
   }
+}
+
+test "a firing records each total, and keeps its facts after they've gone" {
+  larger = [check(:rising, "p own")].list()
+  var engine = Engine.new(
+    [
+      rule("first", ["c"], action: :make([:add(b(1, 7))])),
+      rule("r", ["a p"], action: :count_up(:a), totals: [sum("s", "b p own", larger)]),
+    ],
+    passes,
+  )
+
+  for item in [c(0), a(1), b(1, 9), b(1, 0), b(2, 5)] { engine.add(item, passes) }
+  _ = engine.run(2, passes, act)
+  for item in [b(1, 9), b(1, 7)] { engine.retract(item, passes) }
+  steps = try engine.explain(a(18))
+  expect steps.map(step => step.rule) == ["first", "r"]
+  expect steps[1].variables == Map<Text, Value>.of_pairs([("p", :number(1)), ("s", :number(16))])
+  expect steps[1].totals == [
+    Tally {
+      name: "s",
+      value: 16,
+      measure: :sum(:y),
+      pattern: pattern("b 1 own"),
+      checks: larger,
+      supports: [
+        Support { fact: b(1, 9), origin: :given },
+        Support { fact: b(1, 7), origin: :concluded(0) },
+      ],
+    },
+  ]
 }
 
 test "a conclusion is traced back through facts that have since been retracted" {

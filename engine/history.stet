@@ -7,8 +7,16 @@ pub type Origin = given | concluded(Size)
 // A fact as it was when a firing relied on it, even if it has since been retracted.
 pub data Support<F> { fact: F, origin: Origin }
 
+// A total's value at a firing, and the facts that went into it, oldest first.
+pub data Counted<F> { value: Int, supports: List<Support<F>> }
+
 // `rule` is a position in the engine's list.
-pub data Record<F> { rule: Size, supports: List<Support<F>>, changes: List<Change<F>> }
+pub data Record<F> {
+  rule: Size,
+  supports: List<Support<F>>,
+  totals: List<Counted<F>> = [],
+  changes: List<Change<F>>,
+}
 
 pub type History<F: Owned> { pub readonly records: List<Record<F>> = [] }
   // No explanation is circular.
@@ -18,15 +26,47 @@ pub fn History.new() -> History<F> { History {} }
 
 // Returns the firing's number.
 pub fn History.add(edit self, take record: Record<F>) -> Size {
-  require record.supports.all(support => match support.origin {
-    :given => true
-    :concluded(cause) => cause < @records.size
-  })
+  require come_before(record.supports, @records.size)
+  require record.totals.all(total => come_before(total.supports, @records.size))
 
   claim result == old @records.size and identical(@records, old @records + [old record])
 
   @records.push(record)
   @records.size - 1
+}
+
+fn come_before<F>(supports: [Support<F>], number: Size) -> Bool {
+  claim result == every support in supports {
+    if support.origin is :concluded(cause) { cause < number }
+  }
+
+  supports.all(support => match support.origin {
+    :given => true
+    :concluded(cause) => cause < number
+  })
+}
+
+// Lists the firings that added the facts which this one matched or counted.
+fn Record.causes(self) -> List<Size> {
+  claim every number: Size { result.has(number) == @cites(number) }
+
+  var causes = causes_of(@supports)
+  for done, total in @totals {
+    invariant every number: Size {
+      causes.has(number)
+        == (cite(@supports, number) or any at in 0..done { cite(@totals[at].supports, number) })
+    }
+
+    causes.append(causes_of(total.supports))
+  }
+
+  causes
+}
+
+fn causes_of<F>(supports: [Support<F>]) -> List<Size> {
+  claim every number: Size { result.has(number) == cite(supports, number) }
+
+  supports.filter_map(support => if support.origin is :concluded(cause) { cause } else { none })
 }
 
 // Returns a firing and all those that led to it, earliest first.
@@ -56,14 +96,12 @@ pub fn History.trace(self, last: Size) -> List<Size> {
     invariant every at in 0..done { @has_causes_in(found[at], found) }
 
     current = found[done]
-    supports = @records[current].supports
-    for tried, support in supports {
+    causes = @records[current].causes()
+    for tried, cause in causes {
       invariant were_seen_once(found, seen, last) and @is_part_of_trace(found, last)
-      invariant every at in 0..tried {
-        if supports[at].origin is :concluded(cause) { found.has(cause) }
-      }
+      invariant every at in 0..tried { found.has(causes[at]) }
 
-      if support.origin is :concluded(cause) and seen.add(cause) { found.push(cause) }
+      if seen.add(cause) { found.push(cause) }
     }
 
     done += 1
@@ -73,11 +111,23 @@ pub fn History.trace(self, last: Size) -> List<Size> {
   found
 }
 
+pub fn Record.values(self) -> List<Int> { @totals.map(total => total.value) }
+
 pub spec fn Record.facts(self) -> [F] { @supports.map(support => support.fact) }
 
+// Whether a firing added one of the facts that this one matched or counted.
+spec fn Record.cites(self, number: Int) -> Bool {
+  opaque
+  cite(@supports, number) or any total in @totals { cite(total.supports, number) }
+}
+
+spec fn cite<F>(supports: [Support<F>], number: Int) -> Bool {
+  any support in supports { support.origin is :concluded(cause) and cause == number }
+}
+
 spec fn Record.only_cites_before(self, number: Int) -> Bool {
-  every support in @supports {
-    if support.origin is :concluded(cause) { cause < number }
+  every cause: Size {
+    if @cites(cause) { cause < number }
   }
 }
 
@@ -99,13 +149,12 @@ spec fn has_no_repeats(numbers: [Size]) -> Bool {
 }
 
 spec fn History.cites(self, later: Int, earlier: Int) -> Bool {
-  @records.get(later) is some(record)
-    and any support in record.supports { support.origin is :concluded(cause) and cause == earlier }
+  @records.get(later) is some(record) and record.cites(earlier)
 }
 
 spec fn History.has_causes_in(self, number: Int, numbers: [Size]) -> Bool {
-  @records.get(number) is some(record) and every support in record.supports {
-    if support.origin is :concluded(cause) { numbers.has(cause) }
+  @records.get(number) is some(record) and every cause: Size {
+    if record.cites(cause) { numbers.has(cause) }
   }
 }
 

@@ -21,3 +21,15 @@ test "a firing that's reached by 2^200 routes is only visited once" {
   history = history_of(List.filled_by(201, n => if n == 0 { [] } else { [n - 1, n - 1] }))
   expect history.trace(200).size == 201
 }
+
+test "a trace follows the facts in every total, as it does the supporting ones" {
+  var history = history_of([[], [], [1], [], []])
+  totals = [2, 4].map(number => Counted<Int> {
+    value: 1,
+    supports: [Support { fact: 1, origin: :concluded(number) }],
+  })
+
+  supports = [Support<Int> { fact: 1, origin: :concluded(0) }].list()
+  last = history.add(Record { rule: 0, supports, totals: totals.list(), changes: [] })
+  expect history.trace(last) == [0, 1, 2, 4, 5]
+}

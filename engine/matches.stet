@@ -1,7 +1,7 @@
 // Matches and firings as their user sees them. The engine only keeps which facts matched, and the
 // rest is worked out here when it's asked for.
 import ./history { Record, Support }
-import ./rules { Absence, Change, Fact, Pattern, Rule, total_as_value }
+import ./rules { Absence, Change, Check, Fact, Measure, Pattern, Rule, total_as_value }
 import ./search
 
 // `facts` has one fact for each of the rule's patterns, and `variables` has the value of each
@@ -18,8 +18,21 @@ pub data Firing<F: Fact, Test> {
   // What had to be missing. Each pattern has the match's values in place of its variables. A check
   // still names its arguments, which are in `variables` unless they're the absence's own.
   absences: List<Absence<F, Test>>,
+  // One for each of the rule's totals.
+  totals: List<Tally<F, Test>> = [],
   // What the action returned, including any change that turned out to make no difference.
   changes: List<Change<F>>,
+}
+
+// A total as it was at a firing. Its pattern and its checks are given as an absence's are.
+pub data Tally<F: Fact, Test> {
+  name: Text,
+  value: Int,
+  measure: Measure<F.Field>,
+  pattern: Pattern<F>,
+  checks: List<Check<Test>> = [],
+  // The facts that went into it, oldest first.
+  supports: List<Support<F>>,
 }
 
 // The facts have to match the rule's patterns, and `totals` has a value for each of its totals.
@@ -44,9 +57,19 @@ pub fn describe_firing<F: Fact, Test: Key + Copy + Owned, Action>(
 ) -> Firing<F, Test> {
   claim result.number == number and result.describes(rule, record)
 
-  variables = variables_of(rule.patterns, record.supports.map(support => support.fact))
+  facts = record.supports.map(support => support.fact)
+  variables = with_totals(variables_of(rule.patterns, facts), rule, record.values())
   absences = rule.absences.map(absence => {
     Absence<F, Test> { ..absence, pattern: filled_in(absence.pattern, variables) }
+  })
+
+  totals = List.filled_by(rule.totals.size, at => Tally<F, Test> {
+    name: rule.totals[at].name,
+    value: record.totals[at].value,
+    measure: rule.totals[at].measure,
+    pattern: filled_in(rule.totals[at].pattern, variables),
+    checks: rule.totals[at].checks,
+    supports: record.totals[at].supports,
   })
 
   Firing {
@@ -55,6 +78,7 @@ pub fn describe_firing<F: Fact, Test: Key + Copy + Owned, Action>(
     supports: record.supports,
     variables,
     absences,
+    totals,
     changes: record.changes,
   }
 }
@@ -141,6 +165,13 @@ pub spec fn Firing.describes<F: Fact, Test: Key, Action>(
     and @supports == record.supports
     and @changes == record.changes
     and are_variables_of(@variables, rule, record.facts())
+    and @totals.size == rule.totals.size
+    and (every at, tally in @totals {
+      record.totals.get(at) is some(counted)
+        and tally.name == rule.totals[at].name
+        and tally.value == counted.value
+        and tally.supports == counted.supports
+    })
     and @absences.size == rule.absences.size
     and every at, absence in rule.absences {
       @absences[at].checks == absence.checks

@@ -23,7 +23,7 @@ import ./arena { Id }
 import ./buckets { Bucket, Buckets, Entry }
 import ./chains { Chains }
 import ./facts { Facts, Held }
-import ./history { Origin }
+import ./history { Counted, Origin, Support }
 import ./plan {
   Goal, Index, Node, NodeId, Place, PlacedCheck, Plan, Probe, Step, get_through, has_fields,
   no_steps, one_step_further,

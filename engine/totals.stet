@@ -29,6 +29,26 @@ pub fn Network.totals_of(self, token: Id<Token>) -> List<Int> {
   candidate.totals.map(narrowed)
 }
 
+// Returns the same values, each with the facts that go into it.
+pub fn Network.counted_by(
+  self,
+  token: Id<Token>,
+  passes: pure fn(Test, [F.Value]) -> Bool,
+) -> List<Counted<F>> {
+  claim result.map(total => total.value) == @totals_of(token)
+
+  values = @totals_of(token)
+  List.filled_by(values.size, at => {
+    candidate = @candidates[token]
+    probe = @plan.countings[candidate.goal.rule].probes[at]
+    supports = @selected_by(probe, candidate.facts, passes).map(id => {
+      Support<F> { fact: @held.at(id).fact, origin: @held.at(id).origin }
+    })
+
+    Counted<F> { value: values[at], supports }
+  })
+}
+
 fn narrowed(total: i128) -> Int { Int.of(total) else panic("a sum has overflowed") }
 
 // Updates each total that a fact is in. It has to come after a change has discarded its tokens, and
