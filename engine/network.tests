@@ -59,13 +59,16 @@ test "facts that have come and gone leave nothing behind" {
 // The claims allow an empty bucket to stay open, which would only waste memory.
 test "whatever the rules, a network that has lost its facts is as small as a new one" (seed: u64) {
   var generator = Generator.new(seed)
-  unused = Network.new(compile(generator.rules(short), passes), passes)
+  rules = if each(false, true) { generator.rules_with_totals() } else { generator.rules(short) }
+  unused = Network.new(compile(rules, passes), passes)
   var network = copy unused, items = List.filled_by(12, _ => generator.item())
   for item in items { _ = network.add(item, :given, passes) }
   generator.rng.shuffle(edit items)
   for item in items { _ = network.retract(item, passes) }
   expect network.tokens.size() == unused.tokens.size()
   expect network.buckets.size() == unused.buckets.size()
+  expect network.candidates.size == unused.candidates.size
+    and network.groups.size == unused.groups.size
 }
 
 test "a total selects its facts by the match's variables, whichever come first" {

@@ -1,25 +1,29 @@
 import ../rete { Change, Engine, Match, Stop }
 import ./generate { Generator, long, short }
 import ./model { Model }
-import ./world { Action, Item, Refused, Test, act, passes }
+import ./world { Action, Item, ItemRule, Refused, Test, act, passes }
 
 // An engine, and a model that has been given the same calls.
 type Twins { engine: Engine<Item, Test, Action>, model: Model }
 
 test "the engine agrees with a search from scratch after every change" (seed: u64) {
-  compare(seed, short, 16)
+  compare(seed, 16, (edit generator) => generator.rules(short))
 }
 
 // A long rule has a match for nearly every choice of facts, so these runs hold fewer.
 test "the engine agrees with a search from scratch on rules of up to six patterns" (seed: u64) {
-  compare(seed, long, 7)
+  compare(seed, 7, (edit generator) => generator.rules(long))
+}
+
+test "the engine agrees with counting from scratch after every change" (seed: u64) {
+  compare(seed, 12, (edit generator) => generator.rules_with_totals())
 }
 
 // Now and then the engine is copied, and the calls switch between it and its copy, so neither may
 // feel what's done to the other.
-fn compare(seed: u64, sizes: [Int], most_facts: Int) {
+fn compare(seed: u64, most_facts: Int, make_rules: fn(edit Generator) -> List<ItemRule>) {
   var generator = Generator.new(seed)
-  rules = generator.rules(sizes)
+  rules = make_rules(edit generator)
   var current = Twins { engine: Engine.new(rules, passes), model: Model { rules } }
   var spare = copy current
   for _ in 0..80 {
@@ -84,7 +88,8 @@ fn Twins.expect_agreement(self, other: Item) {
 
 test "stopping and resuming gives the same firings as one long run" (seed: u64) {
   var generator = Generator.new(seed)
-  var whole = Engine.new(generator.rules(short), passes)
+  rules = if each(false, true) { generator.rules_with_totals() } else { generator.rules(short) }
+  var whole = Engine.new(rules, passes)
   for _ in 0..8 { whole.add(generator.item(), passes) }
 
   var pieces = copy whole, left = 20

@@ -1,6 +1,6 @@
 // Random facts and valid rules. There are few kinds, values and names, so that they often collide.
 import random { Rng }
-import ../rete { Absence, Check, Pattern, Rule, Term }
+import ../rete { Absence, Check, Pattern, Rule, Term, Total }
 import ./world { Action, Field, Item, ItemRule, Kind, Test, Value }
 
 // Its facts and rules only have these three values.
@@ -142,6 +142,38 @@ pub fn Generator.rules(edit self, sizes: [Int]) -> List<ItemRule> {
     }
 
     rules.push(twin)
+  }
+
+  rules
+}
+
+// Most of these rules have totals, and checks that use them.
+pub fn Generator.rules_with_totals(edit self) -> List<ItemRule> {
+  // Sums of these can cancel out, and leave some facts out.
+  if @rng.below(2) == 0 { @values = [:number(-1), :number(1), :word("1")] }
+  var rules = @rules([0, 0, 1, 1, 1, 2, 3])
+  for edit rule in rules {
+    bound = rule.patterns.flat_map(names_in)
+    names = List.filled_by(@pick([0, 1, 1, 2, 2, 3]), number => "total {number}")
+    for name in names {
+      Absence { pattern, checks } = @absence(bound)
+
+      // A rule that summed the x of its own conclusions would overflow in `act`.
+      field = if rule.action is :count_up(_) { Field.y } else { @pick(Field.all) }
+      rule.totals.push(Total {
+        name,
+        measure: if @rng.below(2) == 0 { :count } else { :sum(field) },
+        pattern,
+        checks,
+      })
+    }
+
+    if names.is_empty() { continue }
+    for _ in 0..@rng.below(3) {
+      var arguments = List.filled_by(@rng.below(3), _ => @pick(bound + names))
+      arguments.insert(@rng.below(arguments.size + 1), @pick(names))
+      rule.checks.push(Check { test: @tag(), arguments })
+    }
   }
 
   rules

@@ -1,6 +1,8 @@
 // A plain engine, written from the spec. It searches from scratch after every change, and shares no
 // code with the real one.
-import ../rete { Absence, Change, Check, Firing, Match, Origin, Pattern, Stop, Support, Term }
+import ../rete {
+  Absence, Change, Check, Firing, Match, Origin, Pattern, Stop, Support, Tally, Term, Total,
+}
 import ./world { Action, Item, ItemRule, Test, Value, passes }
 
 type Variables = Map<Text, Value>
@@ -55,7 +57,11 @@ pub fn Model.run<E>(
       rule: rule.name,
       supports: found.facts.map(fact => Support { fact, origin: @origins[fact] }),
       variables: found.variables,
-      absences: rule.absences.map(absence => with_values(absence, found.variables)),
+      absences: rule.absences.map(absence => Absence<Item, Test> {
+        pattern: with_values(absence.pattern, found.variables),
+        checks: absence.checks,
+      }),
+      totals: rule.totals.map(total => @tally(total, found.variables)),
       changes,
     })
 
@@ -76,19 +82,41 @@ pub fn Model.explain(self, item: Item) -> List<Firing<Item, Test>>? {
   for firing in reverse @firings {
     if not wanted.has(:concluded(firing.number)) { continue }
     steps.insert(0, firing)
-    for support in firing.supports { wanted.add(support.origin) }
+    for support in firing.supports + firing.totals.flat_map(total => total.supports) {
+      wanted.add(support.origin)
+    }
   }
 
   steps
 }
 
-fn with_values(absence: Absence<Item, Test>, variables: Variables) -> Absence<Item, Test> {
-  fields = absence.pattern.fields.map(((field, term)) => match term {
+fn with_values(pattern: Pattern<Item>, variables: Variables) -> Pattern<Item> {
+  fields = pattern.fields.map(((field, term)) => match term {
     :variable(name) if variables.has(name) => (field, Term.equals(variables[name]))
     else => (field, term)
   })
 
-  Absence { pattern: Pattern { kind: absence.pattern.kind, fields }, checks: absence.checks }
+  Pattern { kind: pattern.kind, fields }
+}
+
+fn Model.tally(self, total: Total<Item, Test>, known: Variables) -> Tally<Item, Test> {
+  var value = 0, supports = List<Support<Item>>()
+  for item in @facts {
+    variables = unify(total.pattern, item, known) else continue
+    if not all_pass(total.checks, variables) { continue }
+    if total.measure is :sum(field) {
+      amount = if field == :x { some(item.x) } else { item.y }
+      some(:number(number)) = amount else continue
+      value += number
+    } else {
+      value += 1
+    }
+
+    supports.push(Support { fact: item, origin: @origins[item] })
+  }
+
+  pattern = with_values(total.pattern, known)
+  Tally { name: total.name, value, measure: total.measure, pattern, checks: total.checks, supports }
 }
 
 // The search goes through the facts oldest first, and the sort is stable, which settles ties.
@@ -105,6 +133,12 @@ fn Model.matches_of(self, rule: ItemRule) -> List<Match<Item>> {
       variables = try unify(pattern, item, partial.variables)
       Match<Item> { rule: rule.name, facts: partial.facts + [item], variables }
     }))
+  }
+
+  for edit each in found {
+    for total in rule.totals {
+      each.variables[total.name] = :number(@tally(total, each.variables).value)
+    }
   }
 
   found.filter(each => {

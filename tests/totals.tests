@@ -1,4 +1,6 @@
 // Games and insurers that count facts and add them up. test/tallies.stet has large loads.
+import sim
+import tasks
 import ../rete {
   Absence, Change, Check, Engine, Fact, Firing, InvalidRule, Match, Pattern, Rule, Term, Total,
 }
@@ -209,6 +211,16 @@ test "a sum leaves out a fact that has no whole number, which a count includes" 
   expect counted(engine.firing(0)) == [[1, 2, 3, 4, 5], [1, 2, 3]]
   add(edit engine, "entry 6 1")
   expect engine.agenda_size() == 0
+}
+
+test "a sum that overflows panics, and doesn't wrap" {
+  sim.allow_panics(1)
+  amount = each(Int.max_value(), Int.min_value())
+  expect tasks.isolated(f: () => {
+    var engine = Engine.new([books()], passes)
+    add(edit engine, "entry 1 {amount}, entry 2 {amount}")
+    waiting(engine, ["balance"])
+  }) fails tasks.StopReport { .. }
 }
 
 test "a match doesn't lapse partway through a change to two of its totals" {
