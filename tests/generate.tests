@@ -169,6 +169,13 @@ pub fn Generator.rules_with_totals(edit self) -> List<ItemRule> {
     }
 
     if names.is_empty() { continue }
+
+    // Twins always change together, so their sum is only odd partway through a change.
+    if @rng.below(4) == 0 {
+      rule.totals.push(Total { ..rule.totals[0], name: "twin" })
+      rule.checks.push(Check { test: :even_sum, arguments: [names[0], "twin"] })
+    }
+
     for _ in 0..@rng.below(3) {
       var arguments = List.filled_by(@rng.below(3), _ => @pick(bound + names))
       arguments.insert(@rng.below(arguments.size + 1), @pick(names))
