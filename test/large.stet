@@ -1,15 +1,16 @@
 // Runs large loads through an engine, checks their answers, and prints how long each took.
-part blockers
+part blockers, tallies
 
 import random
-import rete { Absence, Change, Check, Engine, Fact, Match, Pattern, Rule, Term }
+import rete { Absence, Change, Check, Engine, Fact, Match, Measure, Pattern, Rule, Term, Total }
 
-type Kind = order | customer | hold | edge | path | pending | claim | paid
+type Kind = order | customer | hold | edge | path | pending | claim | paid | hero | slain
 type Field = first | second | assessor
 data Pair { kind: Kind, first: Int, second: Int = 0, assessor: Int? = none }
 
 Pair is Fact {
   fn kind(self) -> Kind { @kind }
+
   fn field(self, name: Field) -> Int? {
     match name {
       :first => @first
@@ -17,12 +18,24 @@ Pair is Fact {
       :assessor => @assessor
     }
   }
+
+  fn value_from_int(number: Int) -> Int? { number }
+
+  // A negative value stands for one that isn't a whole number.
+  fn value_to_int(value: Int) -> Int? {
+    if value >= 0 { value } else { none }
+  }
 }
 
-type Test = less
+type Test = less | at_least(Int)
 type Action = nothing | add_path | count_up | screen | pay | make(List<Change<Pair>>)
 
-fn passes(_test: Test, values: [Int]) -> Bool { values[0] < values[1] }
+fn passes(test: Test, values: [Int]) -> Bool {
+  match test {
+    :less => values[0] < values[1]
+    :at_least(least) => values[0] >= least
+  }
+}
 
 fn act(action: Action, found: Match<Pair>) -> List<Change<Pair>> {
   match action {
@@ -181,4 +194,5 @@ fn main() {
   timed("retract the largest of 3,000 facts until none is left", largest_first)
   time_batches()
   time_every_clearing()
+  time_totals()
 }
