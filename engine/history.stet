@@ -46,27 +46,35 @@ fn come_before<F>(supports: [Support<F>], number: Size) -> Bool {
   })
 }
 
-// Lists the firings that added the facts which this one matched or counted.
-fn Record.causes(self) -> List<Size> {
-  claim every number: Size { result.has(number) == @cites(number) }
+// Lists the firings that added the facts which this one matched or counted. It reuses the caller's
+// list, since a trace may ask this of millions of firings.
+fn Record.list_causes(self, edit causes: List<Size>) {
+  claim every number: Size { causes.has(number) == @cites(number) }
 
-  var causes = causes_of(@supports)
+  causes.clear()
+  add_causes(edit causes, @supports)
   for done, total in @totals {
     invariant every number: Size {
       causes.has(number)
         == (cite(@supports, number) or any at in 0..done { cite(@totals[at].supports, number) })
     }
 
-    causes.append(causes_of(total.supports))
+    add_causes(edit causes, total.supports)
   }
-
-  causes
 }
 
-fn causes_of<F>(supports: [Support<F>]) -> List<Size> {
-  claim every number: Size { result.has(number) == cite(supports, number) }
+fn add_causes<F>(edit causes: List<Size>, supports: [Support<F>]) {
+  claim every number: Size {
+    causes.has(number) == ((old causes).has(number) or cite(supports, number))
+  }
 
-  supports.filter_map(support => if support.origin is :concluded(cause) { cause } else { none })
+  for done, support in supports {
+    invariant every number: Size {
+      causes.has(number) == ((old causes).has(number) or cite(supports[..done], number))
+    }
+
+    if support.origin is :concluded(cause) { causes.push(cause) }
+  }
 }
 
 // Returns a firing and all those that led to it, earliest first.
@@ -88,7 +96,7 @@ pub fn History.trace(self, last: Size) -> List<Size> {
 
   claim @is_trace(result, last)
 
-  var found: List<Size> = [last], seen = Set<Size>(), done = 0
+  var found: List<Size> = [last], seen = Set<Size>(), causes = List<Size>(), done = 0
   while done < found.size {
     invariant done <= found.size and @is_part_of_trace(found, last)
     invariant every number in seen { found.has(number) }
@@ -96,7 +104,7 @@ pub fn History.trace(self, last: Size) -> List<Size> {
     invariant every at in 0..done { @has_causes_in(found[at], found) }
 
     current = found[done]
-    causes = @records[current].causes()
+    @records[current].list_causes(edit causes)
     for tried, cause in causes {
       invariant were_seen_once(found, seen, last) and @is_part_of_trace(found, last)
       invariant every at in 0..tried { found.has(causes[at]) }

@@ -43,11 +43,9 @@ pub fn describe_match<F: Fact, Test, Action>(
 ) -> Match<F> {
   claim result.describes(rule, old facts)
 
-  Match {
-    rule: rule.name,
-    variables: with_totals(variables_of(rule.patterns, facts), rule, totals),
-    facts,
-  }
+  var found = Match<F> { rule: rule.name, variables: variables_of(rule.patterns, facts), facts }
+  bind_totals(edit found.variables, rule, totals)
+  found
 }
 
 pub fn describe_firing<F: Fact, Test: Key + Copy + Owned, Action>(
@@ -57,8 +55,8 @@ pub fn describe_firing<F: Fact, Test: Key + Copy + Owned, Action>(
 ) -> Firing<F, Test> {
   claim result.number == number and result.describes(rule, record)
 
-  facts = record.supports.map(support => support.fact)
-  variables = with_totals(variables_of(rule.patterns, facts), rule, record.values())
+  var variables = variables_of(rule.patterns, record.supports.map(support => support.fact))
+  if not rule.totals.is_empty() { bind_totals(edit variables, rule, record.values()) }
   absences = rule.absences.map(absence => {
     Absence<F, Test> { ..absence, pattern: filled_in(absence.pattern, variables) }
   })
@@ -117,13 +115,13 @@ fn variables_of<F: Fact>(patterns: [Pattern<F>], facts: [F]) -> Map<Text, F.Valu
   variables
 }
 
-fn with_totals<F: Fact, Test, Action>(
-  take variables: Map<Text, F.Value>,
+fn bind_totals<F: Fact, Test, Action>(
+  edit variables: Map<Text, F.Value>,
   rule: Rule<F, Test, Action>,
   totals: [Int],
-) -> Map<Text, F.Value> {
+) {
   claim every name: Text {
-    rule.names_total(name) or result.get(name) == (old variables).get(name)
+    rule.names_total(name) or variables.get(name) == (old variables).get(name)
   }
 
   for at, total in rule.totals {
@@ -133,8 +131,6 @@ fn with_totals<F: Fact, Test, Action>(
 
     variables[total.name] = total_as_value<F>(totals[at])
   }
-
-  variables
 }
 
 fn filled_in<F: Fact>(take pattern: Pattern<F>, variables: Map<Text, F.Value>) -> Pattern<F> {

@@ -37,9 +37,9 @@ pub fn Network.counted_by(
 ) -> List<Counted<F>> {
   claim result.map(total => total.value) == @totals_of(token)
 
+  candidate = @candidates.get(token) else return []
   values = @totals_of(token)
   List.filled_by(values.size, at => {
-    candidate = @candidates[token]
     probe = @plan.countings[candidate.goal.rule].probes[at]
     supports = @selected_by(probe, candidate.facts, passes).map(id => {
       Support<F> { fact: @held.at(id).fact, origin: @held.at(id).origin }
