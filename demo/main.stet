@@ -1,5 +1,6 @@
-// An insurer screens claims. It pays those that raise no flag, and says why it held the others.
-import rete { Absence, Change, Check, Engine, Fact, Firing, Match, Pattern, Rule }
+// An insurer screens claims. It pays those that raise no flag, up to each policy's cover in all,
+// and says why it held the others.
+import rete { Absence, Change, Check, Engine, Fact, Firing, Match, Pattern, Rule, Total }
 
 type Record =
   | filed(Claim)
@@ -7,10 +8,11 @@ type Record =
   | inspected(Int)
   | flagged(Int, Reason)
   | held(Int)
-  | paid(Int)
+  | paid(Payment)
 
 data Claim { id: Int, policy: Int, dollars: Int, day: Int }
 data Policy { id: Int, cover: Int }
+data Payment { claim: Int, policy: Int, dollars: Int }
 type Reason = no_policy | over_cover | soon_after_another
 
 // The engine reads a Record through these. If your fields differ in type, return a variant.
@@ -37,22 +39,30 @@ Record is Fact {
       (:filed(filed), :day) => filed.day
       (:policy(policy), :id) => policy.id
       (:policy(policy), :dollars) => policy.cover
-      (:inspected(id) | :flagged(id, _) | :held(id) | :paid(id), :id) => id
+      (:paid(payment), :id) => payment.claim
+      (:paid(payment), :policy) => payment.policy
+      (:paid(payment), :dollars) => payment.dollars
+      (:inspected(id) | :flagged(id, _) | :held(id), :id) => id
       else => none
     }
   }
+
+  // Totals need these.
+  fn value_from_int(number: Int) -> Int? { number }
+  fn value_to_int(value: Int) -> Int? { value }
 }
 
 // Rules name their tests and actions by these tags, and `passes` and `act` say what they mean.
-type Test = greater | different | within_days_after(Int)
+type Test = over_cover | within_cover | different | within_days_after(Int)
 type Action = flag(Reason) | hold | pay
 
 fn passes(test: Test, values: [Int]) -> Bool {
-  [left, right] = values else panic("each test compares two values")
-  match test {
-    :greater => left > right
-    :different => left != right
-    :within_days_after(days) => right <= left <= right + days
+  match (test, values) {
+    (:over_cover, [spent, sum, cover]) => spent + sum > cover
+    (:within_cover, [spent, sum, cover]) => spent + sum <= cover
+    (:different, [left, right]) => left != right
+    (:within_days_after(days), [later, earlier]) => earlier <= later <= earlier + days
+    else => panic("each check has the arguments that its test takes")
   }
 }
 
@@ -61,7 +71,13 @@ fn act(action: Action, found: Match<Record>) -> List<Change<Record>> {
   match action {
     :flag(reason) => [:add(:flagged(id, reason))]
     :hold => [:add(:held(id))]
-    :pay => [:add(:paid(id))]
+    :pay => [
+      :add(:paid(Payment {
+        claim: id,
+        policy: found.variables["policy"],
+        dollars: found.variables["sum"],
+      })),
+    ]
   }
 }
 
@@ -72,7 +88,15 @@ fn pattern(kind: Kind, variables: [(Field, Str)]) -> Pattern<Record> {
 
 fn screening_rules() -> List<Rule<Record, Test, Action>> {
   filed = pattern(:filed, [(:id, "claim"), (:policy, "policy"), (:dollars, "sum"), (:day, "day")])
+  policy = pattern(:policy, [(:id, "policy"), (:dollars, "cover")])
   flagged = pattern(:flagged, [(:id, "claim")])
+  unpaid = Absence<Record, Test> { pattern: pattern(:paid, [(:id, "claim")]) }
+  spent = Total<Record, Test> {
+    name: "spent",
+    measure: :sum(:dollars),
+    pattern: pattern(:paid, [(:policy, "policy")]),
+  }
+
   [
     Rule {
       name: "no such policy",
@@ -84,8 +108,10 @@ fn screening_rules() -> List<Rule<Record, Test, Action>> {
     Rule {
       name: "more than the cover",
       priority: 10,
-      patterns: [filed, pattern(:policy, [(:id, "policy"), (:dollars, "cover")])],
-      checks: [Check { test: :greater, arguments: ["sum", "cover"] }],
+      patterns: [filed, policy],
+      checks: [Check { test: :over_cover, arguments: ["spent", "sum", "cover"] }],
+      absences: [unpaid],
+      totals: [spent],
       action: :flag(:over_cover),
     },
     Rule {
@@ -107,8 +133,10 @@ fn screening_rules() -> List<Rule<Record, Test, Action>> {
     Rule {
       name: "pay the rest",
       priority: -10,
-      patterns: [filed],
-      absences: [Absence { pattern: flagged }],
+      patterns: [filed, policy],
+      checks: [Check { test: :within_cover, arguments: ["spent", "sum", "cover"] }],
+      absences: [Absence { pattern: flagged }, unpaid],
+      totals: [spent],
       action: :pay,
     },
   ]
@@ -121,6 +149,11 @@ fn print_step(step: Firing<Record, Test>) {
     terms = absence.pattern.fields.map(((field, term)) => "{field} {term}")
     Console.print("    and no {absence.pattern.kind} whose {terms.join(" and ")}")
   }
+
+  for total in step.totals {
+    Console.print("    with {total.name} {total.value}")
+    for support in total.supports { Console.print("      from {support.fact}") }
+  }
 }
 
 fn main() -> u8 {
@@ -131,6 +164,8 @@ fn main() -> u8 {
   engine.add(:filed(Claim { id: 2, policy: 70, dollars: 950, day: 24 }), passes)
   engine.add(:filed(Claim { id: 3, policy: 71, dollars: 9_000, day: 31 }), passes)
   engine.add(:filed(Claim { id: 4, policy: 99, dollars: 120, day: 40 }), passes)
+  engine.add(:filed(Claim { id: 5, policy: 70, dollars: 3_000, day: 100 }), passes)
+  engine.add(:filed(Claim { id: 6, policy: 70, dollars: 3_000, day: 200 }), passes)
   if engine.run(1_000, passes, act) is :limit_reached {
     Log.line("the rules were still firing after 1,000 steps")
     return 1
