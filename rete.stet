@@ -17,7 +17,6 @@ import ./engine/rules
 import ./engine/search
 
 pub type Counted<F> = history.Counted<F>
-
 pub type Record<F> = history.Record<F>
 
 pub trait Fact = rules.Fact

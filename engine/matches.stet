@@ -53,6 +53,8 @@ pub fn describe_firing<F: Fact, Test: Key + Copy + Owned, Action>(
   number: Size,
   record: Record<F>,
 ) -> Firing<F, Test> {
+  require record.totals.size == rule.totals.size
+
   claim result.number == number and result.describes(rule, record)
 
   var variables = variables_of(rule.patterns, record.supports.map(support => support.fact))
@@ -161,6 +163,7 @@ pub spec fn Firing.describes<F: Fact, Test: Key, Action>(
     and @supports == record.supports
     and @changes == record.changes
     and are_variables_of(@variables, rule, record.facts())
+    and record.totals.size == rule.totals.size
     and @totals.size == rule.totals.size
     and (every at, tally in @totals {
       record.totals.get(at) is some(counted)

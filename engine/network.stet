@@ -9,9 +9,8 @@
 // - At the end of a rule, it's a match, and is on the agenda unless it has fired.
 //
 // A match keeps its token for as long as it holds, and is only put on the agenda when that token is
-// made. That's why it can't fire twice, and why it's new if it lapses and returns. If its
-// rule has totals, they decide when it holds, and totals.stet puts it on the agenda and takes it
-// off.
+// made. That's why it can't fire twice, and why it's new if it lapses and returns. For a rule that
+// has totals, totals.stet puts the token on the agenda and takes it off, as their checks decide.
 //
 // proofs/states.stet says all that exactly. `stet doc engine/network.stet --code` prints this file
 // without its proofs. A claim says `if was_ready { … }` in place of a `proved require`, which would
