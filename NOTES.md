@@ -1,7 +1,10 @@
 # Notes
 
 ## Open questions about the spec
-None.
+- The ticket on totals lets a new partial match or a firing cost in step with "the facts that it
+  counts". For a total with checks of its own, that's read as the facts that its checks are tried
+  on. A new partial match has to try them all. A firing could avoid it only if every partial match
+  kept a list of its facts, which would take memory in step with matches times facts.
 
 ## Rules that must always hold
 1. After any change, the agenda holds exactly the unfired matches that a search from scratch would

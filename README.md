@@ -57,7 +57,7 @@ fn main() {
 }
 ```
 This prints `wolf hunt: 12 wolves`. demo/main.stet is a longer program, which screens insurance
-claims with joins and priorities.
+claims with joins and priorities, and keeps the payments on a policy within its cover.
 
 ## Facts and rules
 Facts are a set, so adding one that's already held changes nothing. A fact, its kind, its fields'
@@ -70,6 +70,7 @@ so use an Int or a Decimal. If your fields have different types, have `field` re
 | `patterns` | One for each fact in a match. A field must hold `:equals(value)`, `:variable(name)` or `:anything`, and a variable has the same value throughout. One fact may fill several patterns. |
 | `checks` | Your tests, each with the variables to pass it. One may be tried before the rest of its rule has matched, so it has to cope with any values that its own patterns allow. |
 | `absences` | Patterns that no fact may match, each with its own optional checks. A variable that isn't in `patterns` belongs to that absence alone. |
+| `totals` | Counts and sums of facts, which the rule's checks and action can use. See below. |
 | `priority` | Higher fires first, and the default is 0. A tie goes to the rule listed first, and then to the match with the oldest first fact, oldest second fact, and so on. |
 | `action` | Your tag. `act` turns it and the match into facts to add or retract, which is done in order. |
 
@@ -78,17 +79,57 @@ holding, it lapses, and it's new if it returns. An action's changes are made one
 retracting a fact and adding it back makes its matches new. Retracting a fact doesn't take back what
 was concluded from it.
 
+## Totals
+A total is the `:count` of the held facts that fit its pattern and pass its own optional checks, or
+the `:sum(field)` of them. Its variables work as an absence's do. Its name is a variable for the
+rule's checks and action, but not for a check inside an absence or a total. This rule adds up all of
+a hero's hunts:
+
+```stet
+quest = Rule<Event, Test, Action> {
+  name: "ten wolves in all",
+  patterns: [Pattern { kind: :enlisted, fields: [(:hero, :variable("who"))] }],
+  totals: [
+    Total {
+      name: "kills",
+      measure: :sum(:wolves),
+      pattern: Pattern { kind: :slain, fields: [(:hero, :variable("who"))] },
+    },
+  ],
+  checks: [Check { test: :at_least(10), arguments: ["kills"] }],
+  action: :reward,
+}
+```
+To use totals, add these to `Event is Fact`, even if your values are Ints. A count needs the first,
+and a sum needs both. `Engine.new` tries them on 1, and refuses a total whose conversion is missing.
+```stet
+fn value_from_int(number: Int) -> Int? { number }
+fn value_to_int(value: Int) -> Int? { value }  // Return none if it isn't a whole number.
+```
+
+- With no facts, a total is 0. Facts are a set, so two hunts only both count if they differ. Give
+  each an id.
+- A sum leaves out a fact whose field is missing or isn't a whole number. A total never wraps. It
+  panics when it's used, if it doesn't fit an Int or `value_from_int` returns none for it.
+- A waiting match shows its totals as they are now, and an action gets them as they are at the
+  firing.
+- A total that changes without failing a check doesn't make its match new, so an eleventh wolf earns
+  no second reward. If a check fails and later passes, the match is new. Adding or retracting one
+  fact is one change, and nothing lapses partway through it.
+- A firing's `totals` has each one's name, value and pattern, and the facts that went into it,
+  oldest first. `explain` and `trace` follow those back as they do supporting facts.
+
 ## Calls
 | Call | What it does |
 |-|-|
-| `Engine.new(rules, passes)` | Makes an engine with no facts, whose rules are then fixed. It fails with `InvalidRule` for a repeated name, a check on an unknown variable, or a variable that only appears once, in an absence. |
+| `Engine.new(rules, passes)` | Makes an engine with no facts, whose rules are then fixed. It fails with `InvalidRule` for a repeated name, a check on an unknown variable, or a variable that only appears once, in an absence or a total. It also does if a total has the name of a variable or another total, is used by a check inside an absence or a total, or lacks a conversion. |
 | `add(fact, passes)`, `retract(fact, passes)` | Change the facts and the agenda, and say whether anything changed. They fire nothing. |
 | `run(limit, passes, act)` | Fires up to `limit` matches, and returns `:finished` or `:limit_reached`. Call it again to resume. If `act` fails, so does `run`, and that match is still waiting. |
 | `has(fact)`, `facts()` | Read the facts, oldest first. |
 | `agenda()`, `agenda_size()` | Read the matches that are waiting, next first. |
 | `origin(fact)` | Says whether a fact was `:given`, or `:concluded(number)` by a firing. |
 | `explain(fact)` | Returns the firings that led to a fact that's held, earliest first. |
-| `firing_count()`, `firing(number)`, `trace(number)` | Read any firing, or it and all that led to it, even if its facts have gone. Each has its rule, supporting facts, variables, required absences and changes. |
+| `firing_count()`, `firing(number)`, `trace(number)` | Read any firing, or it and all that led to it, even if its facts have gone. Each has its rule, supporting facts, variables, required absences, totals and changes. |
 
 **`passes` must always answer alike,** so give one engine the same function in every call. The
 engine remembers the answers, and if they change, matches are missed silently. Make anything that
@@ -110,6 +151,17 @@ An absence with no checks can wait for a batch of any size. Adding or retracting
 while another remains takes no longer as more matches are held back. Clearing them, in any order,
 takes time in step with the blockers plus those matches, which is under 0.1 s for 30,000 of each.
 
+Updating a total with no checks of its own, for one added or retracted fact, takes no longer as it
+counts more facts. Counting 100,000 and retracting them takes about 0.1 s. These do cost more:
+- **A change costs in step with the partial matches whose totals it touches.** Totals, and the
+  checks that use them, come last. So that's each match of the rule's patterns, absences and other
+  checks, even if it has fired or a check on a total fails.
+- **A firing costs time and memory in step with the facts that it counts,** since its record keeps
+  them. 10,000 payments that each sum all the earlier ones take 6 s and 2.3 GB.
+- **A total with checks of its own tries them on each fact that shares its values,** for each new
+  partial match and each firing, even if few pass. 10,000 partial matches and facts take 4 s. With
+  no checks, a new partial match starts from a running total.
+
 Some work is done even when no match comes of it:
 - **An absence is tried as soon as its variables are known.** One that shares none, such as "the
   game isn't paused", comes before all of the patterns. Each time that it stops holding and holds
@@ -128,7 +180,7 @@ Some work is done even when no match comes of it:
 The claims are in rete.stet. claims.stet defines most of their terms, and engine/search.stet says
 what a match is, with no reference to the network.
 
-Proved, for any rules, facts and sequence of calls:
+Proved for an engine with no totals, for any rules, facts and sequence of calls:
 - **The agenda holds exactly the unfired matches.** A new engine has every match waiting. After each
   change, whether you or an action made it, a match is waiting just if it holds, and either was
   waiting or didn't hold before. Firing takes that one match off the agenda. So a match fires at
@@ -150,6 +202,11 @@ Proved, for any rules, facts and sequence of calls:
 - **`Engine.new` refuses exactly the invalid lists of rules.** It names the first invalid rule, and a
   problem which that rule has.
 
+The last three also hold for an engine with totals, where a firing is led to by the facts that it
+recorded for its totals too. So do a run's limit, and that no call alters an earlier record. **All
+else about an engine with totals is only tested,** even for its rules that have none. That includes
+the totals' values, which facts are recorded for them, and what's on the agenda.
+
 Where the proofs stop:
 - They're about calls that return. That no call panics or runs forever is only tested.
 - Those about matches suppose that an engine gets the same `passes` in every call. Nothing checks
@@ -159,16 +216,19 @@ Where the proofs stop:
 - That engine/search.stet says what the spec means can't be proved. The tests compare the engine
   with a second reading of the spec, in tests/model.tests.
 
-Checked on every firing: it only relies on earlier firings, so no explanation is circular.
+Checked on every firing: it only relies on earlier firings, so no explanation is circular. Checked
+whenever a firing is read: its record has as many totals as its rule.
 
 Only tested:
 - Stopping and resuming gives the same firings as one run, and a copy of an engine is independent.
 - Rules share nodes, and facts that have gone leave nothing in the network.
-- The time that an absence with no checks takes to clear. test/large.stet fails if one of the loads
-  in test/blockers.stet is slow. It only prints its other loads' times, and doesn't limit memory.
+- The time that an absence with no checks takes to clear, and that a total takes to update.
+  test/large.stet fails if one of the loads in test/blockers.stet or test/tallies.stet is slow. It
+  only prints its other loads' times, and doesn't limit memory.
 
 The random tests run the engine beside a plain one that searches from scratch. They have rules of up
-to six patterns, values of several types, tags that carry values, actions that fail, and copies.
+to six patterns, counts and sums, values of several types, tags that carry values, actions that
+fail, and copies.
 
 The proofs are checked three times, once for each set of types, which takes a quarter of an hour or
 more from scratch. While you work on one, run `stet prove rete.stet NAME`, which uses the stand-in.
