@@ -83,7 +83,7 @@ was concluded from it.
 A total is the `:count` of the held facts that fit its pattern and pass its own optional checks, or
 the `:sum(field)` of them. Its variables work as an absence's do. Its name is a variable for the
 rule's checks and action, but not for a check inside an absence or a total. This rule adds up all of
-a hero's hunts:
+a hero's hunts. To use it in the program above, import `Total`, and add `enlisted` to `Kind`.
 
 ```stet
 quest = Rule<Event, Test, Action> {
