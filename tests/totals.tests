@@ -22,7 +22,7 @@ Row is Fact {
 
 fn number_in(value: Value) -> Int { Row.value_to_int(value) else panic("it's a number") }
 
-type Test = at_least(Int) | less | equal | within_cover | within_a_month
+type Test = at_least(Int) | less | equal | within_cover | within_a_month | half_of
 type Action = nothing | reward | pay | recount
 type RowRule = Rule<Row, Test, Action>
 type RowEngine = Engine<Row, Test, Action>
@@ -35,6 +35,7 @@ fn passes(test: Test, values: [Value]) -> Bool {
     :equal => numbers[0] == numbers[1]
     :within_cover => numbers[0] + numbers[1] <= numbers[2]
     :within_a_month => numbers[0] <= numbers[1] <= numbers[0] + 30
+    :half_of => 100 * numbers[0] / numbers[1] >= 50
   }
 }
 
@@ -242,6 +243,29 @@ test "a match doesn't lapse partway through a change to two of its totals" {
   expect waiting(engine, ["out", "in"]) == [[65, 65]]
   expect run(edit engine) == ["balanced"]
   retract(edit engine, "move 1 1 40")
+  expect engine.agenda_size() == 0
+}
+
+// Each of these changes takes the balance to 0, which the check would divide by.
+test "a check isn't tried on the new totals of a match that the same change ends" {
+  large = RowRule {
+    name: "large",
+    patterns: [pattern("entry id amount")],
+    absences: [Absence { pattern: pattern("entry * -50") }],
+    totals: [sum("balance", "entry", 1)],
+    checks: [Check { test: :half_of, arguments: ["amount", "balance"] }],
+    action: :nothing,
+  }
+
+  var engine = Engine.new([large], passes)
+  add(edit engine, "entry 1 50")
+  expect waiting(engine, ["id", "balance"]) == [[1, 50]]
+  if each(false, true) {
+    retract(edit engine, "entry 1 50")
+  } else {
+    add(edit engine, "entry 2 -50")
+  }
+
   expect engine.agenda_size() == 0
 }
 
