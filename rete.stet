@@ -248,7 +248,6 @@ fn Engine.apply(
   proof if @is_in_step(passes) { only_matches_wait(self, passes) }
   spec var trail = Trail<Facts<F>> { states: [@network.held] }
   for done, change in changes {
-    invariant identical(@history, old @history) and identical(@rules, old @rules)
     invariant @facts_follow(old self, changes[..done], number)
     invariant are_steps(trail.states, old @network.held, @network.held, changes[..done], number)
     invariant if (old self).is_in_step(passes) {
@@ -262,7 +261,6 @@ fn Engine.apply(
     }
 
     spec trail = Trail { states: trail.states + [@network.held] }
-    prove changes[..done + 1] == changes[..done] + [change]
     prove @facts_follow(old self, changes[..done] + [change], number)
     proof if (old self).is_in_step(passes) {
       one_more_change(old self, before, self, changes[..done], change, passes)
@@ -335,7 +333,6 @@ pub fn Engine.trace(self, number: Size) -> List<Firing<F, Test>> {
 
   numbers = @history.trace(number)
   steps = numbers.map(step => @firing(step))
-  prove steps.map(step => step.number) == numbers
   steps
 }
 

@@ -95,23 +95,7 @@ pub fn Facts.oldest_first(self) -> List<F> {
     @get(age.1)?.arrival == age.0 and every earlier in 0..at { ages[earlier] != age }
   }
 
-  prove every fact: F {
-    if @id(fact) is some(id) {
-      any age in ages { age.1 == id }
-    }
-  }
-
   ages.sort_by_int(age => age.0)
-  prove every at, age in ages {
-    @get(age.1)?.arrival == age.0 and every earlier in 0..at { ages[earlier] != age }
-  }
-
-  prove every fact: F {
-    if @id(fact) is some(id) {
-      any age in ages { age.1 == id }
-    }
-  }
-
   ages.map(age => @held.at(age.1).fact)
 }
 

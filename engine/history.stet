@@ -53,14 +53,7 @@ fn Record.list_causes(self, edit causes: List<Size>) {
 
   causes.clear()
   add_causes(edit causes, @supports)
-  for done, total in @totals {
-    invariant every number: Size {
-      causes.has(number)
-        == (cite(@supports, number) or any at in 0..done { cite(@totals[at].supports, number) })
-    }
-
-    add_causes(edit causes, total.supports)
-  }
+  for total in @totals { add_causes(edit causes, total.supports) }
 }
 
 fn add_causes<F>(edit causes: List<Size>, supports: [Support<F>]) {
@@ -68,11 +61,7 @@ fn add_causes<F>(edit causes: List<Size>, supports: [Support<F>]) {
     causes.has(number) == ((old causes).has(number) or cite(supports, number))
   }
 
-  for done, support in supports {
-    invariant every number: Size {
-      causes.has(number) == ((old causes).has(number) or cite(supports[..done], number))
-    }
-
+  for support in supports {
     if support.origin is :concluded(cause) { causes.push(cause) }
   }
 }
@@ -105,9 +94,8 @@ pub fn History.trace(self, last: Size) -> List<Size> {
 
     current = found[done]
     @records[current].list_causes(edit causes)
-    for tried, cause in causes {
+    for cause in causes {
       invariant were_seen_once(found, seen, last) and @is_part_of_trace(found, last)
-      invariant every at in 0..tried { found.has(causes[at]) }
 
       if seen.add(cause) { found.push(cause) }
     }

@@ -88,12 +88,6 @@ fn variables_of<F: Fact>(patterns: [Pattern<F>], facts: [F]) -> Map<Text, F.Valu
 
   var variables = Map<Text, F.Value>()
   for position, pattern in patterns {
-    invariant every name: Text {
-      variables.has(name) == (any at in 0..position { patterns[at].mentions(name) })
-        and (not variables.has(name)
-          or variables.get(name) == search.value_of(name, patterns, facts))
-    }
-
     for done, (field, term) in pattern.fields {
       invariant every name: Text {
         variables.has(name)
@@ -104,11 +98,8 @@ fn variables_of<F: Fact>(patterns: [Pattern<F>], facts: [F]) -> Map<Text, F.Valu
       }
 
       if term is :variable(name) and not variables.has(name) {
-        prove search.first_field(pattern, name) == field by {
-          unfold search.first_field(pattern, name)
-        }
+        prove search.first_field(pattern, name) == field
 
-        proof unfold search.value_of(name, patterns, facts)
         variables[name] = facts[position].field(field) else panic("the fact matches its pattern")
       }
     }
@@ -126,13 +117,7 @@ fn bind_totals<F: Fact, Test, Action>(
     rule.names_total(name) or variables.get(name) == (old variables).get(name)
   }
 
-  for at, total in rule.totals {
-    invariant every name: Text {
-      rule.names_total(name) or variables.get(name) == (old variables).get(name)
-    }
-
-    variables[total.name] = total_as_value<F>(totals[at])
-  }
+  for at, total in rule.totals { variables[total.name] = total_as_value<F>(totals[at]) }
 }
 
 fn filled_in<F: Fact>(take pattern: Pattern<F>, variables: Map<Text, F.Value>) -> Pattern<F> {

@@ -56,7 +56,6 @@ pub fn Network.new(
   spec empty = network
   network.tokens.spawn(network.plan.roots, none, none)
   proof if network.plan.is_usable() {
-    prove empty.is_sound(passes)
     spawning_is_sound(empty, network, network.plan.roots, none, none, passes)
   }
 
@@ -96,7 +95,6 @@ pub fn Network.add(
   claim if was_in_step { @is_in_step(passes) and @follows(old self, passes) }
   claim result == not (old @held).set.has(old fact) and @held.has_added(old @held, old fact, origin)
 
-  proof if was_in_step { agenda_only_has_matches(self, passes) }
   id = @held.add(fact, origin) else return false
   @changing = proof_only(some(id))
   proof if was_in_step { adding_starts(old self, self, id, passes) }
@@ -283,11 +281,7 @@ fn Network.pass_all(
       and every token in joined { @has_children(token, id) }
   }
 
-  proof if was_ready { unfold @has_passed_up_to(self, joined, 0, id, passes) }
   for done, token in joined {
-    invariant @only_spawned(old self)
-      and identical(@buckets, old @buckets)
-      and identical(@blocked, old @blocked)
     invariant if was_ready { @has_passed_up_to(old self, joined, done, id, passes) }
 
     spec before = self
@@ -295,10 +289,6 @@ fn Network.pass_all(
     proof if was_ready {
       passing_goes_on(old self, before, self, joined, done, id, passes)
     }
-  }
-
-  proof if was_ready {
-    unfold @has_passed_up_to(old self, joined, joined.size, id, passes)
   }
 }
 
@@ -336,9 +326,6 @@ fn Network.discard_holders(edit self, id: Id<Held<F>>, passes: pure fn(Test, [F.
   claim if was_ready { @is_at_rest(passes) and @shrank_from(old self) }
 
   while @tokens.any_holder_of(id) is some(token) {
-    invariant @has_facts_of(old self)
-    invariant if was_ready { @is_at_rest(passes) and @shrank_from(old self) }
-
     spec before = self
     proof if was_ready { sound_can_discard(self, passes) }
     @discard_below(token)
@@ -355,9 +342,6 @@ fn Network.remove_entries(edit self, id: Id<Held<F>>, passes: pure fn(Test, [F.V
   claim if was_ready { @is_unfiling(id, passes) }
 
   while @buckets.any_entry_of(id) is some(entry) {
-    invariant @only_spawned(old self)
-    invariant if was_ready { @is_unfiling(id, passes) }
-
     while (@blocked.first(entry) else @buckets.any_held_back_only_by(entry)) is some(token) {
       invariant @only_spawned(old self) and @buckets.fact(entry) == id
       invariant if was_ready { @is_unfiling(id, passes) }
@@ -409,16 +393,12 @@ fn Network.propagate(edit self, passes: pure fn(Test, [F.Value]) -> Bool) {
   claim if was_ready { @is_in_step(passes) and @grew_from(old self) }
 
   loop {
-    invariant @has_facts_of(old self)
     invariant if was_ready {
       @is_sound(passes) and @serves_all(passes) and @grew_from(old self)
     }
 
     spec before = self
-    token = @tokens.pop_fresh() else {
-      proof if was_ready { popping_is_sound(before, self, none, passes) }
-      return
-    }
+    token = @tokens.pop_fresh() else return
 
     proof if was_ready { popping_is_sound(before, self, token, passes) }
     match @node_of(token).step {
@@ -495,7 +475,6 @@ fn Network.open_bucket(edit self, token: Id<Token>, facts: [Id<Held<F>>]) -> Id<
     @buckets.named(result) is some(bucket) and @looks_in(token, bucket)
   }
 
-  proof unfold @plan.is_usable()
   @buckets.open(@bucket_for(@probe_of(token), facts))
 }
 
@@ -550,7 +529,7 @@ fn Network.discard_below(edit self, token: Id<Token>) {
   }
 
   while @tokens.leaf_below(token) is some(leaf) {
-    invariant @has_facts_of(old self) and @has(token) == (old self).has(token)
+    // Whatever has gone so far was below this token.
     invariant if (old self).can_discard() {
       @is_pruned_from(old self) and @can_discard() and every other: Id<Token> {
         if (old self).has(other) and not @has(other) { (old @tokens).is_below(other, token) }
@@ -701,13 +680,6 @@ fn Network.passes_check(
   values = check.arguments.map(place => {
     @value_at(if place.pattern < facts.size { facts[place.pattern] } else { candidate }, place)
   })
-
-  prove if @held.has_all(facts) and @held.get(candidate) is some(held) {
-    check.arguments
-        .map(place => place.value(@held.facts_at(facts), held.fact))
-        .filter_map(value => value)
-      == values
-  }
 
   passes(check.test, values)
 }

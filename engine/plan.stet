@@ -138,9 +138,6 @@ fn Plan.add_countings<F: Fact, Test: Key + Copy + Owned, Action>(
   claim if have_no_totals(rules) { identical(@countings, old @countings) }
 
   for position, rule in rules {
-    invariant identical(@nodes, old @nodes)
-    invariant if have_no_totals(rules) { identical(@countings, old @countings) }
-
     if rule.totals.is_empty() { continue }
     places = first_places(rule.patterns)
     var probes = List<Probe<F, Test>>()
@@ -296,17 +293,7 @@ fn first_places<F: Fact>(patterns: [Pattern<F>]) -> Map<Text, Place<F>> {
   claim are_first_places(result, patterns)
 
   var places = Map<Text, Place<F>>()
-  for position, pattern in patterns {
-    invariant every name: Text {
-      if places.get(name) is some(place) {
-        is_first_place(place, name, patterns)
-      } else {
-        every at in 0..position { not patterns[at].mentions(name) }
-      }
-    }
-
-    bind(edit places, pattern, position)
-  }
+  for position, pattern in patterns { bind(edit places, pattern, position) }
 
   places
 }
@@ -333,10 +320,6 @@ fn bind<F: Fact>(edit places: Map<Text, Place<F>>, pattern: Pattern<F>, position
     }
 
     if term is :variable(name) and not places.has(name) {
-      prove search.first_field(pattern, name) == field by {
-        unfold search.first_field(pattern, name)
-      }
-
       places[name] = Place { pattern: position, field }
     }
   }

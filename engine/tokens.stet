@@ -135,11 +135,7 @@ pub fn Tokens.leaf_below(self, token: Id<Token>) -> Id<Token>? {
   }
 
   var leaf = try @children.first(token)
-  while @children.first(leaf) is some(child) {
-    invariant @is_below(leaf, token)
-
-    leaf = child
-  }
+  while @children.first(leaf) is some(child) { leaf = child }
 
   leaf
 }

@@ -23,8 +23,6 @@ proof fn engine_follows_network<F: Fact, Test: Key + Copy + Owned, Action: Owned
   claim after.agenda_follows(before, passes)
 
   network_finds_matches(before, passes)
-  network_finds_matches(after, passes)
-  unfold after.network.follows(before.network, passes)
 }
 
 proof fn only_matches_wait<F: Fact, Test: Key + Copy + Owned, Action: Owned>(
@@ -52,7 +50,6 @@ proof fn one_more_change<F: Fact, Test: Key + Copy + Owned, Action: Owned>(
   claim after.agenda_follows_all(start, changes + [change], passes)
 
   prove every done in 0..=changes.size { (changes + [change])[..done] == changes[..done] }
-  prove changes[..changes.size] == changes
   prove every rule: Size, facts: List<F> {
     start.has_gap(rule, facts, changes + [change], passes)
       == (start.has_gap(rule, facts, changes, passes)
@@ -75,7 +72,6 @@ proof fn turns_are_ranks<F: Fact, Test: Key + Copy + Owned, Action: Owned>(
   }
 
   network.turns_are_matches(engine.network, passes)
-  unfold engine.network.plan.is_for(engine.rules, passes)
 }
 
 proof fn first_turn_is_next<F: Fact, Test: Key + Copy + Owned, Action: Owned>(

@@ -141,8 +141,6 @@ proof fn waiters_look_in_their_buckets<F: Fact, Test: Key + Copy + Owned>(
         }
     }
   }
-
-  unfold network.is_sound(passes)
 }
 
 // What's left is sound. If all that went was below one token, the others are still served.
@@ -256,12 +254,8 @@ proof fn stopping_is_sound<F: Fact, Test: Key + Copy + Owned>(
   children_stay(before, after)
   prove after.has_right_entries()
   prove every other: Id<Token> { after.has_right_parent(other, passes) }
-  prove every other: Id<Token> { after.waits_rightly(other) }
   prove every other: Id<Token> { after.is_blocked_rightly(other, passes) }
-  prove every other: Id<Token> { other == token or after.serves(other, passes) } by {
-    unfold before.serves(other, passes)
-    unfold after.serves(other, passes)
-  }
+  prove every other: Id<Token> { other == token or after.serves(other, passes) }
 }
 
 proof fn unblocking_is_sound<F: Fact, Test: Key + Copy + Owned>(
@@ -414,9 +408,6 @@ proof fn blocking_starts<F: Fact, Test: Key + Copy + Owned>(
   require start.is_at_rest(passes),
     start.changing is some(id) and start.are_stopped_by(stopped, id, passes)
   claim start.has_blocked_up_to(start, stopped, 0, passes)
-
-  unfold start.has_blocked_up_to(start, stopped, 0, passes)
-  prove every token: Id<Token> { start.waits_rightly(token) } by { unfold start.is_sound(passes) }
 }
 
 proof fn next_is_still_stopped<F: Fact, Test: Key + Copy + Owned>(
@@ -488,7 +479,6 @@ proof fn blocking_ends<F: Fact, Test: Key + Copy + Owned>(
     and now.are_joined_by(joined, id, passes)
     and now.are_stopped_by([], id, passes)
 
-  unfold now.has_blocked_up_to(start, met.stopped, met.stopped.size, passes)
   prove every token: Id<Token> {
     if now.has(token) and now.changing is some(id) {
       now.step(token) == start.step(token)
@@ -532,8 +522,6 @@ proof fn passing_goes_on<F: Fact, Test: Key + Copy + Owned>(
   prove after.serves_no_less(start, passes)
   prove every token in joined { before.has(token) and after.may_pass(token, id, passes) }
   prove every at in 0..done + 1 { after.has_children(joined[at], id) }
-  prove every at in done + 1..joined.size { after.has_no_children(joined[at], id) }
-  unfold after.has_passed_up_to(start, joined, done + 1, id, passes)
 }
 
 proof fn adding_ends<F: Fact, Test: Key + Copy + Owned>(
@@ -557,14 +545,11 @@ proof fn adding_ends<F: Fact, Test: Key + Copy + Owned>(
 
   claim after.is_sound(passes) and after.serves_all(passes)
 
-  unfold before.is_sound(passes)
   children_stay(before, after)
-  prove after.has_right_entries()
   prove every token: Id<Token> { after.has_right_parent(token, passes) }
   prove every token: Id<Token> { after.is_blocked_rightly(token, passes) }
   prove every token: Id<Token> { after.serves(token, passes) } by {
     unfold before.serves(token, passes)
-    unfold after.serves(token, passes)
   }
 }
 
@@ -584,7 +569,6 @@ proof fn retracting_starts<F: Fact, Test: Key + Copy + Owned>(
   prove every token: Id<Token> { after.is_blocked_rightly(token, passes) }
   prove every token: Id<Token> { after.serves(token, passes) } by {
     unfold before.serves(token, passes)
-    unfold after.serves(token, passes)
   }
 }
 

@@ -40,13 +40,6 @@ proof fn key_finds_its_bucket<F: Fact, Test>(
     bucket.key.size == probe.key.size
   require every at, part in probe.key { part.1.value(before) == bucket.key[at] }
   claim is_bucket_for(plan, bucket, probe, before)
-
-  prove every fact: F { belongs(plan, fact, bucket) == probe.finds(before, fact) } by {
-    unfold belongs(plan, fact, bucket)
-    prove are_values_of(bucket.key, probe.fields(), fact) == every part in probe.key {
-      fact.field(part.0) is some(value) and part.1.value(before) == value
-    }
-  }
 }
 
 proof fn exact_probe_accepts_its_finds<F: Fact, Test>(

@@ -136,7 +136,6 @@ pub proof fn plan_finds_matches<F: Fact, Test: Key, Action>(
   claim plan.completes(rule, facts, held, passes)
     == (rule < rules.size and search.is_match(rules[rule], facts, held, passes))
 
-  unfold plan.is_for(rules, passes)
   if rule >= rules.size { return }
   if is_enabled(rules[rule], passes) {
     prove every id in 0..plan.nodes.size {
@@ -146,12 +145,6 @@ pub proof fn plan_finds_matches<F: Fact, Test: Key, Action>(
       }
     } by {
       steps_find_matches(plan.route(id), rules[rule], facts, held, passes)
-    }
-  } else {
-    unfold search.is_match(rules[rule], facts, held, passes)
-    prove every check in rules[rule].checks {
-      check.arguments.size > 0
-        or check.arguments.map(name => search.value_of(name, rules[rule].patterns, facts)) == []
     }
   }
 }

@@ -163,17 +163,6 @@ proof fn probe_does_as_told<F: Fact, Test>(
     == (search.fits(pattern, fact, patterns, facts)
       and every check in checks { search.holds(check, patterns, facts, passes) })
 
-  unfold probe.is_made_from(pattern, before.size, checks, places)
-  unfold search.fits(pattern, fact, patterns, facts)
-  unfold probe.admits(before, fact, passes)
-  prove if probe.finds(before, fact) and probe.allows(fact) {
-    search.fits(pattern, fact, patterns, facts)
-  }
-
-  prove if search.fits(pattern, fact, patterns, facts) {
-    probe.finds(before, fact) and probe.allows(fact)
-  }
-
   prove every at, check in checks {
     probe.checks[at].arguments.map(place => place.value(before, fact))
       == check.arguments.map(name => search.value_of(name, patterns, facts))

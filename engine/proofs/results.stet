@@ -282,15 +282,6 @@ pub proof fn turns_are_matches<F: Fact, Test: Key + Copy + Owned>(
         and turn.arrivals == network.held.ages_of(network.matched(token))
     }
   }
-
-  sound_can_discard(network, passes)
-  prove every turn: Turn {
-    if network.agenda.get(turn) is some(token) {
-      turn.arrivals == network.held.ages_of(network.matched(token))
-    }
-  } by {
-    if network.agenda.get(turn) is some(token) { token_has_held_facts(network, token, passes) }
-  }
 }
 
 pub proof fn firing_takes_one_match<F: Fact, Test: Key + Copy + Owned>(
@@ -309,7 +300,6 @@ pub proof fn firing_takes_one_match<F: Fact, Test: Key + Copy + Owned>(
     }
   }
 
-  sound_can_discard(before, passes)
   agenda_edit_is_sound(before, after, passes)
   if before.agenda.get(turn) is some(token) {
     has_own_turn(before, turn, token)

@@ -220,8 +220,6 @@ proof fn one_more_step<F: Fact, Test: Key, Action>(
       cover(steps + [step], rule, absence)
     }
   }
-
-  prove every at in 0..=steps.size { (steps + [step])[..at] == steps[..at] }
 }
 
 // Whether the rule's checks that have no arguments pass.
@@ -247,9 +245,6 @@ pub proof fn steps_find_matches<F: Fact, Test: Key, Action>(
     is_enabled(rule, passes)
   claim get_through(steps, facts, held, passes) == search.is_match(rule, facts, held, passes)
 
-  unfold are_steps_for(steps, rule)
-  unfold get_through(steps, facts, held, passes)
-  unfold search.is_match(rule, facts, held, passes)
   if facts.size != rule.patterns.size { return }
   if search.is_match(rule, facts, held, passes) {
     prove every at, step in steps {
@@ -269,10 +264,7 @@ pub proof fn steps_find_matches<F: Fact, Test: Key, Action>(
 
     prove every check in rule.checks { search.holds(check, rule.patterns, facts, passes) } by {
       if check.arguments.size > 0 {
-        prove first_pattern(check.arguments[0], rule.patterns) is not none
         prove passes_join(rule, needed(check.arguments, rule.patterns) - 1, facts, passes)
-      } else {
-        prove check.arguments.map(name => search.value_of(name, rule.patterns, facts)) == []
       }
     }
 
@@ -281,7 +273,6 @@ pub proof fn steps_find_matches<F: Fact, Test: Key, Action>(
         not (held.has(other) and search.blocks(absence, other, rule.patterns, facts, passes))
       }
     } by {
-      unfold cover(steps, rule, absence)
       prove every at, step in steps {
         if step is :absent(probe)
             and probe.is_absence_for(rule.patterns, absence, joins(steps[..at])) {
@@ -337,7 +328,6 @@ proof fn step_lets_match_through<F: Fact, Test: Key, Action>(
   require step.comes_from(rule, position), search.is_match(rule, facts, held, passes)
   claim step.lets_through(position, facts, held, passes)
 
-  unfold search.is_match(rule, facts, held, passes)
   if step is :join(probe) { join_does_as_told(probe, rule, position, facts, passes) }
   if step is :absent(probe) {
     if rule.absences.first_where(absence => probe.is_absence_for(rule.patterns, absence, position))
@@ -359,7 +349,6 @@ proof fn join_does_as_told<F: Fact, Test: Key, Action>(
     and probe.accepts(facts[..position], facts[position], passes)
       == passes_join(rule, position, facts, passes)
 
-  unfold probe.is_join_for(rule, position)
   pattern = rule.patterns[position]
   prove every places: Map<Text, Place<F>> {
     every checks: List<Check<Test>> {
@@ -371,19 +360,6 @@ proof fn join_does_as_told<F: Fact, Test: Key, Action>(
       }
     }
   } by {
-    unfold are_ready(checks, rule, position)
-    probe_has_places(probe, pattern, position, checks, places)
-    prove every name: Text {
-      if mention(pattern, checks, name) {
-        places.get(name) is some(place)
-          and place.pattern <= position
-          and place.value(facts[..position], facts[position])
-            == search.value_of(name, rule.patterns, facts)
-      }
-    } by {
-      value_is_at_first_place(name, rule.patterns, facts)
-    }
-
     probe_does_as_told(
       probe,
       pattern,
@@ -412,7 +388,6 @@ proof fn absence_does_as_told<F: Fact, Test>(
       == search.blocks(absence, other, patterns, facts, passes)
   }
 
-  unfold probe.is_absence_for(patterns, absence, position)
   longer = patterns + [absence.pattern]
   prove every places: Map<Text, Place<F>> {
     every other: F {
@@ -423,20 +398,6 @@ proof fn absence_does_as_told<F: Fact, Test>(
       }
     }
   } by {
-    unfold are_own_places(places, patterns, absence, position)
-    unfold search.blocks(absence, other, patterns, facts, passes)
-    probe_has_places(probe, absence.pattern, position, absence.checks, places)
-    prove every name: Text {
-      if mention(absence.pattern, absence.checks, name) {
-        places.get(name) is some(place)
-          and place.value(facts[..position], other)
-            == search.value_of(name, longer, facts + [other])
-      }
-    } by {
-      value_is_at_first_place(name, longer, facts + [other])
-      prove first_pattern(name, longer) == (first_pattern(name, patterns) else patterns.size)
-    }
-
     probe_does_as_told(
       probe,
       absence.pattern,
@@ -449,32 +410,6 @@ proof fn absence_does_as_told<F: Fact, Test>(
       passes,
     )
   }
-}
-
-proof fn probe_has_places<F: Fact, Test>(
-  probe: Probe<F, Test>,
-  pattern: Pattern<F>,
-  position: Int,
-  checks: [Check<Test>],
-  places: Map<Text, Place<F>>,
-) {
-  require probe.is_made_from(pattern, position, checks, places)
-  claim every name: Text {
-    if mention(pattern, checks, name) { places.get(name) is not none }
-  }
-
-  unfold probe.is_made_from(pattern, position, checks, places)
-}
-
-proof fn value_is_at_first_place<F: Fact>(name: Text, patterns: [Pattern<F>], facts: [F]) {
-  require facts.size == patterns.size
-  claim if first_pattern(name, patterns) is some(at)
-      and search.first_field(patterns[at], name) is some(field) {
-    search.value_of(name, patterns, facts) == facts[at].field(field)
-  }
-
-  unfold search.value_of(name, patterns, facts)
-  unfold first_pattern(name, patterns)
 }
 
 pub proof fn no_steps<F: Fact, Test>(

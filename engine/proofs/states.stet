@@ -468,15 +468,13 @@ proof fn has_own_turn<F: Fact, Test: Key + Copy + Owned>(
     if network.is_turn_of(other, token) { other == turn }
   }
 
-  unfold network.plan.is_usable()
   unfold network.has_no_twins()
+
+  // No two facts have the same age, so tokens with the same turn have the same facts, and would be
+  // twins.
   prove every other: Id<Token> {
     if network.is_turn_of(turn, other) {
       network.tokens.facts(other) == network.tokens.facts(token)
     }
-  }
-
-  prove every other: Turn {
-    if network.is_turn_of(other, token) { other.arrivals == turn.arrivals }
   }
 }

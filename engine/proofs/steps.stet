@@ -168,7 +168,6 @@ proof fn joining_ends<F: Fact, Test: Key + Copy + Owned>(
   claim network.serves_all(passes)
 
   bucket_has_only_finds(network, token, network.buckets.awaited(token), rest, passes)
-  prove network.serves(token, passes) by { unfold network.serves(token, passes) }
 }
 
 proof fn popping_is_sound<F: Fact, Test: Key + Copy + Owned>(
@@ -189,18 +188,10 @@ proof fn popping_is_sound<F: Fact, Test: Key + Copy + Owned>(
     after.is_ready_for(token, passes) and not after.is_on_agenda(token)
   }
 
-  unfold before.is_sound(passes)
   children_stay(before, after)
-  prove after.has_right_entries()
   prove every any_token: Id<Token> { after.has_right_parent(any_token, passes) }
-  prove every any_token: Id<Token> { after.waits_rightly(any_token) }
   prove every any_token: Id<Token> { after.is_blocked_rightly(any_token, passes) }
-  prove after.has_right_turns()
-  prove after.is_sound(passes) by { unfold after.is_sound(passes) }
-  prove every token: Id<Token> { popped == token or after.serves(token, passes) } by {
-    unfold before.serves(token, passes)
-    unfold after.serves(token, passes)
-  }
+  prove every token: Id<Token> { popped == token or after.serves(token, passes) }
 }
 
 proof fn children_stay<F: Fact, Test: Key + Copy + Owned>(
@@ -314,9 +305,7 @@ proof fn completing_is_sound<F: Fact, Test: Key + Copy + Owned>(
     after.is_on_agenda(other) == (other == token or before.is_on_agenda(other))
   }
 
-  unfold before.is_sound(passes)
   agenda_edit_is_sound(before, after, passes)
-  prove after.serves(token, passes) by { unfold after.serves(token, passes) }
   prove every turn: Turn, other: Id<Token> {
     if before.is_turn_of(turn, token) and before.agenda.get(turn) == other { other == token }
   } by {
@@ -333,14 +322,10 @@ proof fn agenda_edit_is_sound<F: Fact, Test: Key + Copy + Owned>(
   require before.is_sound(passes), after.has_right_turns()
   claim after.is_sound(passes) and after.serves_no_less(before, passes)
 
-  unfold before.is_sound(passes)
   children_stay(before, after)
   prove after.has_right_entries()
   prove every any_token: Id<Token> { after.has_right_parent(any_token, passes) }
-  prove every any_token: Id<Token> { after.waits_rightly(any_token) }
   prove every any_token: Id<Token> { after.is_blocked_rightly(any_token, passes) }
-  prove after.has_right_turns()
-  prove after.is_sound(passes) by { unfold after.is_sound(passes) }
   prove every token: Id<Token> {
     if before.serves(token, passes) { after.serves(token, passes) }
   } by {
@@ -406,10 +391,5 @@ proof fn bucket_has_only_finds<F: Fact, Test: Key + Copy + Owned>(
         network.buckets.place(entry) == place and network.buckets.fact(entry) == id
       }
     }
-  }
-
-  unfold network.is_sound(passes)
-  if place is some(bucket) and network.probe(token) is some(probe) {
-    unfold is_bucket_for(network.plan, bucket, probe, network.matched(token))
   }
 }
