@@ -1,10 +1,12 @@
 # Notes
 
 ## Open questions about the spec
-- The ticket on totals lets a new partial match or a firing cost in step with "the facts that it
-  counts". For a total with checks of its own, that's read as the facts that its checks are tried
-  on. A new partial match has to try them all. A firing could avoid it only if every partial match
-  kept a list of its facts, which would take memory in step with matches times facts.
+- Should forgetting be allowed to cut an explanation short? The ticket asks to forget every firing
+  before a number, but doesn't lift rules 5, 6 and 10, so they win. An old firing stays on record
+  while it led to a fact that's held, or to a firing from that number on. So a rule that keeps
+  replacing a fact with one made from it, such as a score, keeps its whole chain of firings, and
+  that memory still grows. Freeing it would mean that `explain` and `trace` give only part of the
+  story.
 
 ## Rules that must always hold
 1. After any change, the agenda holds exactly the unfired matches that a search from scratch would
@@ -24,6 +26,8 @@
 10. A conclusion that rests on a total can be traced to every fact in it, even after they've gone.
 11. Updating a total with no checks of its own, for one fact, takes no longer as it counts more
     facts.
+12. Forgetting changes no fact, no waiting match, and nothing that fires afterwards.
+13. A firing's number is never changed or used again.
 
 ## Other rules
 - A fact that's retracted and added again counts as the newest, for ties and in `facts()`.
@@ -32,6 +36,8 @@
 - Retracting a fact that isn't held changes nothing, even in an action.
 - A pattern doesn't match a fact for which `field` returns none on a field that it names.
 - A rule with no patterns has one match, with no facts, while its checks and absences hold.
-- Asking for a firing by a number that hasn't been reached is the caller's bug, and panics.
+- Reading or tracing a firing that's forgotten, or not yet reached, is the caller's bug, and panics.
+- Forgetting before a negative number forgets nothing, and no such number is on record.
 - A fact that a sum leaves out isn't in a firing's record of that sum. One whose amount is 0 is.
 - A rule with several problems is refused for a clash with a total's name before any other.
+- A total with checks of its own may cost in step with the facts that those checks are tried on.
