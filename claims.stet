@@ -233,7 +233,7 @@ spec fn Engine.next_action_fails<F: Fact, Test: Key + Copy + Owned, Action: Owne
 
 // Whether every earlier record is still there, unchanged.
 spec fn Engine.has_history_of(self, before: Engine<F, Test, Action>) -> Bool {
-  before.history.records.is_prefix_of(@history.records)
+  @history.records.extends(before.history.records)
 }
 
 // Whether a match is waiting, and outranks every other that is.

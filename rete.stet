@@ -306,14 +306,14 @@ pub fn Engine.agenda_size(self) -> Size {
 }
 
 // Counts the firings in all runs so far. They're numbered from 0.
-pub fn Engine.firing_count(self) -> Size { @history.records.size }
+pub fn Engine.firing_count(self) -> Size { @history.records.count() }
 
 pub fn Engine.firing(self, number: Size) -> Firing<F, Test> {
   require number < @firing_count()
 
   claim result.number == number and @is_recorded(result)
 
-  record = @history.records[number]
+  record = @history.records.at(number)
   matches.describe_firing(@rules[record.rule], number, record)
 }
 

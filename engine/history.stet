@@ -1,4 +1,5 @@
 // The record of every firing, numbered from 0, and of which firings led to which.
+import ./ledger { Ledger }
 import ./rules { Change }
 
 // How a fact came to be held: the user added it, or the firing with this number did.
@@ -18,21 +19,23 @@ pub data Record<F> {
   changes: List<Change<F>>,
 }
 
-pub type History<F: Owned> { pub readonly records: List<Record<F>> = [] }
+pub type History<F: Owned> { pub readonly records: Ledger<Record<F>> = Ledger.new() }
   // No explanation is circular.
-  claim every number, record in @records { record.only_cites_before(number) }
+  claim every number: Size {
+    if @records.get(number) is some(record) { record.only_cites_before(number) }
+  }
 
 pub fn History.new() -> History<F> { History {} }
 
 // Returns the firing's number.
 pub fn History.add(edit self, take record: Record<F>) -> Size {
-  require come_before(record.supports, @records.size)
-  require record.totals.all(total => come_before(total.supports, @records.size))
+  require come_before(record.supports, @records.count())
+  require record.totals.all(total => come_before(total.supports, @records.count()))
 
-  claim result == old @records.size and identical(@records, old @records + [old record])
+  claim result == (old @records).count() and @records.count() == result + 1
+  claim @records.extends(old @records) and identical(@records.get(result), some(old record))
 
-  @records.push(record)
-  @records.size - 1
+  @records.add(record)
 }
 
 fn come_before<F>(supports: [Support<F>], number: Size) -> Bool {
@@ -68,7 +71,7 @@ fn add_causes<F>(edit causes: List<Size>, supports: [Support<F>]) {
 
 // Returns a firing and all those that led to it, earliest first.
 pub fn History.trace(self, last: Size) -> List<Size> {
-  require last < @records.size
+  require @records.has(last)
 
   claim result.is_sorted() and result.has(last) and every number in result { number <= last }
 
@@ -93,7 +96,7 @@ pub fn History.trace(self, last: Size) -> List<Size> {
     invariant every at in 0..done { @has_causes_in(found[at], found) }
 
     current = found[done]
-    @records[current].list_causes(edit causes)
+    @records.at(current).list_causes(edit causes)
     for cause in causes {
       invariant were_seen_once(found, seen, last) and @is_part_of_trace(found, last)
 
