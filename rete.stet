@@ -51,8 +51,9 @@ pub type Engine<F: Fact, Test: Key + Copy + Owned, Action: Owned> {
   network: Network<F, Test>,
   history: History<F> = History.new(),
 }
-  // No call changes the rules, or the record of an earlier firing.
-  claim every pub method { identical(@rules, old @rules) and @has_history_of(old self) }
+  // No call changes the rules, and only forgetting touches the record of an earlier firing.
+  claim every pub method { identical(@rules, old @rules) }
+  claim every pub method except [forget_before] { @has_history_of(old self) }
 
 // Starts with no facts. A rule that has no patterns may already match.
 pub fn Engine.new(
@@ -127,11 +128,13 @@ pub fn Engine.retract(
   claim result == (old self).held().has(fact)
 
   // Conclusions stand, and so do their explanations.
-  claim @network.held.has_retracted(old @network.held, fact) and identical(@history, old @history)
+  claim @network.held.has_retracted(old @network.held, fact)
+  claim identical(@history.records, old @history.records)
   claim if (old self).is_in_step(passes) {
     @is_in_step(passes) and @agenda_follows(old self, passes)
   }
 
+  @history.note_retraction(() => @network.held.origin(fact))
   was_held = @network.retract(fact, passes)
   proof if (old self).is_in_step(passes) { engine_follows_network(old self, self, passes) }
   was_held
@@ -239,7 +242,8 @@ fn Engine.apply(
   number: Size,
   passes: pure fn(Test, [F.Value]) -> Bool,
 ) {
-  claim identical(@history, old @history) and @facts_follow(old self, changes, number)
+  claim identical(@history.records, old @history.records)
+  claim @facts_follow(old self, changes, number)
   claim @ages_follow(old self, changes, number)
   claim if (old self).is_in_step(passes) {
     @is_in_step(passes) and @agenda_follows_all(old self, changes, passes)
@@ -305,11 +309,22 @@ pub fn Engine.agenda_size(self) -> Size {
   @network.agenda.size()
 }
 
-// Counts the firings in all runs so far. They're numbered from 0.
+// Counts the firings in all runs so far, including any that are forgotten. They're numbered from 0.
 pub fn Engine.firing_count(self) -> Size { @history.records.count() }
 
+// Whether a firing is on record. It isn't if it's forgotten, or hasn't been reached.
+pub fn Engine.has_firing(self, number: Int) -> Bool { @history.records.has(number) }
+
+// Forgets the firings before this number, and returns how many it has just forgotten. No
+// explanation is cut short: a firing stays on record while it led to a fact that's held, or to a
+// firing from this number on. A later call forgets it once that's no longer so.
+pub fn Engine.forget_before(edit self, number: Int) -> ignorable Size {
+  end = number.clamp(0, @firing_count())
+  @history.forget_before(end, fact => @network.held.origin(fact))
+}
+
 pub fn Engine.firing(self, number: Size) -> Firing<F, Test> {
-  require number < @firing_count()
+  require @has_firing(number)
 
   claim result.number == number and @is_recorded(result)
 
@@ -322,12 +337,12 @@ pub fn Engine.firing(self, number: Size) -> Firing<F, Test> {
 pub fn Engine.origin(self, fact: F) -> Origin? {
   claim result == @origin_of(fact) and (result is not none) == @held().has(fact)
 
-  @network.held.at(try @network.held.id_of(fact)).origin
+  @network.held.origin(fact)
 }
 
 // Returns a firing and all those that led to it, earliest first, whatever has been retracted since.
 pub fn Engine.trace(self, number: Size) -> List<Firing<F, Test>> {
-  require number < @firing_count()
+  require @has_firing(number)
 
   claim @is_trace_of(result, number)
 

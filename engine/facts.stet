@@ -47,6 +47,12 @@ pub fn Facts.at(self, id: Id<Held<F>>) -> read Held<F> {
   @held.at(id)
 }
 
+pub fn Facts.origin(self, fact: F) -> Origin? {
+  claim result == @find(fact)?.origin
+
+  @at(try @id_of(fact)).origin
+}
+
 // Returns none if the fact is already held.
 pub fn Facts.add(edit self, take fact: F, origin: Origin) -> Id<Held<F>>? {
   claim (result is none) == (old @set).has(old fact)

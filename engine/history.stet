@@ -1,4 +1,5 @@
-// The record of every firing, numbered from 0, and of which firings led to which.
+// The record of firings, numbered from 0, and of which firings led to which.
+import ./citations { Citations }
 import ./ledger { Ledger }
 import ./rules { Change }
 
@@ -19,7 +20,17 @@ pub data Record<F> {
   changes: List<Change<F>>,
 }
 
-pub type History<F: Owned> { pub readonly records: Ledger<Record<F>> = Ledger.new() }
+// All but `records` are for `forget_before`, and stay empty until it's called.
+pub type History<F: Owned> {
+  pub readonly records: Ledger<Record<F>> = Ledger.new(),
+  // Covers the firings on record whose numbers are below `counted`.
+  citations: Citations = Citations.new(),
+  counted: Size = 0,
+  // A firing below this is only on record because it was still needed.
+  horizon: Size = 0,
+  // Such firings, which have since lost a fact that they added, and may no longer be needed.
+  in_doubt: Set<Size> = Set(),
+}
   // No explanation is circular.
   claim every number: Size {
     if @records.get(number) is some(record) { record.only_cites_before(number) }
@@ -66,6 +77,54 @@ fn add_causes<F>(edit causes: List<Size>, supports: [Support<F>]) {
 
   for support in supports {
     if support.origin is :concluded(cause) { causes.push(cause) }
+  }
+}
+
+fn Record.causes(self) -> Set<Size> {
+  var causes = List<Size>()
+  @list_causes(edit causes)
+  Set.of(causes)
+}
+
+// Forgets the firings before `end`, apart from those that a held fact comes from and those that led
+// to a firing that stays. Returns how many it forgot. It doesn't look again at a firing that it has
+// spared, until that loses a fact or the last firing that cited it.
+pub fn History.forget_before(edit self, end: Size, origin_of: pure fn(F) -> Origin?) -> Size {
+  require end <= @records.count()
+
+  @count_citations()
+  var candidates = @in_doubt.keys().filter(number => number < end)
+  @in_doubt.retain(number => number >= end)
+  @in_doubt.shrink_to_fit()
+  for number in @horizon..end { candidates.push(number) }
+  @horizon = max(@horizon, end)
+
+  var forgotten = 0
+  while candidates.pop() is some(number) {
+    record = @records.get(number) else continue
+    if @citations.is_cited(number) or record.has_held_fact(number, origin_of) { continue }
+    @citations.remove(@records.remove(number).causes(), edit candidates)
+    forgotten += 1
+  }
+
+  if @records.tidy() { @citations.shrink_to_fit() }
+  forgotten
+}
+
+fn History.count_citations(edit self) {
+  for number in @counted..@records.count() { @citations.add(@records.at(number).causes()) }
+  @counted = @records.count()
+}
+
+// Whether a fact that's held comes from this firing, which has this number.
+fn Record.has_held_fact(self, number: Size, origin_of: pure fn(F) -> Origin?) -> Bool {
+  @changes.any(change => change is :add(fact) and origin_of(fact) == :concluded(number))
+}
+
+// Call this before a fact is retracted. It only asks for the fact's origin if that could matter.
+pub fn History.note_retraction(edit self, origin: pure fn() -> Origin?) {
+  if @horizon > 0 and origin() is some(:concluded(number)) and number < @horizon {
+    @in_doubt.add(number)
   }
 }
 

@@ -59,6 +59,8 @@ pub type Action =
   | count_up(Kind)
   // Retracts the matched facts.
   | consume
+  // Retracts the first matched fact, and adds one of this kind that has its values.
+  | turn_into(Kind)
   // Retracts each matched fact, and adds it again.
   | renew
   | make(List<Change<Item>>)
@@ -68,6 +70,7 @@ pub fn act(action: Action, found: Match<Item>) -> List<Change<Item>> {
     :nothing => []
     :count_up(kind) => [:add(numbered(kind, found.variables.values().sum(amount) + 1, none))]
     :consume => found.facts.map(item => Change.retract(item))
+    :turn_into(kind) => [:retract(found.facts[0]), :add(Item { ..found.facts[0], kind })]
     :renew => found.facts.flat_map(item => [Change.retract(item), :add(item)].list())
     :make(changes) => changes
   }
