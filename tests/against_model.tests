@@ -19,9 +19,19 @@ test "the engine agrees with counting from scratch after every change" (seed: u6
   compare(seed, 12, (edit generator) => generator.rules_with_totals())
 }
 
+test "an engine that forgets loses just the firings that explain nothing" (seed: u64) {
+  has_totals = each(false, true)
+  compare(seed, 8, (edit generator) => generator.chaining_rules(has_totals), forgets: true)
+}
+
 // Now and then the engine is copied, and the calls switch between it and its copy, so neither may
 // feel what's done to the other.
-fn compare(seed: u64, most_facts: Int, make_rules: fn(edit Generator) -> List<ItemRule>) {
+fn compare(
+  seed: u64,
+  most_facts: Int,
+  make_rules: fn(edit Generator) -> List<ItemRule>,
+  forgets: Bool = false,
+) {
   var generator = Generator.new(seed)
   rules = make_rules(edit generator)
   var current = Twins { engine: Engine.new(rules, passes), model: Model { rules } }
@@ -34,6 +44,7 @@ fn compare(seed: u64, most_facts: Int, make_rules: fn(edit Generator) -> List<It
       else => current.change(edit generator, most_facts)
     }
 
+    if forgets and generator.rng.below(4) == 0 { current.forget(edit generator) }
     current.expect_agreement(generator.item())
   }
 
@@ -72,6 +83,13 @@ fn Twins.change(edit self, edit generator: Generator, most_facts: Int) {
   }
 }
 
+// Half of the numbers are near the count, and the rest may be lower than an earlier one.
+fn Twins.forget(edit self, edit generator: Generator) {
+  count = @model.firings.size
+  number = count + 1 - generator.rng.below(if generator.rng.below(2) == 0 { 4 } else { count + 3 })
+  expect @engine.forget_before(number) == @model.forget_before(number)
+}
+
 // It asks about every fact that's held, and about one other.
 fn Twins.expect_agreement(self, other: Item) {
   expected = @model.agenda()
@@ -83,7 +101,14 @@ fn Twins.expect_agreement(self, other: Item) {
     expect @engine.explain(asked) == @model.explain(asked)
   }
 
-  expect List.filled_by(@engine.firing_count(), number => @engine.firing(number)) == @model.firings
+  expect @engine.firing_count() == @model.firings.size
+  for number in -1..=@model.firings.size {
+    expect @engine.has_firing(number) == @model.has_firing(number)
+    if @model.has_firing(number) {
+      expect @engine.firing(number) == @model.firings[number]
+      expect @engine.trace(number) == @model.trace([:concluded(number)])
+    }
+  }
 }
 
 test "stopping and resuming gives the same firings as one long run" (seed: u64) {

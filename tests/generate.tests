@@ -185,3 +185,15 @@ pub fn Generator.rules_with_totals(edit self) -> List<ItemRule> {
 
   rules
 }
+
+// Most of these rules conclude something, so that their firings rely on each other.
+pub fn Generator.chaining_rules(edit self, has_totals: Bool) -> List<ItemRule> {
+  var rules = if has_totals { @rules_with_totals() } else { @rules(short) }
+  for edit rule in rules {
+    if rule.action is :nothing and not rule.patterns.is_empty() {
+      rule.action = :turn_into(@kind())
+    }
+  }
+
+  rules
+}

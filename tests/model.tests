@@ -13,7 +13,9 @@ pub data Model {
   facts: List<Item> = [],
   fired: Set<(Text, List<Item>)> = Set(),
   origins: Map<Item, Origin> = Map(),
+  // This has every firing, even one that's forgotten.
   firings: List<Firing<Item, Test>> = [],
+  forgotten: Set<Int> = Set(),
 }
 
 pub fn Model.add(edit self, item: Item, origin: Origin = :given) -> Bool {
@@ -76,9 +78,29 @@ pub fn Model.run<E>(
   if @agenda().is_empty() { :finished } else { :limit_reached }
 }
 
-// Goes back through all the firings, and keeps each one that a kept one relied on.
+pub fn Model.has_firing(self, number: Int) -> Bool {
+  0 <= number < @firings.size and not @forgotten.has(number)
+}
+
+// Spares whatever explains a held fact, or a firing on record from `end` on.
+pub fn Model.forget_before(edit self, end: Int) -> Int {
+  later = @firings.filter(firing => firing.number >= end and @has_firing(firing.number))
+  needed = @trace(@origins.values() + later.map(firing => Origin.concluded(firing.number)))
+  before = @forgotten.size
+  for firing in @firings {
+    if firing.number < end and not needed.has(firing) { @forgotten.add(firing.number) }
+  }
+
+  @forgotten.size - before
+}
+
 pub fn Model.explain(self, item: Item) -> List<Firing<Item, Test>>? {
-  var wanted = Set.of([try @origins.get(item)]), steps = List<Firing<Item, Test>>()
+  @trace([try @origins.get(item)])
+}
+
+// Goes back through all the firings, and keeps each one that a kept one relied on.
+pub fn Model.trace(self, origins: [Origin]) -> List<Firing<Item, Test>> {
+  var wanted = Set.of(origins), steps = List<Firing<Item, Test>>()
   for firing in reverse @firings {
     if not wanted.has(:concluded(firing.number)) { continue }
     steps.insert(0, firing)
