@@ -1,5 +1,5 @@
 // Runs large loads through an engine, checks their answers, and prints how long each took.
-part blockers, tallies
+part blockers, tallies, visits
 
 import random
 import rete { Absence, Change, Check, Engine, Fact, Match, Measure, Pattern, Rule, Term, Total }
@@ -195,4 +195,5 @@ fn main() {
   time_batches()
   time_every_clearing()
   time_totals()
+  time_forgetting()
 }

@@ -1,0 +1,100 @@
+// Loads that forget old firings as they go. These fail if they're slow.
+part of large
+
+const visit_count = 10_000_000
+
+fn visit(n: Int) -> Pair { Pair { kind: :order, first: n } }
+
+fn engine_for_visits(action: Action) -> Engine<Pair, Test, Action> {
+  engine_for([Rule { name: "greet", patterns: [pattern(:order, ["id"])], action }])
+}
+
+fn greet_visits(forgets: Bool) {
+  var engine = engine_for_visits(:screen)
+  for n in 1..=visit_count {
+    engine.add(visit(n), passes)
+    run_to_end(edit engine)
+    if forgets and n % 1_000 == 0 { confirm(engine.forget_before(engine.firing_count()), 1_000) }
+  }
+
+  confirm(engine.firing_count(), visit_count)
+}
+
+fn audit_requests() {
+  var engine = engine_for([
+    Rule {
+      name: "audit",
+      patterns: [pattern(:order, ["n"])],
+      totals: [Total { name: "entries", measure: :count, pattern: pattern(:claim, []) }],
+      action: :screen,
+    },
+  ])
+
+  for n in 1..=1_000 { engine.add(Pair { kind: :claim, first: n }, passes) }
+  for n in 1..=100_000 {
+    engine.add(visit(n), passes)
+    run_to_end(edit engine)
+    if n % 100 == 0 {
+      confirm(engine.forget_before(engine.firing_count() - 1), if n == 100 { 99 } else { 100 })
+    }
+  }
+
+  for number in 0..=100_000 {
+    confirm(Int(engine.has_firing(number)), Int(number == 99_999))
+  }
+
+  entries = engine.firing(99_999).totals[0].supports
+  confirm(entries.size, 1_000)
+  for at, support in entries { confirm(support.fact.first, at + 1) }
+}
+
+// A call shouldn't pay for the later firings that it leaves.
+fn keep_the_latest() {
+  var engine = engine_for_visits(:screen)
+  for n in 1..=500_000 {
+    engine.add(visit(n), passes)
+    run_to_end(edit engine)
+    confirm(engine.forget_before(n - 100_000), Int(n > 100_000))
+  }
+}
+
+// Nor should it pay again for those that it has spared, whether they're in one chain or not.
+fn spare_a_chain() {
+  var engine = engine_for_visits(:count_up)
+  engine.add(visit(0), passes)
+  for n in 1..=300_000 {
+    _ = engine.run(1, passes, act)
+    confirm(engine.forget_before(n), 0)
+  }
+
+  engine.retract(visit(300_000), passes)
+  confirm(engine.forget_before(300_000), 300_000)
+}
+
+fn spare_payments() {
+  var engine = engine_for_visits(:pay)
+  for n in 1..=200_000 {
+    engine.add(visit(n), passes)
+    run_to_end(edit engine)
+    confirm(engine.forget_before(n), 0)
+  }
+
+  for n in 1..=200_000 {
+    engine.retract(Pair { kind: :paid, first: n }, passes)
+    confirm(engine.forget_before(200_000), 1)
+  }
+}
+
+fn time_forgetting() {
+  plain = time_of(() => greet_visits(false))
+  Console.print("{plain.ms()} ms: greet ten million visits")
+  confirm_time(
+    "do that, and forget after every thousandth",
+    plain * 3 / 2,
+    () => greet_visits(true),
+  )
+  timed("count 1,000 entries for each of 100,000 requests, and forget them", audit_requests)
+  confirm_time("forget all but the last 100,000 firings, 500,000 times", 3s, keep_the_latest)
+  confirm_time("spare each of a chain of 300,000 firings, and then forget it", 3s, spare_a_chain)
+  confirm_time("spare 200,000 payments, and forget each as it's retracted", 3s, spare_payments)
+}
