@@ -51,6 +51,8 @@ pub type Engine<F: Fact, Test: Key + Copy + Owned, Action: Owned> {
   network: Network<F, Test>,
   history: History<F> = History.new(),
 }
+  // The firing that concluded a held fact is always on record.
+  claim @history.accounts_for(@network.held)
   // No call changes the rules, and only forgetting touches the record of an earlier firing.
   claim every pub method { identical(@rules, old @rules) }
   claim every pub method except [forget_before] { @has_history_of(old self) }
@@ -108,6 +110,8 @@ fn Engine.add_from(
   take fact: F,
   passes: pure fn(Test, [F.Value]) -> Bool,
 ) -> Bool {
+  proved require @history.has_source_of(fact, origin)
+
   claim result == not (old self).held().has(old fact)
   claim @network.held.has_added(old @network.held, old fact, origin)
   claim if (old self).is_in_step(passes) {
@@ -134,7 +138,7 @@ pub fn Engine.retract(
     @is_in_step(passes) and @agenda_follows(old self, passes)
   }
 
-  @history.note_retraction(() => @network.held.origin(fact))
+  @history.note_retraction(fact, @network.held)
   was_held = @network.retract(fact, passes)
   proof if (old self).is_in_step(passes) { engine_follows_network(old self, self, passes) }
   was_held
@@ -230,9 +234,13 @@ fn Engine.fire_next<F: Fact, Test: Key + Copy + Owned, Action: Owned, E>(
     network.firing_takes_one_match(old @network, @network, turn, passes)
   }
 
+  spec recorded = Record<F> { rule, supports, totals: counted, changes }
+
   // allow(slow-guard): It only looks at this match's facts, which were just copied anyway.
   number = @history.add(Record { rule, supports, totals: counted, changes })
   @apply(changes, number, passes)
+  prove identical(@history.records.last(), some(recorded))
+  prove if (old self).is_in_step(passes) { @agenda_follows_firing(old self, recorded, passes) }
 }
 
 // Makes the changes of the firing with this number.
@@ -242,6 +250,8 @@ fn Engine.apply(
   number: Size,
   passes: pure fn(Test, [F.Value]) -> Bool,
 ) {
+  proved require @history.records.get(number) is some(record) and record.changes == changes
+
   claim identical(@history.records, old @history.records)
   claim @facts_follow(old self, changes, number)
   claim @ages_follow(old self, changes, number)
@@ -310,17 +320,34 @@ pub fn Engine.agenda_size(self) -> Size {
 }
 
 // Counts the firings in all runs so far, including any that are forgotten. They're numbered from 0.
-pub fn Engine.firing_count(self) -> Size { @history.records.count() }
+pub fn Engine.firing_count(self) -> Size { @history.records.count }
 
 // Whether a firing is on record. It isn't if it's forgotten, or hasn't been reached.
-pub fn Engine.has_firing(self, number: Int) -> Bool { @history.records.has(number) }
+pub fn Engine.has_firing(self, number: Int) -> Bool {
+  claim if result { 0 <= number < @firing_count() }
+
+  @history.records.has(number)
+}
 
 // Forgets the firings before this number, and returns how many it has just forgotten. No
 // explanation is cut short: a firing stays on record while it led to a fact that's held, or to a
 // firing from this number on. A later call forgets it once that's no longer so.
 pub fn Engine.forget_before(edit self, number: Int) -> ignorable Size {
+  // No fact, match or number changes, and so nor does anything that fires afterwards.
+  claim identical(@network, old @network) and @firing_count() == (old self).firing_count()
+
+  // No explanation loses a step, and what's on record reads as it did.
+  claim @history.has_only_forgotten(old @history, number)
+
+  // An earlier firing only stays if it explains something.
+  claim every earlier: Size {
+    if earlier < number and @has_firing(earlier) { @history.needs(earlier, @network.held) }
+  }
+
+  claim result == (old @history).records.size - @history.records.size
+
   end = number.clamp(0, @firing_count())
-  @history.forget_before(end, fact => @network.held.origin(fact))
+  @history.forget_before(end, @network.held)
 }
 
 pub fn Engine.firing(self, number: Size) -> Firing<F, Test> {

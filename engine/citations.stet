@@ -1,19 +1,75 @@
 // Counts, for each firing, the later ones that relied on a fact that it added.
 
-pub type Citations { counts: Map<Size, Size> = Map() }
+pub type Citations {
+  counts: Map<Size, Size> = Map(),
+  // Which firings those are.
+  citers: ProofOnly<SpecMap<Size, SpecSet<Size>>> = proof_only(SpecMap<Size, SpecSet<Size>>()),
+}
+  claim are_counts_of(@counts, @citers)
 
-pub fn Citations.new() -> Citations { Citations {} }
+pub fn Citations.new() -> Citations {
+  claim every later: Size, cause: Size { not result.has(later, cause) }
 
-pub fn Citations.is_cited(self, cause: Size) -> Bool { @counts.has(cause) }
-
-// Counts one firing, which has these causes.
-pub fn Citations.add(edit self, causes: Set<Size>) {
-  for cause in causes { @counts.get_or_insert(cause, 0) += 1 }
+  Citations {}
 }
 
-// Stops counting such a firing, and adds to `uncited` each cause that it was the last to cite.
-pub fn Citations.remove(edit self, causes: Set<Size>, edit uncited: List<Size>) {
+pub fn Citations.is_cited(self, cause: Size) -> Bool {
+  claim result == @cite(cause)
+
+  @counts.has(cause)
+}
+
+// Counts the firing `later`, which has these causes.
+pub fn Citations.add(edit self, later: Size, causes: Set<Size>) {
+  proved require every cause: Size { not @has(later, cause) }
+
+  claim every other: Size, cause: Size {
+    @has(other, cause)
+      == if other == later { causes.has(cause) } else { (old self).has(other, cause) }
+  }
+
   for cause in causes {
+    invariant are_counts_of(@counts, @citers)
+    invariant every other: Size, each: Size {
+      citers_of(@citers, each).has(other)
+        == if other == later {
+          causes.has(each) and not _rest.has(each)
+        } else {
+          (old self).has(other, each)
+        }
+    }
+
+    @counts.get_or_insert(cause, 0) += 1
+    @citers = proof_only(@citers.with_entry(cause, citers_of(@citers, cause).with_key(later)))
+  }
+}
+
+// Stops counting it, and adds to `uncited` each cause that it was the last to cite.
+pub fn Citations.remove(edit self, later: Size, causes: Set<Size>, edit uncited: List<Size>) {
+  proved require every cause: Size { causes.has(cause) == @has(later, cause) }
+
+  claim every other: Size, cause: Size {
+    @has(other, cause) == (other != later and (old self).has(other, cause))
+  }
+
+  claim every cause: Size {
+    uncited.has(cause) == ((old uncited).has(cause) or (causes.has(cause) and not @cite(cause)))
+  }
+
+  for cause in causes {
+    invariant are_counts_of(@counts, @citers)
+    invariant every other: Size, each: Size {
+      citers_of(@citers, each).has(other)
+        == if other == later { _rest.has(each) } else { (old self).has(other, each) }
+    }
+
+    invariant every each: Size {
+      uncited.has(each)
+        == ((old uncited).has(each)
+          or (causes.has(each) and not _rest.has(each) and not @counts.has(each)))
+    }
+
+    @citers = proof_only(@citers.with_entry(cause, citers_of(@citers, cause).without(later)))
     @counts[cause] -= 1
     if @counts[cause] == 0 {
       @counts.swap_remove(cause)
@@ -22,4 +78,27 @@ pub fn Citations.remove(edit self, causes: Set<Size>, edit uncited: List<Size>) 
   }
 }
 
-pub fn Citations.shrink_to_fit(edit self) { @counts.shrink_to_fit() }
+pub fn Citations.shrink_to_fit(edit self) {
+  claim every later: Size, cause: Size { @has(later, cause) == (old self).has(later, cause) }
+
+  @counts.shrink_to_fit()
+}
+
+pub spec fn Citations.has(self, later: Size, cause: Size) -> Bool {
+  citers_of(@citers, cause).has(later)
+}
+
+pub spec fn Citations.cite(self, cause: Size) -> Bool {
+  any later: Size { @has(later, cause) }
+}
+
+spec fn citers_of(citers: SpecMap<Size, SpecSet<Size>>, cause: Size) -> SpecSet<Size> {
+  citers.get(cause) else SpecSet<Size>()
+}
+
+// A firing that nothing cites has no entry.
+spec fn are_counts_of(counts: Map<Size, Size>, citers: SpecMap<Size, SpecSet<Size>>) -> Bool {
+  every cause: Size {
+    counts.get(cause) != 0 and (counts.get(cause) else 0) == citers_of(citers, cause).size()
+  }
+}

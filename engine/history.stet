@@ -1,7 +1,8 @@
 // The record of firings, numbered from 0, and of which firings led to which.
 import ./citations { Citations }
+import ./facts { Facts }
 import ./ledger { Ledger }
-import ./rules { Change }
+import ./rules { Change, Fact }
 
 // How a fact came to be held: the user added it, or the firing with this number did.
 pub type Origin = given | concluded(Size)
@@ -23,7 +24,7 @@ pub data Record<F> {
 // All but `records` are for `forget_before`, and stay empty until it's called.
 pub type History<F: Owned> {
   pub readonly records: Ledger<Record<F>> = Ledger.new(),
-  // Covers the firings on record whose numbers are below `counted`.
+  // Those of the firings on record whose numbers are below `counted`.
   citations: Citations = Citations.new(),
   counted: Size = 0,
   // A firing below this is only on record because it was still needed.
@@ -35,15 +36,17 @@ pub type History<F: Owned> {
   claim every number: Size {
     if @records.get(number) is some(record) { record.only_cites_before(number) }
   }
+  claim @horizon <= @counted <= @records.count
+  claim are_citations_in(@citations, @records, @counted)
 
 pub fn History.new() -> History<F> { History {} }
 
 // Returns the firing's number.
 pub fn History.add(edit self, take record: Record<F>) -> Size {
-  require come_before(record.supports, @records.count())
-  require record.totals.all(total => come_before(total.supports, @records.count()))
+  require come_before(record.supports, @records.count)
+  require record.totals.all(total => come_before(total.supports, @records.count))
 
-  claim result == (old @records).count() and @records.count() == result + 1
+  claim result == (old @records).count and @records.count == result + 1
   claim @records.extends(old @records) and identical(@records.get(result), some(old record))
 
   @records.add(record)
@@ -81,6 +84,8 @@ fn add_causes<F>(edit causes: List<Size>, supports: [Support<F>]) {
 }
 
 fn Record.causes(self) -> Set<Size> {
+  claim every number: Size { result.has(number) == @cites(number) }
+
   var causes = List<Size>()
   @list_causes(edit causes)
   Set.of(causes)
@@ -89,8 +94,14 @@ fn Record.causes(self) -> Set<Size> {
 // Forgets the firings before `end`, apart from those that a held fact comes from and those that led
 // to a firing that stays. Returns how many it forgot. It doesn't look again at a firing that it has
 // spared, until that loses a fact or the last firing that cited it.
-pub fn History.forget_before(edit self, end: Size, origin_of: pure fn(F) -> Origin?) -> Size {
-  require end <= @records.count()
+pub fn History.forget_before<F: Fact + Owned>(edit self, end: Size, held: Facts<F>) -> Size {
+  require end <= @records.count
+
+  claim @has_only_forgotten(old self, end) and result == (old @records).size - @records.size
+  claim if (old self).accounts_for(held) {
+    @accounts_for(held)
+      and every number in 0..end { not @records.has(number) or @needs(number, held) }
+  }
 
   @count_citations()
   var candidates = @in_doubt.keys().filter(number => number < end)
@@ -101,9 +112,23 @@ pub fn History.forget_before(edit self, end: Size, origin_of: pure fn(F) -> Orig
 
   var forgotten = 0
   while candidates.pop() is some(number) {
+    invariant @horizon <= @counted and @counted == @records.count
+    invariant are_citations_in(@citations, @records, @counted)
+    invariant every candidate in candidates { candidate < end }
+    invariant @has_only_forgotten(old self, end)
+      and forgotten == (old @records).size - @records.size
+    invariant if (old self).accounts_for(held) {
+      @has_origins_of(held) and every other in 0..@horizon {
+        not @records.has(other)
+          or @needs(other, held)
+          or @in_doubt.has(other)
+          or candidates.has(other)
+      }
+    }
+
     record = @records.get(number) else continue
-    if @citations.is_cited(number) or record.has_held_fact(number, origin_of) { continue }
-    @citations.remove(@records.remove(number).causes(), edit candidates)
+    if @citations.is_cited(number) or record.has_held_fact(number, held) { continue }
+    @citations.remove(number, @records.remove(number).causes(), edit candidates)
     forgotten += 1
   }
 
@@ -112,18 +137,37 @@ pub fn History.forget_before(edit self, end: Size, origin_of: pure fn(F) -> Orig
 }
 
 fn History.count_citations(edit self) {
-  for number in @counted..@records.count() { @citations.add(@records.at(number).causes()) }
-  @counted = @records.count()
+  claim @counted == @records.count
+  claim identical(self, History { ..old self, citations: @citations, counted: @counted })
+
+  for number in @counted..@records.count {
+    invariant are_citations_in(@citations, @records, number)
+
+    @citations.add(number, @records.at(number).causes())
+  }
+
+  @counted = @records.count
 }
 
 // Whether a fact that's held comes from this firing, which has this number.
-fn Record.has_held_fact(self, number: Size, origin_of: pure fn(F) -> Origin?) -> Bool {
-  @changes.any(change => change is :add(fact) and origin_of(fact) == :concluded(number))
+fn Record.has_held_fact<F: Fact + Owned>(self, number: Size, held: Facts<F>) -> Bool {
+  claim result == any fact: F {
+    @changes.has(:add(fact)) and held.find(fact)?.origin == :concluded(number)
+  }
+
+  @changes.any(change => change is :add(fact) and held.origin(fact) == :concluded(number))
 }
 
-// Call this before a fact is retracted. It only asks for the fact's origin if that could matter.
-pub fn History.note_retraction(edit self, origin: pure fn() -> Origin?) {
-  if @horizon > 0 and origin() is some(:concluded(number)) and number < @horizon {
+// Call this before a fact is retracted. An engine that has never forgotten doesn't look it up.
+pub fn History.note_retraction<F: Fact + Owned>(edit self, fact: F, held: Facts<F>) {
+  claim identical(@records, old @records)
+  claim if (old self).accounts_for(held) {
+    every after: Facts<F> {
+      if after.has_retracted(held, fact) { @accounts_for(after) }
+    }
+  }
+
+  if @horizon > 0 and held.origin(fact) is some(:concluded(number)) and number < @horizon {
     @in_doubt.add(number)
   }
 }
@@ -186,6 +230,55 @@ spec fn cite<F>(supports: [Support<F>], number: Int) -> Bool {
 spec fn Record.only_cites_before(self, number: Int) -> Bool {
   every cause: Size {
     if @cites(cause) { cause < number }
+  }
+}
+
+spec fn are_citations_in<F: Owned>(
+  citations: Citations,
+  records: Ledger<Record<F>>,
+  end: Int,
+) -> Bool {
+  every later: Size, cause: Size {
+    citations.has(later, cause)
+      == (later < end and records.get(later) is some(record) and record.cites(cause))
+  }
+}
+
+// Whether the only change is that some firings before `end` have gone, and none that's left cites
+// one of them.
+pub spec fn History.has_only_forgotten(self, before: History<F>, end: Int) -> Bool {
+  @records.count == before.records.count and every number: Size {
+    identical(@records.get(number), before.records.get(number))
+      or (number < end and not @records.has(number) and not @is_cause(number))
+  }
+}
+
+// Whether a held fact comes from this firing, or it led straight to one that's on record.
+pub spec fn History.needs<F: Fact + Owned>(self, number: Size, held: Facts<F>) -> Bool {
+  @is_cause(number) or any fact: F { held.find(fact)?.origin == :concluded(number) }
+}
+
+spec fn History.is_cause(self, number: Size) -> Bool {
+  any later: Size { @cites(later, number) }
+}
+
+// Whether the firing that concluded each held fact is on record.
+pub spec fn History.has_origins_of<F: Fact + Owned>(self, held: Facts<F>) -> Bool {
+  every fact: F {
+    if held.find(fact) is some(found) { @has_source_of(fact, found.origin) }
+  }
+}
+
+pub spec fn History.has_source_of<F: Fact + Owned>(self, fact: F, origin: Origin) -> Bool {
+  :concluded(number) = origin else return true
+  @records.get(number) is some(record) and record.changes.has(:add(fact))
+}
+
+// That, and each firing that was spared is still needed, or else is due to be looked at again.
+pub spec fn History.accounts_for<F: Fact + Owned>(self, held: Facts<F>) -> Bool {
+  opaque
+  @has_origins_of(held) and every number in 0..@horizon {
+    not @records.has(number) or @needs(number, held) or @in_doubt.has(number)
   }
 }
 

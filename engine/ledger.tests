@@ -15,7 +15,7 @@ test "a ledger agrees with a list that keeps its holes" (steps: List<Step>) {
       :tidy => ledger.tidy()
     }
 
-    expect ledger.count() == model.size and ledger.size() == model.count(slot => slot is not none)
+    expect ledger.count == model.size and ledger.size == model.count(slot => slot is not none)
     for number, slot in model { expect ledger.get(number) == slot }
     expect not ledger.has(-1) and not ledger.has(model.size)
   }
