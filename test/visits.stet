@@ -9,15 +9,30 @@ fn engine_for_visits(action: Action) -> Engine<Pair, Test, Action> {
   engine_for([Rule { name: "greet", patterns: [pattern(:order, ["id"])], action }])
 }
 
-fn greet_visits(forgets: Bool) {
-  var engine = engine_for_visits(:screen)
-  for n in 1..=visit_count {
-    engine.add(visit(n), passes)
+fn greet_a_thousand(edit engine: Engine<Pair, Test, Action>, before: Int) {
+  for n in 1..=1_000 {
+    engine.add(visit(before + n), passes)
     run_to_end(edit engine)
-    if forgets and n % 1_000 == 0 { confirm(engine.forget_before(engine.firing_count()), 1_000) }
+  }
+}
+
+// The two engines take turns, so that a busy machine slows both alike.
+fn greet_visits() {
+  var keeper = engine_for_visits(:screen), forgetter = engine_for_visits(:screen)
+  var plain = 0s, took = 0s
+  for before in 0..visit_count by 1_000 {
+    plain += time_of(() => greet_a_thousand(edit keeper, before))
+    took += time_of(() => {
+      greet_a_thousand(edit forgetter, before)
+      confirm(forgetter.forget_before(forgetter.firing_count()), 1_000)
+    })
   }
 
-  confirm(engine.firing_count(), visit_count)
+  confirm(forgetter.firing_count(), visit_count)
+  title = "greet ten million visits, and forget after every thousandth"
+  Console.print("{took.ms()} ms: {title}, against {plain.ms()} ms without")
+  limit = plain * 3 / 2
+  if took > limit { fail TooSlow { title, took, limit } }
 }
 
 fn audit_requests() {
@@ -86,13 +101,7 @@ fn spare_payments() {
 }
 
 fn time_forgetting() {
-  plain = time_of(() => greet_visits(false))
-  Console.print("{plain.ms()} ms: greet ten million visits")
-  confirm_time(
-    "do that, and forget after every thousandth",
-    plain * 3 / 2,
-    () => greet_visits(true),
-  )
+  greet_visits()
   timed("count 1,000 entries for each of 100,000 requests, and forget them", audit_requests)
   confirm_time("forget all but the last 100,000 firings, 500,000 times", 3s, keep_the_latest)
   confirm_time("spare each of a chain of 300,000 firings, and then forget it", 3s, spare_a_chain)
