@@ -238,6 +238,7 @@ spec fn are_citations_in<F: Owned>(
   records: Ledger<Record<F>>,
   end: Int,
 ) -> Bool {
+  opaque
   every later: Size, cause: Size {
     citations.has(later, cause)
       == (later < end and records.get(later) is some(record) and record.cites(cause))

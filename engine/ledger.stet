@@ -82,6 +82,7 @@ pub spec fn Ledger.last(self) -> T? { @get(@count - 1) }
 
 // Whether values have been added since `before`, and nothing else has happened.
 pub spec fn Ledger.extends(self, before: Ledger<T>) -> Bool {
+  opaque
   before.count <= @count and every number in 0..@count {
     if number < before.count { identical(@get(number), before.get(number)) } else { @has(number) }
   }
