@@ -119,6 +119,22 @@ fn value_to_int(value: Int) -> Int? { value }  // Return none if it isn't a whol
 - A firing's `totals` has each one's name, value and pattern, and the facts that went into it,
   oldest first. `explain` and `trace` follow those back as they do supporting facts.
 
+## Forgetting old firings
+The record of firings grows until you forget them. In a program that runs for long, do this every
+thousand firings or so, here keeping the latest 100:
+```stet
+engine.forget_before(engine.firing_count() - 100)
+```
+- It changes no fact, no waiting match, and nothing that fires afterwards. Numbers never change, and
+  `firing_count` still includes the forgotten firings.
+- **No explanation is cut short.** An earlier firing stays on record while it led to a fact that's
+  held, or to a firing from that number on, and isn't counted as forgotten. Once that's no longer
+  so, the next call with a number above its own forgets it.
+- **So a chain of firings stays for as long as its last fact does.** If a rule keeps replacing a
+  score with one that's made from it, none of its firings can go. To cut the chain, retract the
+  score and add it again yourself. It's then a given fact, and its matches are new.
+- `has_firing` says whether a firing is on record. Reading or tracing one that isn't panics.
+
 ## Calls
 | Call | What it does |
 |-|-|
@@ -129,7 +145,9 @@ fn value_to_int(value: Int) -> Int? { value }  // Return none if it isn't a whol
 | `agenda()`, `agenda_size()` | Read the matches that are waiting, next first. |
 | `origin(fact)` | Says whether a fact was `:given`, or `:concluded(number)` by a firing. |
 | `explain(fact)` | Returns the firings that led to a fact that's held, earliest first. |
-| `firing_count()`, `firing(number)`, `trace(number)` | Read any firing, or it and all that led to it, even if its facts have gone. Each has its rule, supporting facts, variables, required absences, totals and changes. |
+| `firing_count()`, `firing(number)`, `trace(number)` | Read any firing that's on record, or it and all that led to it, even if its facts have gone. Each has its rule, supporting facts, variables, required absences, totals and changes. |
+| `forget_before(number)` | Forgets the firings before that number, apart from those that still explain something, and returns how many it has just forgotten. A number beyond the count means the same as the count. |
+| `has_firing(number)` | Says whether a firing is on record. It isn't if it's forgotten, or not yet reached. |
 
 **`passes` must always answer alike,** so give one engine the same function in every call. The
 engine remembers the answers, and if they change, matches are missed silently. Make anything that
@@ -138,14 +156,26 @@ varies, such as today's date, a fact.
 An explanation gives each absence, and leaves out the firing that retracted a blocker. If one rule
 waives a hold and another then pays, the payment's explanation only says that there was no hold.
 
-An engine is a plain value, so you can copy one to try something out.
+An engine is a plain value, so you can copy one to try something out. A copy keeps its own record.
 
 ## Time and memory
 Patterns are joined in the order you list them, by hashing on their constants and shared variables.
 So put the most selective first, and have each share a variable with an earlier one. Patterns that
 share none make a partial match for every combination of facts, and nothing limits that. A million
-waiting matches take about 140 MB and a second to make. The record of firings also grows for as
-long as the engine lives. test/large.stet times loads of that size.
+waiting matches take about 140 MB and a second to make. The record of firings also grows, by
+120 bytes or more for each, until you forget them. test/large.stet times loads of that size.
+
+Forgetting frees a firing's memory, including the facts recorded for its totals. Ten million visits,
+forgotten after every thousandth, take under 15 MB and no longer than without forgetting.
+- **A call costs in step with the firings that are new since the last call, and those that it
+  forgets,** along with their facts. Forgetting ten million at once takes about a second, or 5 s and
+  half as much memory again if each led to the next.
+- **The other firings that stay cost it nothing,** unless one that was spared has since lost a fact
+  that it added. The call then looks through that firing's changes again.
+- **Now and then a call also repacks the firings that are left,** to free the empty slots. It waits
+  until those outnumber the firings, so that adds a constant time for each one forgotten.
+- **Once an engine has forgotten,** it keeps a count for each firing that another relies on, and
+  each retraction makes one more lookup.
 
 An absence with no checks can wait for a batch of any size. Adding or retracting one of its blockers
 while another remains takes no longer as more matches are held back. Clearing them, in any order,
@@ -193,7 +223,7 @@ Proved for an engine with no totals, for any rules, facts and sequence of calls:
   the run. That match is then still waiting, and the earlier firings stand.
 - **Each firing is recorded** with its match's rule and facts, those facts' origins, and the changes
   that `act` returned for it. Just those changes are made, in order, and each new fact is the
-  newest. No call alters an earlier record. `firing` reports that record, with the match's variables
+  newest. No call alters a record, and only forgetting removes one. `firing` reports that record, with the match's variables
   and its rule's absences.
 - **`explain` and `trace` give just the firings that led to a fact or a firing,** once each and
   earliest first.
@@ -201,9 +231,15 @@ Proved for an engine with no totals, for any rules, facts and sequence of calls:
   stand. `has`, `facts` and `origin` report what's held, whether it was given or concluded.
 - **`Engine.new` refuses exactly the invalid lists of rules.** It names the first invalid rule, and a
   problem which that rule has.
+- **Forgetting only removes firings before its number.** The facts, the waiting matches, the count
+  and the other records stay as they were. Each new firing takes the next number, and a forgotten
+  one never comes back on record.
+- **Of those, it spares just the ones that explain something.** The firing that concluded a held
+  fact is always on record, and no firing is forgotten while one on record relies on it. An earlier
+  firing that's neither doesn't stay.
 
-The last three also hold for an engine with totals, where a firing is led to by the facts that it
-recorded for its totals too. So do a run's limit, and that no call alters an earlier record. **All
+The last five also hold for an engine with totals, where a firing is led to by the facts that it
+recorded for its totals too. So do a run's limit, and that no call alters a record. **All
 else about an engine with totals is only tested,** even for its rules that have none. That includes
 the totals' values, which facts are recorded for them, and what's on the agenda.
 
@@ -221,6 +257,8 @@ whenever a firing is read: its record has as many totals as its rule.
 
 Only tested:
 - Stopping and resuming gives the same firings as one run, and a copy of an engine is independent.
+- The count that `forget_before` returns, and the time that forgetting takes, in test/visits.stet.
+  That it frees memory was measured by hand.
 - Rules share nodes, and facts that have gone leave nothing in the network.
 - The time that an absence with no checks takes to clear, and that a total takes to update.
   test/large.stet fails if one of the loads in test/blockers.stet or test/tallies.stet is slow. It
@@ -228,7 +266,7 @@ Only tested:
 
 The random tests run the engine beside a plain one that searches from scratch. They have rules of up
 to six patterns, counts and sums, values of several types, tags that carry values, actions that
-fail, and copies.
+fail, copies and forgetting.
 
 The proofs are checked three times, once for each set of types, which takes a quarter of an hour or
 more from scratch. While you work on one, run `stet prove rete.stet NAME`, which uses the stand-in.
