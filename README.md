@@ -210,7 +210,24 @@ Some work is done even when no match comes of it:
 The claims are in rete.stet. claims.stet defines most of their terms, and engine/search.stet says
 what a match is, with no reference to the network.
 
-Proved for an engine with no totals, for any rules, facts and sequence of calls:
+Proved for any rules, facts and sequence of calls:
+- **`Engine.new` refuses exactly the invalid lists of rules.** It names the first invalid rule, and a
+  problem which that rule has.
+- **Facts are a set.** `add` and `retract` touch no other fact, so conclusions and their origins
+  stand. `has`, `facts` and `origin` report what's held, whether it was given or concluded.
+- **A run keeps to its limit.** It says `:finished` exactly when the agenda is empty, and otherwise
+  has fired the whole limit.
+- **A firing's number and record never change.** Each new firing takes the next number. Only
+  forgetting removes a record, and a forgotten one never comes back.
+- **`explain` and `trace` give just the firings that led to a fact or a firing,** once each and
+  earliest first. They go by the records: one firing led to another if it added a fact that the
+  other is recorded as matching or counting.
+- **Forgetting only removes firings before its number.** The facts, the waiting matches, the count
+  of firings and the other records stay as they were.
+- **Forgetting spares just the earlier firings that explain something.** Those are the ones that
+  concluded a held fact, or led to a firing that's still on record.
+
+Proved only for an engine in which no rule has a total:
 - **The agenda holds exactly the unfired matches.** A new engine has every match waiting. After each
   change, whether you or an action made it, a match is waiting just if it holds, and either was
   waiting or didn't hold before. Firing takes that one match off the agenda. So a match fires at
@@ -218,30 +235,15 @@ Proved for an engine with no totals, for any rules, facts and sequence of calls:
 - **The match that fires holds at that moment, and is the first** by priority, then by the order of
   the rules, and then by the ages of its facts. `agenda` lists the waiting matches once each in that
   order, and `agenda_size` counts them.
-- **A run does nothing but fire the next match, and keeps to its limit.** It says `:finished`
-  exactly when the agenda is empty, and otherwise has fired the whole limit. If `act` fails, so does
-  the run. That match is then still waiting, and the earlier firings stand.
+- **A run does nothing but fire the next match.** If `act` fails, so does the run. That match is then
+  still waiting, and the earlier firings stand.
 - **Each firing is recorded** with its match's rule and facts, those facts' origins, and the changes
   that `act` returned for it. Just those changes are made, in order, and each new fact is the
-  newest. No call alters a record, and only forgetting removes one. `firing` reports that record, with the match's variables
-  and its rule's absences.
-- **`explain` and `trace` give just the firings that led to a fact or a firing,** once each and
-  earliest first.
-- **Facts are a set.** `add` and `retract` touch no other fact, so conclusions and their origins
-  stand. `has`, `facts` and `origin` report what's held, whether it was given or concluded.
-- **`Engine.new` refuses exactly the invalid lists of rules.** It names the first invalid rule, and a
-  problem which that rule has.
-- **Forgetting only removes firings before its number.** The facts, the waiting matches, the count
-  and the other records stay as they were. Each new firing takes the next number, and a forgotten
-  one never comes back on record.
-- **Of those, it spares just the ones that explain something.** The firing that concluded a held
-  fact is always on record, and no firing is forgotten while one on record relies on it. An earlier
-  firing that's neither doesn't stay.
+  newest. `firing` reports that record, with the match's variables and its rule's absences.
 
-The last five also hold for an engine with totals, where a firing is led to by the facts that it
-recorded for its totals too. So do a run's limit, and that no call alters a record. **All
-else about an engine with totals is only tested,** even for its rules that have none. That includes
-the totals' values, which facts are recorded for them, and what's on the agenda.
+**Once any rule has a total, those four are only tested,** for all of that engine's rules. So are the
+totals' values, and which facts are recorded for them. Its explanations are then proved to follow
+the records, but that the records have the right facts and origins is only tested.
 
 Where the proofs stop:
 - They're about calls that return. That no call panics or runs forever is only tested.
@@ -257,8 +259,8 @@ whenever a firing is read: its record has as many totals as its rule.
 
 Only tested:
 - Stopping and resuming gives the same firings as one run, and a copy of an engine is independent.
-- The count that `forget_before` returns, and the time that forgetting takes, in test/visits.stet.
-  That it frees memory was measured by hand.
+- That `has_firing` says yes for every firing on record, and the count that `forget_before` returns.
+- The time that forgetting takes, in test/visits.stet. That it frees memory was measured by hand.
 - Rules share nodes, and facts that have gone leave nothing in the network.
 - The time that an absence with no checks takes to clear, and that a total takes to update.
   test/large.stet fails if one of the loads in test/blockers.stet or test/tallies.stet is slow. It
