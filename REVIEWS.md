@@ -55,3 +55,87 @@ README.md or NOTES.md allows each of these, but they could hurt a user.
 6. **Two older costs are as README.md gives them.** Clearing 30,000 blockers of an absence that has
    checks took 37 s. 10,000 payments that each count the earlier ones took 1.25 GB, and forgetting
    frees none of it while the payments are held.
+
+## 2027-01-07, a second look at the same code (91ac5ea)
+I found four bugs, in releasing, speed and the demo, and no wrong match, total or explanation. Every
+caller was a project of its own, which got the package by `stet add`. I tried:
+- 5,600 random games of 100 calls, beside a new model that I wrote in Python. Kinds, fields and
+  values were texts, some empty, and there were up to eight rules with four totals each, failing
+  actions, copies and forgetting. Another 200 invalid lists of rules were all refused.
+- Releasing README.md's samples and the demo. Decimal values, a `Frozen` document in a fact, an
+  action's tag with a float in it, and two types of fact in one program.
+- 100,000 rules, a rule of 300 patterns, a million keys that only differ in their high bits, and an
+  explanation of three million steps.
+
+### Bug 1: a program that calls `forget_before` can't be released
+**Input.** Run `stet new game tool`, empty its src/ and test/, and add the package as README.md says.
+Make README.md's first program src/main.stet, with README.md's line for forgetting after the run:
+```stet
+engine.forget_before(engine.firing_count() - 100)
+```
+Then run `stet release`. There's no `must` line or claim in the program.
+
+**The right answer.** It's released, as it is without that line. The ticket asks for this call for a
+game that runs for weeks, and `stet release` is how a program is shipped.
+
+**What it did.** After 106 s it built nothing, and said "release: FAILED: the claim at
+deps/local.rete/engine/history.stet:101 isn't proved", for `History.forget_before<Event>`. So did a
+second try, and `stet prove` fails there with or without `--thorough`. All three callers that forget
+failed alike: this one, with an empty cache too, README.md's sample of a total, and one whose facts
+are texts. `stet build` works, and that program prints the right answer. This was with stet
+20270105-b000e3838.
+
+### Bug 2: a firing that stays can be paid for again by every call of `forget_before`
+**Input.** **setup** matches start(), and adds monster(0) to monster(999,999) and then level().
+**greet** matches visit(n) and level(), and retracts the visit. Add start(), run, and retract all of
+the monsters, before anything is forgotten. Then for each n up to 3,000,000, add visit(n) and run.
+After every thousandth, forget before the count of firings.
+
+**The right answer.** About 2.6 s, which it takes if greet matches start() in place of level(), or
+2.3 s with no forgetting. README.md says that the firings that stay "cost it nothing, unless one
+that was spared has since lost a fact that it added". Setup's firing loses none after it's spared.
+
+**What it did.** It took 107 s, with just two facts held, though the counts forgotten were right.
+Unlike the last review's second item, the cost goes on for as long as there are visits. It also
+happens if no fact of setup's is ever retracted. Give 100,000 monsters first, so that setup's adding
+them changes nothing, and forget after each of 30,000 visits. That takes 62 s, against 0.03 s.
+
+### Bug 3: importing the package does prove claims again, which takes minutes
+**Input.** Release README.md's first program, just as it's written, with an empty cache.
+
+**The right answer.** About 7 s, as with the package before the ticket (8152e86). README.md says of
+the proofs that "Importing the package doesn't prove them again" for the caller's types.
+
+**What it did.** It passed after 91 s on four cores, having proved 28 of the package's claims. The
+demo, with bug 4's line changed, took 193 s. Neither forgets, or has a `must` line.
+
+### Bug 4: the demo doesn't compile in a user's project
+**Input.** Copy demo/main.stet to a new project's src/, and change `import rete` to
+`import local/rete`.
+
+**The right answer.** It runs, since README.md offers it as the longer example. It's also the only
+one that shows how to print an explanation.
+
+**What it did.** `stet check` refuses `"{field} {term}"` at line 149, as `not-printable`. It does so
+with the package at 8152e86 too. A caller can't interpolate a `Match` or a `Firing` either.
+
+### For the owner to decide
+The tickets or README.md allow each of these, or can be read to, but they could hurt a user.
+1. **Money with cents is left out of a sum, with no warning.** README.md suggests a Decimal in place
+   of a float, and says that `value_to_int` returns none for what isn't whole. Done that way, three
+   payments of 2,999.99 add up to 0.00, which any cover would allow. If the conversions count in
+   cents, the sum is right, but a count of those three facts is 0.03.
+2. **The order of two absences with no checks can make a batch 1,000 times slower.** One rule turns
+   pending(id, batch) into running(id, batch), and a higher one retracts that. Pay matches
+   claim(id, batch), and needs no running fact and no pending fact of that batch. 30,000 claims take
+   138 s with the absences in that order, and 0.11 s in the other, though nothing can be paid until
+   the end. You've settled that "another remains" means a blocker of the same absence, but README.md
+   only warns of an absence that shares no variable, and doesn't say that their order matters.
+3. **So can waiting for a count to be 0, in place of an absence.** With only the pending stage, that
+   batch takes 35 s. README.md's cost for the partial matches that a change touches covers it.
+4. **An engine stays as large as it has ever been.** Add a million visits, greet them and forget
+   them all. It has no facts, matches or firings, but copying it to try one more visit takes 50 ms.
+   A thousand such tries take 50 s, against under 1 ms for a new engine.
+5. **A variable that's repeated in one pattern isn't hashed on.** A rule that matches claim(id) and
+   transfer(x, x) takes 11 s for 30,000 of each, though it has no checks and no transfer fits.
+   README.md only gives that cost for checks, and for combinations that do match.
