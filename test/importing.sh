@@ -1,0 +1,56 @@
+#!/bin/sh
+# Releases programs in a project of their own, which adds the package as README.md says. Stet treats
+# an added package differently from the project's own code, so no other test sees what a user does.
+set -eu
+
+# test/large.stet is timing its loads on the other cores.
+export STET_JOBS=1
+
+package=$PWD
+project=$(mktemp -d)
+trap 'rm -rf "$project"' EXIT
+cd "$project"
+stet new . tool empty > /dev/null
+stet add "$package" local/rete > /dev/null
+
+fail() {
+  echo "FAILED: $1"
+  exit 1
+}
+
+# Releases src/, which has to need none of the package's claims, and to print this output.
+confirm_release() {
+  title=$1 output=$2
+  stet release || fail "$title isn't released"
+  grep -q 'not proved here, because they all belong to packages' out/main.report \
+    || fail "$title has the package's claims proved again"
+  out/main > printed
+  printf '%s\n' "$output" | diff - printed || fail "$title prints something else"
+  echo "released: $title"
+  rm src/*
+}
+
+# Prints the sample of Stet in README.md that has this text.
+sample() {
+  awk -v wanted="$1" '
+    /^```stet$/ { code = ""; next }
+    /^```$/ && index(code, wanted) { printf "%s", code; found = 1; exit }
+    { code = code $0 "\n" }
+    END { exit !found }
+  ' "$package/README.md" || fail "README.md has no sample with $1" >&2
+}
+
+# Prints README.md's first program, with the lines from standard input at the end of its main.
+first_program_and() {
+  sample 'name: "wolf hunt"' | sed '$d'
+  sed 's/^./  &/'
+  echo '}'
+}
+
+wolves='wolf hunt: 12 wolves'
+
+sample 'name: "wolf hunt"' > src/main.stet
+confirm_release "README.md's first program" "$wolves"
+
+sample forget_before | first_program_and > src/main.stet
+confirm_release "README.md's first program with its line for forgetting" "$wolves"
