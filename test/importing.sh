@@ -54,3 +54,23 @@ confirm_release "README.md's first program" "$wolves"
 
 sample forget_before | first_program_and > src/main.stet
 confirm_release "README.md's first program with its line for forgetting" "$wolves"
+
+# A release only looks at the code that it can reach, so this has to make every call.
+first_program_and > src/main.stet <<'END'
+slain = Event { kind: :slain, hero: 1, wolves: 12 }
+Console.print("{engine.has(slain)} {engine.origin(slain) == :given} {engine.facts().size}")
+Console.print("{engine.agenda().size} {engine.agenda_size()} {engine.firing_count()}")
+if engine.has_firing(0) { Console.print("{engine.firing(0).rule} {engine.trace(0).size}") }
+engine.retract(Event { kind: :rewarded, hero: 1 }, passes)
+Console.print("{engine.forget_before(1)}")
+END
+
+for call in $(sed -n 's/^pub fn Engine\.\([a-z_]*\).*/\1/p' "$package/rete.stet"); do
+  grep -q "[Ee]ngine\.$call(" src/main.stet || fail "this script has to call $call too"
+done
+
+confirm_release "a program that makes every call" "$wolves
+true true 2
+0 0 1
+wolf hunt 1
+1"
