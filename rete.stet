@@ -101,24 +101,7 @@ pub fn Engine.add(
     @is_in_step(passes) and @agenda_follows(old self, passes)
   }
 
-  @add_from(:given, fact, passes)
-}
-
-fn Engine.add_from(
-  edit self,
-  origin: Origin,
-  take fact: F,
-  passes: pure fn(Test, [F.Value]) -> Bool,
-) -> Bool {
-  proved require @history.has_source_of(fact, origin)
-
-  claim result == not (old self).held().has(old fact)
-  claim @network.held.has_added(old @network.held, old fact, origin)
-  claim if (old self).is_in_step(passes) {
-    @is_in_step(passes) and @agenda_follows(old self, passes)
-  }
-
-  is_new = @network.add(fact, origin, passes)
+  is_new = @network.add(fact, :given, passes)
   proof if (old self).is_in_step(passes) { engine_follows_network(old self, self, passes) }
   is_new
 }
@@ -235,33 +218,30 @@ fn Engine.fire_next<F: Fact, Test: Key + Copy + Owned, Action: Owned, E>(
   }
 
   spec recorded = Record<F> { rule, supports, totals: counted, changes }
-
-  // allow(slow-guard): It only looks at this match's facts, which were just copied anyway.
-  number = @history.add(Record { rule, supports, totals: counted, changes })
-  @apply(changes, number, passes)
+  @apply(Record { rule, supports, totals: counted, changes }, passes)
   prove identical(@history.records.last(), some(recorded))
   prove if (old self).is_in_step(passes) { @agenda_follows_firing(old self, recorded, passes) }
 }
 
-// Makes the changes of the firing with this number.
-fn Engine.apply(
-  edit self,
-  changes: [Change<F>],
-  number: Size,
-  passes: pure fn(Test, [F.Value]) -> Bool,
-) {
-  proved require @history.records.get(number) is some(record) and record.changes == changes
-
-  claim identical(@history.records, old @history.records)
-  claim @facts_follow(old self, changes, number)
-  claim @ages_follow(old self, changes, number)
+// Records a firing, and makes its changes.
+fn Engine.apply(edit self, take record: Record<F>, passes: pure fn(Test, [F.Value]) -> Bool) {
+  claim @has_history_of(old self) and @firing_count() == (old self).firing_count() + 1
+  claim identical(@history.records.last(), some(old record))
+  claim @facts_follow(old self, old record.changes, (old self).firing_count())
+  claim @ages_follow(old self, old record.changes, (old self).firing_count())
   claim if (old self).is_in_step(passes) {
-    @is_in_step(passes) and @agenda_follows_all(old self, changes, passes)
+    @is_in_step(passes) and @agenda_follows_all(old self, old record.changes, passes)
   }
 
+  changes = copy record.changes
+
+  // allow(slow-guard): It only looks at this match's facts, which were just copied anyway.
+  number = @history.add(record)
+  spec records = @history.records
   proof if @is_in_step(passes) { only_matches_wait(self, passes) }
   spec var trail = Trail<Facts<F>> { states: [@network.held] }
   for done, change in changes {
+    invariant identical(@history.records, records) and @history.accounts_for(@network.held)
     invariant @facts_follow(old self, changes[..done], number)
     invariant are_steps(trail.states, old @network.held, @network.held, changes[..done], number)
     invariant if (old self).is_in_step(passes) {
@@ -270,7 +250,10 @@ fn Engine.apply(
 
     spec before = self
     match change {
-      :add(fact) => _ = @add_from(:concluded(number), fact, passes)
+      :add(fact) => {
+        _ = @network.add(fact, :concluded(number), passes)
+        proof if (old self).is_in_step(passes) { engine_follows_network(before, self, passes) }
+      }
       :retract(fact) => _ = @retract(fact, passes)
     }
 

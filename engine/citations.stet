@@ -5,38 +5,40 @@ pub type Citations {
   // Which firings those are.
   citers: ProofOnly<SpecMap<Size, SpecSet<Size>>> = proof_only(SpecMap<Size, SpecSet<Size>>()),
 }
-  claim are_counts_of(@counts, @citers)
 
 pub fn Citations.new() -> Citations {
-  claim every later: Size, cause: Size { not result.has(later, cause) }
+  claim result.is_exact() and every later: Size, cause: Size { not result.has(later, cause) }
 
   Citations {}
 }
 
 pub fn Citations.is_cited(self, cause: Size) -> Bool {
-  claim result == @cite(cause)
+  claim if @is_exact() { result == @cite(cause) }
 
   @counts.has(cause)
 }
 
 // Counts the firing `later`, which has these causes.
 pub fn Citations.add(edit self, later: Size, causes: Set<Size>) {
-  proved require every cause: Size { not @has(later, cause) }
+  spec was_ready = (old self).is_exact() and every cause: Size { not (old self).has(later, cause) }
 
-  claim every other: Size, cause: Size {
-    @has(other, cause)
-      == if other == later { causes.has(cause) } else { (old self).has(other, cause) }
+  claim if was_ready {
+    @is_exact() and every other: Size, cause: Size {
+      @has(other, cause)
+        == if other == later { causes.has(cause) } else { (old self).has(other, cause) }
+    }
   }
 
   for cause in causes {
-    invariant are_counts_of(@counts, @citers)
-    invariant every other: Size, each: Size {
-      citers_of(@citers, each).has(other)
-        == if other == later {
-          causes.has(each) and not _rest.has(each)
-        } else {
-          (old self).has(other, each)
-        }
+    invariant if was_ready {
+      @is_exact() and every other: Size, each: Size {
+        @has(other, each)
+          == if other == later {
+            causes.has(each) and not _rest.has(each)
+          } else {
+            (old self).has(other, each)
+          }
+      }
     }
 
     @counts.get_or_insert(cause, 0) += 1
@@ -46,21 +48,25 @@ pub fn Citations.add(edit self, later: Size, causes: Set<Size>) {
 
 // Stops counting it, and adds to `uncited` each cause that it was the last to cite.
 pub fn Citations.remove(edit self, later: Size, causes: Set<Size>, edit uncited: List<Size>) {
-  proved require every cause: Size { causes.has(cause) == @has(later, cause) }
+  spec was_ready = (old self).is_exact()
+    and every cause: Size { causes.has(cause) == (old self).has(later, cause) }
 
-  claim every other: Size, cause: Size {
-    @has(other, cause) == (other != later and (old self).has(other, cause))
+  claim if was_ready {
+    @is_exact() and every other: Size, cause: Size {
+      @has(other, cause) == (other != later and (old self).has(other, cause))
+    }
   }
 
   claim every cause: Size {
-    uncited.has(cause) == ((old uncited).has(cause) or (causes.has(cause) and not @cite(cause)))
+    uncited.has(cause) == ((old uncited).has(cause) or (causes.has(cause) and not @is_cited(cause)))
   }
 
   for cause in causes {
-    invariant are_counts_of(@counts, @citers)
-    invariant every other: Size, each: Size {
-      citers_of(@citers, each).has(other)
-        == if other == later { _rest.has(each) } else { (old self).has(other, each) }
+    invariant if was_ready {
+      @is_exact() and every other: Size, each: Size {
+        @has(other, each)
+          == if other == later { _rest.has(each) } else { (old self).has(other, each) }
+      }
     }
 
     invariant every each: Size {
@@ -79,6 +85,7 @@ pub fn Citations.remove(edit self, later: Size, causes: Set<Size>, edit uncited:
 }
 
 pub fn Citations.shrink_to_fit(edit self) {
+  claim @is_exact() == (old self).is_exact()
   claim every later: Size, cause: Size { @has(later, cause) == (old self).has(later, cause) }
 
   @counts.shrink_to_fit()
@@ -96,9 +103,9 @@ spec fn citers_of(citers: SpecMap<Size, SpecSet<Size>>, cause: Size) -> SpecSet<
   citers.get(cause) else SpecSet<Size>()
 }
 
-// A firing that nothing cites has no entry.
-spec fn are_counts_of(counts: Map<Size, Size>, citers: SpecMap<Size, SpecSet<Size>>) -> Bool {
+// Whether each count is right. A firing that nothing cites has no entry.
+pub spec fn Citations.is_exact(self) -> Bool {
   every cause: Size {
-    counts.get(cause) != 0 and (counts.get(cause) else 0) == citers_of(citers, cause).size()
+    @counts.get(cause) != 0 and (@counts.get(cause) else 0) == citers_of(@citers, cause).size()
   }
 }

@@ -239,7 +239,7 @@ spec fn are_citations_in<F: Owned>(
   end: Int,
 ) -> Bool {
   opaque
-  every later: Size, cause: Size {
+  citations.is_exact() and every later: Size, cause: Size {
     citations.has(later, cause)
       == (later < end and records.get(later) is some(record) and record.cites(cause))
   }
