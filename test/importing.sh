@@ -74,3 +74,28 @@ true true 2
 0 0 1
 wolf hunt 1
 1"
+
+# Prints README.md's first program, changed to end by passing its engine to src/report.stet.
+reporting_program() {
+  echo 'import ./report'
+  echo 'report.print_all(engine)' | first_program_and | sed -E 's/^(type|data|Event is) /pub &/'
+}
+
+reporting_program > src/main.stet
+cat > src/report.stet <<'END'
+must only panic explicitly
+
+import local/rete { Engine }
+import ./main { Action, Event, Test }
+
+pub fn print_all(engine: Engine<Event, Test, Action>) {
+  for number in 0..engine.firing_count() {
+    Console.print(engine.firing(number).rule)
+    Console.print("{engine.trace(number).size}")
+  }
+}
+END
+
+confirm_release "a module that only panics explicitly, and reads every firing" "$wolves
+wolf hunt
+1"
