@@ -24,6 +24,12 @@ confirm_release() {
   stet release || fail "$title isn't released"
   grep -q 'not proved here, because they all belong to packages' out/main.report \
     || fail "$title has the package's claims proved again"
+
+  # The report doesn't count those that were proved for the sake of a `must` line.
+  if grep -q "that claims prove" out/main.report; then
+    fail "$title has the package's claims proved again, for one of its guards"
+  fi
+
   out/main > printed
   printf '%s\n' "$output" | diff - printed || fail "$title prints something else"
   echo "released: $title"
@@ -40,11 +46,26 @@ sample() {
   ' "$package/README.md" || fail "README.md has no sample with $1" >&2
 }
 
-# Prints README.md's first program, with the lines from standard input at the end of its main.
+# Prints README.md's first program, with this line at the end of its main.
 first_program_and() {
   sample 'name: "wolf hunt"' | sed '$d'
-  sed 's/^./  &/'
-  echo '}'
+  printf '  %s\n}\n' "$1"
+}
+
+# Writes README.md's first program, which ends by calling the `report` on standard input. That goes
+# in a module of its own, whose guards a release has to prove.
+write_program_with_report() {
+  {
+    echo 'import ./careful'
+    first_program_and 'careful.report(edit engine)' | sed -E 's/^(type|data|fn|Event is) /pub &/'
+  } > src/main.stet
+
+  {
+    echo 'must only panic explicitly'
+    echo 'import local/rete { Engine }'
+    echo 'import ./main { Action, Event, Test }'
+    cat
+  } > src/careful.stet
 }
 
 wolves='wolf hunt: 12 wolves'
@@ -52,43 +73,11 @@ wolves='wolf hunt: 12 wolves'
 sample 'name: "wolf hunt"' > src/main.stet
 confirm_release "README.md's first program" "$wolves"
 
-sample forget_before | first_program_and > src/main.stet
+first_program_and "$(sample forget_before)" > src/main.stet
 confirm_release "README.md's first program with its line for forgetting" "$wolves"
 
-# A release only looks at the code that it can reach, so this has to make every call.
-first_program_and > src/main.stet <<'END'
-slain = Event { kind: :slain, hero: 1, wolves: 12 }
-Console.print("{engine.has(slain)} {engine.origin(slain) == :given} {engine.facts().size}")
-Console.print("{engine.agenda().size} {engine.agenda_size()} {engine.firing_count()}")
-if engine.has_firing(0) { Console.print("{engine.firing(0).rule} {engine.trace(0).size}") }
-engine.retract(Event { kind: :rewarded, hero: 1 }, passes)
-Console.print("{engine.forget_before(1)}")
-END
-
-for call in $(sed -n 's/^pub fn Engine\.\([a-z_]*\).*/\1/p' "$package/rete.stet"); do
-  grep -q "[Ee]ngine\.$call(" src/main.stet || fail "this script has to call $call too"
-done
-
-confirm_release "a program that makes every call" "$wolves
-true true 2
-0 0 1
-wolf hunt 1
-1"
-
-# Prints README.md's first program, changed to end by passing its engine to src/report.stet.
-reporting_program() {
-  echo 'import ./report'
-  echo 'report.print_all(engine)' | first_program_and | sed -E 's/^(type|data|Event is) /pub &/'
-}
-
-reporting_program > src/main.stet
-cat > src/report.stet <<'END'
-must only panic explicitly
-
-import local/rete { Engine }
-import ./main { Action, Event, Test }
-
-pub fn print_all(engine: Engine<Event, Test, Action>) {
+write_program_with_report <<'END'
+pub fn report(edit engine: Engine<Event, Test, Action>) {
   for number in 0..engine.firing_count() {
     Console.print(engine.firing(number).rule)
     Console.print("{engine.trace(number).size}")
@@ -99,3 +88,47 @@ END
 confirm_release "a module that only panics explicitly, and reads every firing" "$wolves
 wolf hunt
 1"
+
+# A release only looks at the code that it can reach, so this has to make every call. It also gets a
+# firing's number in each way that the engine offers.
+write_program_with_report <<'END'
+pub fn report(edit engine: Engine<Event, Test, Action>) {
+  reward = Event { kind: :rewarded, hero: 1 }
+  Console.print("{engine.has(reward)} {engine.facts().size}")
+  Console.print("{engine.agenda().size} {engine.agenda_size()}")
+
+  for number in 0..engine.firing_count() { print_firing(engine, number) }
+  if engine.origin(reward) is some(:concluded(number)) {
+    Console.print("{engine.firing(number).rule} {engine.trace(number).size}")
+  }
+
+  for step in engine.explain(reward) else [] {
+    Console.print("{engine.firing(step.number).rule} {engine.trace(step.number).size}")
+  }
+
+  engine.retract(reward, main.passes)
+  Console.print("{engine.forget_before(engine.firing_count() - 100)} {engine.forget_before(1)}")
+
+  engine = Engine.new([], main.passes)
+  Console.print("{engine.add(reward, main.passes)} {engine.run(1, main.passes, main.act).name}")
+}
+
+fn print_firing(engine: Engine<Event, Test, Action>, number: Int) {
+  if engine.has_firing(number) {
+    Console.print("{engine.firing(number).rule} {engine.trace(number).size}")
+  }
+}
+END
+
+for call in $(sed -n 's/^pub fn Engine\.\([a-z_]*\).*/\1/p' "$package/rete.stet"); do
+  grep -q "[Ee]ngine\.$call(" src/careful.stet || fail "this script has to call $call too"
+done
+
+confirm_release "a module that only panics explicitly, and makes every call" "$wolves
+true 2
+0 0
+wolf hunt 1
+wolf hunt 1
+wolf hunt 1
+0 1
+true finished"
