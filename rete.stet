@@ -333,12 +333,12 @@ pub fn Engine.forget_before(edit self, number: Int) -> ignorable Size {
   @history.forget_before(end, @network.held)
 }
 
+// Panics if the firing isn't on record. That's not a `require`, which a caller with a `must` line
+// would have to prove, and often can't.
 pub fn Engine.firing(self, number: Size) -> Firing<F, Test> {
-  require @has_firing(number)
-
   claim result.number == number and @is_recorded(result)
 
-  record = @history.records.at(number)
+  record = @history.records.get(number) else panic("the firing is on record")
   matches.describe_firing(@rules[record.rule], number, record)
 }
 
@@ -351,11 +351,11 @@ pub fn Engine.origin(self, fact: F) -> Origin? {
 }
 
 // Returns a firing and all those that led to it, earliest first, whatever has been retracted since.
+// Like `firing`, it panics if the firing isn't on record.
 pub fn Engine.trace(self, number: Size) -> List<Firing<F, Test>> {
-  require @has_firing(number)
-
   claim @is_trace_of(result, number)
 
+  if not @has_firing(number) { panic("the firing is on record") }
   numbers = @history.trace(number)
   steps = numbers.map(step => @firing(step))
   steps
