@@ -132,3 +132,6 @@ wolf hunt 1
 wolf hunt 1
 0 1
 true finished"
+
+sed 's|^import rete |import local/rete |' "$package/demo/main.stet" > src/main.stet
+confirm_release "the demo" "$(cd "$package" && stet run demo/main.stet)"
