@@ -133,5 +133,38 @@ wolf hunt 1
 0 1
 true finished"
 
+# A caller has to be able to print all of an explanation, field by field, with every kind of term.
+write_program_with_report <<'END'
+import local/rete { Check, Pattern, Term }
+
+pub fn report(edit engine: Engine<Event, Test, Action>) {
+  for term in [Term<Int>.equals(1), :variable("who"), :anything] { Console.print("{term}") }
+
+  step = engine.firing(0)
+  Console.print("{step.number} {step.rule} {step.variables}")
+  Console.print("{step.supports}")
+  Console.print("{step.changes}")
+  for absence in step.absences { print_condition(absence.pattern, absence.checks) }
+  for total in step.totals {
+    Console.print("{total.name} {total.value} {total.measure} {total.supports}")
+    print_condition(total.pattern, total.checks)
+  }
+}
+
+fn print_condition(pattern: Pattern<Event>, checks: [Check<Test>]) {
+  Console.print("{pattern.kind} {pattern.fields}")
+  for check in checks { Console.print("{check.test} {check.arguments}") }
+}
+END
+
+confirm_release "a program that prints every part of a firing" "$wolves"'
+equals(1)
+variable("who")
+anything
+0 wolf hunt Map { "who": 1, "n": 12 }
+[Support { fact: Event { kind: slain, hero: 1, wolves: 12 }, origin: given }]
+[add(Event { kind: rewarded, hero: 1, wolves: 0 })]
+cursed [(hero, equals(1))]'
+
 sed 's|^import rete |import local/rete |' "$package/demo/main.stet" > src/main.stet
 confirm_release "the demo" "$(cd "$package" && stet run demo/main.stet)"
