@@ -21,6 +21,17 @@ pub trait Fact: Key + Copy + Owned {
 // What a field has to hold. A variable has the same value wherever it appears in a match.
 pub type Term<Value> = equals(Value) | variable(Text) | anything
 
+// Without this, other packages couldn't print a term, since it may hold a Text.
+pub Term<Value: Shown> is Shown {
+  fn text(self) -> Text {
+    match self {
+      :equals(value) => "equals({value})"
+      :variable(name) => "variable(\"{name}\")"
+      :anything => "anything"
+    }
+  }
+}
+
 // Matches a fact of this kind whose fields fit their terms. Fields that aren't listed are ignored.
 pub data Pattern<F: Fact> { kind: F.Kind, fields: List<(F.Field, Term<F.Value>)> = [] }
 
