@@ -168,3 +168,43 @@ cursed [(hero, equals(1))]'
 
 sed 's|^import rete |import local/rete |' "$package/demo/main.stet" > src/main.stet
 confirm_release "the demo" "$(cd "$package" && stet run demo/main.stet)"
+
+# These payments are read just as they are in README.md's program for money.
+{
+  sample 'Decimal(2)' | sed '/^fn main/,$d'
+  cat <<'END'
+type Books = Engine<Payment, Test, Action>
+
+// The first rule always matches, and the second only while the sum is within the cover.
+fn open_books() -> Books {
+  payments = Pattern<Payment> { kind: :payment }
+  always = Rule<Payment, Test, Action> {
+    name: "always",
+    totals: [
+      Total { name: "cents", measure: :sum(:amount), pattern: payments },
+      Total { name: "count", measure: :count, pattern: payments },
+    ],
+    action: :report,
+  }
+
+  covered = Check<Test> { test: :within(5_000.00), arguments: ["cents"] }
+  Engine.new([always, Rule { ..always, name: "covered", checks: [covered] }], passes)
+}
+
+fn summary(books: Books) -> Text {
+  totals = books.agenda()[0].variables
+  "{totals["cents"]} cents, count {totals["count"]}, covered: {books.agenda_size() == 2}"
+}
+
+fn main() {
+  var books = open_books()
+  for id in 1..=3 { books.add(Payment { id, amount: 2_999.99 }, passes) }
+  Console.print(summary(books))
+  for id in 1..=2 { books.retract(Payment { id, amount: 2_999.99 }, passes) }
+  Console.print(summary(books))
+}
+END
+} > src/main.stet
+
+confirm_release "a program that adds up money" "899997 cents, count 3, covered: false
+299999 cents, count 1, covered: true"
