@@ -36,11 +36,11 @@ confirm_release() {
   rm src/*
 }
 
-# Prints the sample of Stet in README.md that has this text.
+# Prints the first sample of Stet in README.md that has this text, or else the nth.
 sample() {
-  awk -v wanted="$1" '
+  awk -v wanted="$1" -v nth="${2:-1}" '
     /^```stet$/ { code = ""; next }
-    /^```$/ && index(code, wanted) { printf "%s", code; found = 1; exit }
+    /^```$/ && index(code, wanted) && ++seen == nth { printf "%s", code; found = 1; exit }
     { code = code $0 "\n" }
     END { exit !found }
   ' "$package/README.md" || fail "README.md has no sample with $1" >&2
@@ -70,8 +70,12 @@ write_program_with_report() {
 
 wolves='wolf hunt: 12 wolves'
 
-sample 'name: "wolf hunt"' > src/main.stet
-confirm_release "README.md's first program" "$wolves"
+# Each whole program in README.md has to print what it's said to.
+for nth in $(seq "$(grep -c '^fn main' "$package/README.md")"); do
+  sample 'fn main' "$nth" > src/main.stet
+  said=$(sed -n 's/^This prints `\([^`]*\)`.*/\1/p' "$package/README.md" | sed -n "${nth}p")
+  confirm_release "README.md's program $nth" "$said"
+done
 
 first_program_and "$(sample forget_before)" > src/main.stet
 confirm_release "README.md's first program with its line for forgetting" "$wolves"
@@ -171,6 +175,7 @@ confirm_release "the demo" "$(cd "$package" && stet run demo/main.stet)"
 
 # These payments are read just as they are in README.md's program for money.
 {
+  echo 'import random'
   sample 'Decimal(2)' | sed '/^fn main/,$d'
   cat <<'END'
 type Books = Engine<Payment, Test, Action>
@@ -202,6 +207,18 @@ fn main() {
   Console.print(summary(books))
   for id in 1..=2 { books.retract(Payment { id, amount: 2_999.99 }, passes) }
   Console.print(summary(books))
+
+  // Any payments and refunds should give what adding up the Decimals does.
+  var rng = random.new(1)
+  for _ in 0..1_000 {
+    amounts = List.filled_by(rng.below(6), _ => Usd.units(rng.below(500_000) - 100_000))
+    books = open_books()
+    for id, amount in amounts { books.add(Payment { id, amount }, passes) }
+    sum = amounts.sum()
+    if summary(books) != "{sum.units} cents, count {amounts.size}, covered: {sum <= 5_000.00}" {
+      Console.print("{amounts} gave {summary(books)}")
+    }
+  }
 }
 END
 } > src/main.stet
