@@ -62,7 +62,9 @@ claims with joins and priorities, and keeps the payments on a policy within its 
 ## Facts and rules
 Facts are a set, so adding one that's already held changes nothing. A fact, its kind, its fields'
 names and values, and a test's tag can be any types that can be a Map's keys. That rules out floats,
-so use an Int or a Decimal. If your fields have different types, have `field` return a variant.
+so use an Int or a Decimal. **Sums are of whole numbers, and leave out anything else,** so money is
+summed as whole cents, as in [Money](#money). If your fields have different types, have `field`
+return a variant.
 
 | A rule's | Is |
 |-|-|
@@ -109,8 +111,10 @@ fn value_to_int(value: Int) -> Int? { value }  // Return none if it isn't a whol
 
 - With no facts, a total is 0. Facts are a set, so two hunts only both count if they differ. Give
   each an id.
-- A sum leaves out a fact whose field is missing or isn't a whole number. A total never wraps. It
-  panics when it's used, if it doesn't fit an Int or `value_from_int` returns none for it.
+- **Sums are of whole numbers.** A sum leaves out a fact whose field is missing or isn't a whole
+  number, with no warning. So money is summed as whole cents, as below.
+- A total never wraps. It panics when it's used, if it doesn't fit an Int or `value_from_int`
+  returns none for it.
 - A waiting match shows its totals as they are now, and an action gets them as they are at the
   firing.
 - A total that changes without failing a check doesn't make its match new, so an eleventh wolf earns
@@ -118,6 +122,57 @@ fn value_to_int(value: Int) -> Int? { value }  // Return none if it isn't a whol
   fact is one change, and nothing lapses partway through it.
 - A firing's `totals` has each one's name, value and pattern, and the facts that went into it,
   oldest first. `explain` and `trace` follow those back as they do supporting facts.
+
+### Money
+Keep the Decimal in your fact, and have `field` return it in whole cents. If it returned 2,999.99,
+a sum would leave that payment out. Don't count in cents in the two conversions instead, since a
+count goes through them too, and three payments would count as 0.03.
+
+```stet
+import local/rete { Check, Engine, Fact, Pattern, Rule, Total }
+
+type Usd = Decimal(2)
+type Kind = payment
+type Field = amount
+data Payment { id: Int, amount: Usd }
+
+Payment is Fact {
+  fn kind(self) -> Kind { :payment }
+  fn field(self, _name: Field) -> Int? { @amount.units }  // In cents.
+  fn value_from_int(number: Int) -> Int? { number }
+  fn value_to_int(value: Int) -> Int? { value }
+}
+
+type Test = within(Usd)
+type Action = report
+
+fn passes(test: Test, values: [Int]) -> Bool {
+  match test {
+    :within(cover) => values[0] <= cover.units  // Both are in cents.
+  }
+}
+
+fn main() {
+  payments = Pattern<Payment> { kind: :payment }
+  covered = Rule<Payment, Test, Action> {
+    name: "within the cover",
+    totals: [
+      Total { name: "cents", measure: :sum(:amount), pattern: payments },
+      Total { name: "count", measure: :count, pattern: payments },
+    ],
+    checks: [Check { test: :within(10_000.00), arguments: ["cents"] }],
+    action: :report,
+  }
+
+  var engine = Engine.new([covered], passes)
+  for id in 1..=3 { engine.add(Payment { id, amount: 2_999.99 }, passes) }
+  for found in engine.agenda() {
+    sum = Usd.units(found.variables["cents"])
+    Console.print("{found.variables["count"]} payments add up to {sum}")
+  }
+}
+```
+This prints `3 payments add up to 8999.97`.
 
 ## Forgetting old firings
 The record of firings grows until you forget them. In a program that runs for long, do this every

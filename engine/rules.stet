@@ -13,7 +13,7 @@ pub trait Fact: Key + Copy + Owned {
 
   // Only totals need these two, and a rule is refused if it needs one that you've left out. The
   // first makes a total into a variable's value. The second reads a field for a sum, and returns
-  // none if the value isn't a whole number.
+  // none if the value isn't a whole number. So to sum money, have `field` return whole cents.
   value_from_int(_number: Int) -> Self.Value? uses nothing { none }
   value_to_int(_value: Self.Value) -> Int? uses nothing { none }
 }
