@@ -1,12 +1,7 @@
 # Notes
 
 ## Open questions about the spec
-- Should forgetting be allowed to cut an explanation short? The ticket asks to forget every firing
-  before a number, but doesn't lift rules 5, 6 and 10, so they win. An old firing stays on record
-  while it led to a fact that's held, or to a firing from that number on. So a rule that keeps
-  replacing a fact with one made from it, such as a score, keeps its whole chain of firings, and
-  that memory still grows. Freeing it would mean that `explain` and `trace` give only part of the
-  story.
+None.
 
 ## Rules that must always hold
 1. After any change, the agenda holds exactly the unfired matches that a search from scratch would
@@ -26,8 +21,11 @@
 10. A conclusion that rests on a total can be traced to every fact in it, even after they've gone.
 11. Updating a total with no checks of its own, for one fact, takes no longer as it counts more
     facts.
-12. Forgetting changes no fact, no waiting match, and nothing that fires afterwards.
+12. Forgetting changes no fact, no waiting match, and nothing that fires afterwards. It never cuts
+    an explanation short.
 13. A firing's number is never changed or used again.
+14. A program with no claims can import the package, use any of its calls, and be released, without
+    proving the package's claims again.
 
 ## Other rules
 - A fact that's retracted and added again counts as the newest, for ties and in `facts()`.

@@ -188,6 +188,9 @@ engine.forget_before(engine.firing_count() - 100)
 - **So a chain of firings stays for as long as its last fact does.** If a rule keeps replacing a
   score with one that's made from it, none of its firings can go. To cut the chain, retract the
   score and add it again yourself. It's then a given fact, and its matches are new.
+- **A rule that counts its own conclusions makes a lasting chain too,** even if each fact soon goes.
+  If it issues a ticket while few are held, each firing rests on those whose tickets it counted. The
+  chain only breaks at a firing that counts none of them.
 - `has_firing` says whether a firing is on record. Reading or tracing one that isn't panics.
 
 ## Calls

@@ -128,6 +128,20 @@ test "a conclusion that rests on a total keeps the firings that added its facts"
   expect game.forget_before(4) == 1 and numbers_of(try game.explain(c(1))) == [0, 1, 2]
 }
 
+test "a rule that counts its own conclusions makes a chain, though each of them soon goes" {
+  issue = rule("issue", ["a n"], action: :turn_into(:b), totals: [count("tickets", "b")])
+  var game = Engine.new([issue], passes)
+  for n in 1..=5 {
+    play(edit game, [visit(n)])
+    game.retract(b(n - 1), passes)
+    expect game.facts() == [b(n)] and game.forget_before(n) == 0
+  }
+
+  game.retract(b(5), passes)
+  play(edit game, [visit(6)])
+  expect game.forget_before(6) == 5
+}
+
 test "a firing that only added a fact again isn't kept for it" {
   var game = Engine.new([rule("open", ["a n"], action: :make([:add(b(1))]))], passes)
   play(edit game, [visit(1), visit(2)])
