@@ -1,10 +1,25 @@
 // Runs large loads through an engine, checks their answers, and prints how long each took.
-part blockers, tallies, visits
+part blockers, monsters, tallies, visits
 
 import random
 import rete { Absence, Change, Check, Engine, Fact, Match, Measure, Pattern, Rule, Term, Total }
 
-type Kind = order | customer | hold | edge | path | pending | claim | paid | hero | slain
+type Kind =
+  | order
+  | customer
+  | hold
+  | edge
+  | path
+  | pending
+  | claim
+  | paid
+  | hero
+  | slain
+  | start
+  | monster
+  | level
+  | kill
+
 type Field = first | second | assessor
 data Pair { kind: Kind, first: Int, second: Int = 0, assessor: Int? = none }
 
@@ -28,7 +43,7 @@ Pair is Fact {
 }
 
 type Test = less | at_least(Int)
-type Action = nothing | add_path | count_up | screen | pay | make(List<Change<Pair>>)
+type Action = nothing | add_path | count_up | screen | consume | pay | make(List<Change<Pair>>)
 
 fn passes(test: Test, values: [Int]) -> Bool {
   match test {
@@ -48,6 +63,7 @@ fn act(action: Action, found: Match<Pair>) -> List<Change<Pair>> {
       :add(Pair { kind: :order, first: found.facts[0].first + 1 }),
     ]
     :screen => [:retract(found.facts[0])]
+    :consume => found.facts.map(fact => Change.retract(fact))
     :pay => [:add(Pair { kind: :paid, first: found.variables["id"] })]
     :make(changes) => changes
   }
@@ -196,4 +212,5 @@ fn main() {
   time_every_clearing()
   time_totals()
   time_forgetting()
+  time_large_firings()
 }

@@ -1,7 +1,7 @@
 // Games that forget their old firings. test/visits.stet has large loads.
 import sim
 import tasks
-import ../rete { Engine, Firing, Support }
+import ../rete { Change, Engine, Firing, Support }
 import ./world { Action, Item, ItemRule, Test, a, act, b, c, count, passes, rule }
 
 type Game = Engine<Item, Test, Action>
@@ -146,4 +146,26 @@ test "a firing that only added a fact again isn't kept for it" {
   var game = Engine.new([rule("open", ["a n"], action: :make([:add(b(1))]))], passes)
   play(edit game, [visit(1), visit(2)])
   expect game.forget_before(2) == 1 and on_record(game) == [0]
+}
+
+test "a firing stays for just the facts that still come from it, however it added them" {
+  changes: List<Change<Item>> = [
+    :add(b(0)),
+    :add(b(0)),
+    :add(b(1)),
+    :retract(b(1)),
+    :add(b(1)),
+    :add(b(2)),
+  ]
+
+  var game = Engine.new([rule("muddle", ["c 0"], action: :make(changes))], passes)
+  play(edit game, [b(2), c(0)])
+  expect game.forget_before(1) == 0
+
+  game.retract(b(0), passes)
+  game.add(b(0), passes)
+  expect game.forget_before(1) == 0 and numbers_of(try game.explain(b(1))) == [0]
+
+  game.retract(b(1), passes)
+  expect game.forget_before(1) == 1 and game.has(b(0)) and game.has(b(2))
 }

@@ -1,0 +1,93 @@
+// Loads that forget while a large firing stays on record. These fail if they're slow.
+part of large
+
+const horde_size = 1_000_000
+const start_fact = Pair { kind: :start, first: 0 }
+const level = Pair { kind: :level, first: 0 }
+
+fn monster(id: Int) -> Pair { Pair { kind: :monster, first: id } }
+
+fn add_monsters(count: Size) -> List<Change<Pair>> {
+  List.filled_by(count, n => Change.add(monster(n + 1)))
+}
+
+fn setup(take changes: List<Change<Pair>>) -> Rule<Pair, Test, Action> {
+  Rule { name: "setup", patterns: [pattern(:start, [])], action: :make(changes) }
+}
+
+fn greet_on_level() -> Rule<Pair, Test, Action> {
+  Rule { name: "greet", patterns: [pattern(:order, ["id"]), pattern(:level, [])], action: :screen }
+}
+
+fn add_and_run(edit engine: Engine<Pair, Test, Action>, fact: Pair) {
+  engine.add(fact, passes)
+  run_to_end(edit engine)
+}
+
+fn forget_all(edit engine: Engine<Pair, Test, Action>) -> Size {
+  engine.forget_before(engine.firing_count())
+}
+
+// Adds each fact and runs, forgetting after every thousandth, and returns how many firings each of
+// those calls forgot. It fails if that takes twice as long as on a copy that never forgets. The two
+// take turns, so that a busy machine slows both alike.
+fn race_a_keeper(title: Str, edit engine: Engine<Pair, Test, Action>, facts: [Pair]) -> List<Size> {
+  var keeper = copy engine, forgotten = List<Size>(), plain = 0s, took = 0s
+  for batch in facts.chunks(1_000) {
+    plain += time_of(() => {
+      for fact in batch { add_and_run(edit keeper, fact) }
+    })
+
+    took += time_of(() => {
+      for fact in batch { add_and_run(edit engine, fact) }
+      forgotten.push(forget_all(edit engine))
+    })
+  }
+
+  Console.print("{took.ms()} ms: {title}, against {plain.ms()} ms without forgetting")
+  if took > plain * 2 { fail TooSlow { title, took, limit: plain * 2 } }
+  forgotten
+}
+
+fn greet_once_the_monsters_have_gone() {
+  var engine = engine_for([setup(add_monsters(horde_size) + [:add(level)]), greet_on_level()])
+  add_and_run(edit engine, start_fact)
+  for id in 1..=horde_size { engine.retract(monster(id), passes) }
+
+  visits = List.filled_by(3_000_000, visit)
+  forgotten = race_a_keeper("greet visits once a million monsters have gone", edit engine, visits)
+  for count in forgotten { confirm(count, 1_000) }
+  confirm(Int(engine.has_firing(0)), 1)
+
+  engine.retract(level, passes)
+  confirm(forget_all(edit engine), 1)
+}
+
+fn greet_among_given_monsters() {
+  var engine = engine_for([setup(add_monsters(100_000) + [:add(level)]), greet_on_level()])
+  for id in 1..=100_000 { engine.add(monster(id), passes) }
+  add_and_run(edit engine, start_fact)
+  for n in 1..=30_000 {
+    add_and_run(edit engine, visit(n))
+    confirm(forget_all(edit engine), 1)
+  }
+}
+
+fn slay_the_monsters(order: Order) {
+  patterns = [pattern(:kill, ["id"]), pattern(:monster, ["id"])].list()
+  slay = Rule<Pair, Test, Action> { name: "slay", patterns, action: :consume }
+  var engine = engine_for([setup(add_monsters(horde_size)), slay])
+  add_and_run(edit engine, start_fact)
+
+  kills = order.ids(horde_size).map(id => Pair { kind: :kill, first: id })
+  forgotten = race_a_keeper("slay a million monsters, {order.name}", edit engine, kills)
+  for at, count in forgotten {
+    confirm(count, if at == forgotten.size - 1 { 1_001 } else { 1_000 })
+  }
+}
+
+fn time_large_firings() {
+  greet_once_the_monsters_have_gone()
+  confirm_time("greet visits among 100,000 given monsters", 1s, greet_among_given_monsters)
+  for order in Order.all { slay_the_monsters(order) }
+}
