@@ -86,7 +86,74 @@ fn slay_the_monsters(order: Order) {
   }
 }
 
+// Each thing that can become of the monsters that a firing adds. "In turn" is one for each visit.
+type Fate =
+  | kept
+  | given_first
+  | taken_back
+  | retracted_at_once
+  | retracted_in_turn
+  | renewed_in_turn
+
+// Why the firing stays, whatever becomes of them: its level is held, each visit matches that too,
+// or the level has gone after leading to a payment.
+type Anchor = held_level | matched_level | payment
+
+data Stay { fate: Fate, order: Order, anchor: Anchor }
+
+fn Stay.run(self, monsters: Size, visits: Size) {
+  ids = @order.ids(monsters)
+  var changes = add_monsters(monsters) + [:add(level)]
+  if @fate == :taken_back { changes += ids.map(id => Change.retract(monster(id))) }
+
+  greet = Rule<Pair, Test, Action> { ..greet_on_level(), patterns: [pattern(:order, ["id"])] }
+  var engine = engine_for(match @anchor {
+    :held_level => [setup(changes), greet]
+    :matched_level => [setup(changes), greet_on_level()]
+    :payment => [
+      setup(changes),
+      greet,
+      Rule { name: "pay", patterns: [pattern(:level, ["id"])], action: :pay },
+    ]
+  })
+
+  if @fate == :given_first {
+    for id in ids { engine.add(monster(id), passes) }
+  }
+
+  add_and_run(edit engine, start_fact)
+  if @anchor == :payment { engine.retract(level, passes) }
+  if @fate == :retracted_at_once {
+    for id in ids { engine.retract(monster(id), passes) }
+  }
+
+  for n in 0..visits {
+    if @fate is :retracted_in_turn | :renewed_in_turn and ids.get(n) is some(id) {
+      engine.retract(monster(id), passes)
+      if @fate == :renewed_in_turn { engine.add(monster(id), passes) }
+    }
+
+    add_and_run(edit engine, visit(n))
+    confirm(forget_all(edit engine), 1)
+  }
+}
+
+// A large firing and many calls together should take about as long as the two do apart, on any
+// machine. If each call pays for the firing, it takes about a hundred times as long.
+fn time_every_stay() {
+  for fate in Fate.all {
+    for order in Order.all {
+      for anchor in Anchor.all {
+        stay = Stay { fate, order, anchor }
+        apart = time_of(() => stay.run(10_000, 1)) + time_of(() => stay.run(1, 10_000))
+        confirm_time("{stay}", apart * 5, () => stay.run(10_000, 10_000))
+      }
+    }
+  }
+}
+
 fn time_large_firings() {
+  time_every_stay()
   greet_once_the_monsters_have_gone()
   confirm_time("greet visits among 100,000 given monsters", 1s, greet_among_given_monsters)
   for order in Order.all { slay_the_monsters(order) }

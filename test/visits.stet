@@ -100,10 +100,25 @@ fn spare_payments() {
   }
 }
 
+// Nor for those that are no longer needed, and only stay because its number is lower than theirs.
+fn forget_payments_one_by_one() {
+  var engine = engine_for_visits(:pay)
+  for n in 1..=100_000 { add_and_run(edit engine, visit(n)) }
+  confirm(forget_all(edit engine), 0)
+
+  for n in 1..=100_000 { engine.retract(Pair { kind: :paid, first: n }, passes) }
+  for n in 1..=100_000 { confirm(engine.forget_before(n), 1) }
+}
+
 fn time_forgetting() {
   greet_visits()
   timed("count 1,000 entries for each of 100,000 requests, and forget them", audit_requests)
   confirm_time("forget all but the last 100,000 firings, 500,000 times", 3s, keep_the_latest)
   confirm_time("spare each of a chain of 300,000 firings, and then forget it", 3s, spare_a_chain)
   confirm_time("spare 200,000 payments, and forget each as it's retracted", 3s, spare_payments)
+  confirm_time(
+    "forget 100,000 retracted payments, one in each call",
+    3s,
+    forget_payments_one_by_one,
+  )
 }

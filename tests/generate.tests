@@ -1,6 +1,6 @@
 // Random facts and valid rules. There are few kinds, values and names, so that they often collide.
 import random { Rng }
-import ../rete { Absence, Check, Pattern, Rule, Term, Total }
+import ../rete { Absence, Change, Check, Pattern, Rule, Term, Total }
 import ./world { Action, Field, Item, ItemRule, Kind, Test, Value }
 
 // Its facts and rules only have these three values.
@@ -186,6 +186,14 @@ pub fn Generator.rules_with_totals(edit self) -> List<ItemRule> {
   rules
 }
 
+// Adds and retracts a few facts in any order, so that it often repeats or undoes its own changes.
+fn Generator.muddle(edit self) -> Action {
+  items = List.filled_by(3, _ => @item())
+  :make(List.filled_by(1 + @rng.below(8), _ => {
+    if @rng.below(3) == 0 { Change.retract(@pick(items)) } else { Change.add(@pick(items)) }
+  }))
+}
+
 // Most of these rules conclude something, so that their firings rely on each other.
 pub fn Generator.chaining_rules(edit self, has_totals: Bool) -> List<ItemRule> {
   var rules = if has_totals { @rules_with_totals() } else { @rules(short) }
@@ -193,6 +201,8 @@ pub fn Generator.chaining_rules(edit self, has_totals: Bool) -> List<ItemRule> {
     if rule.action is :nothing and not rule.patterns.is_empty() {
       rule.action = :turn_into(@kind())
     }
+
+    if @rng.below(4) == 0 { rule.action = @muddle() }
   }
 
   rules
