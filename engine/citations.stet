@@ -1,13 +1,13 @@
-// Counts, for each firing, the later ones that relied on a fact that it added.
+// Counts, for each firing, the things that rely on it. Those are later firings, or held facts.
 
-pub type Citations {
+pub type Citations<Citer: Key> {
   counts: Map<Size, Size> = Map(),
-  // Which firings those are.
-  citers: ProofOnly<SpecMap<Size, SpecSet<Size>>> = proof_only(SpecMap<Size, SpecSet<Size>>()),
+  // Which things those are.
+  citers: ProofOnly<SpecMap<Size, SpecSet<Citer>>> = proof_only(SpecMap<Size, SpecSet<Citer>>()),
 }
 
-pub fn Citations.new() -> Citations {
-  claim result.is_exact() and every later: Size, cause: Size { not result.has(later, cause) }
+pub fn Citations.new() -> Citations<Citer> {
+  claim result.is_exact() and every citer: Citer, cause: Size { not result.has(citer, cause) }
 
   Citations {}
 }
@@ -18,22 +18,52 @@ pub fn Citations.is_cited(self, cause: Size) -> Bool {
   @counts.has(cause)
 }
 
-// Counts the firing `later`, which has these causes.
-pub fn Citations.add(edit self, later: Size, causes: Set<Size>) {
-  spec was_ready = (old self).is_exact() and every cause: Size { not (old self).has(later, cause) }
+pub fn Citations.add(edit self, citer: Citer, cause: Size) {
+  claim if (old self).is_exact() and not (old self).has(citer, cause) {
+    @is_exact() and every other: Citer, each: Size {
+      @has(other, each) == ((old self).has(other, each) or (other == citer and each == cause))
+    }
+  }
+
+  @counts.get_or_insert(cause, 0) += 1
+  @citers = proof_only(@citers.with_entry(cause, @citers_of(cause).with_key(citer)))
+}
+
+// Returns whether this was the last thing to cite that firing.
+pub fn Citations.remove(edit self, citer: Citer, cause: Size) -> Bool {
+  claim result == not @is_cited(cause)
+  claim every each: Size {
+    each == cause or @is_cited(each) == (old self).is_cited(each)
+  }
+
+  claim if (old self).is_exact() and (old self).has(citer, cause) {
+    @is_exact() and every other: Citer, each: Size {
+      @has(other, each) == ((old self).has(other, each) and not (other == citer and each == cause))
+    }
+  }
+
+  @citers = proof_only(@citers.with_entry(cause, @citers_of(cause).without(citer)))
+  @counts[cause] -= 1
+  if @counts[cause] > 0 { return false }
+  @counts.swap_remove(cause)
+  true
+}
+
+pub fn Citations.add_all(edit self, citer: Citer, causes: Set<Size>) {
+  spec was_ready = (old self).is_exact() and every cause: Size { not (old self).has(citer, cause) }
 
   claim if was_ready {
-    @is_exact() and every other: Size, cause: Size {
+    @is_exact() and every other: Citer, cause: Size {
       @has(other, cause)
-        == if other == later { causes.has(cause) } else { (old self).has(other, cause) }
+        == if other == citer { causes.has(cause) } else { (old self).has(other, cause) }
     }
   }
 
   for cause in causes {
     invariant if was_ready {
-      @is_exact() and every other: Size, each: Size {
+      @is_exact() and every other: Citer, each: Size {
         @has(other, each)
-          == if other == later {
+          == if other == citer {
             causes.has(each) and not _rest.has(each)
           } else {
             (old self).has(other, each)
@@ -41,19 +71,18 @@ pub fn Citations.add(edit self, later: Size, causes: Set<Size>) {
       }
     }
 
-    @counts.get_or_insert(cause, 0) += 1
-    @citers = proof_only(@citers.with_entry(cause, citers_of(@citers, cause).with_key(later)))
+    @add(citer, cause)
   }
 }
 
-// Stops counting it, and adds to `uncited` each cause that it was the last to cite.
-pub fn Citations.remove(edit self, later: Size, causes: Set<Size>, edit uncited: List<Size>) {
+// Adds to `uncited` each cause that this was the last to cite.
+pub fn Citations.remove_all(edit self, citer: Citer, causes: Set<Size>, edit uncited: List<Size>) {
   spec was_ready = (old self).is_exact()
-    and every cause: Size { causes.has(cause) == (old self).has(later, cause) }
+    and every cause: Size { causes.has(cause) == (old self).has(citer, cause) }
 
   claim if was_ready {
-    @is_exact() and every other: Size, cause: Size {
-      @has(other, cause) == (other != later and (old self).has(other, cause))
+    @is_exact() and every other: Citer, cause: Size {
+      @has(other, cause) == (other != citer and (old self).has(other, cause))
     }
   }
 
@@ -63,49 +92,42 @@ pub fn Citations.remove(edit self, later: Size, causes: Set<Size>, edit uncited:
 
   for cause in causes {
     invariant if was_ready {
-      @is_exact() and every other: Size, each: Size {
+      @is_exact() and every other: Citer, each: Size {
         @has(other, each)
-          == if other == later { _rest.has(each) } else { (old self).has(other, each) }
+          == if other == citer { _rest.has(each) } else { (old self).has(other, each) }
       }
     }
 
     invariant every each: Size {
       uncited.has(each)
         == ((old uncited).has(each)
-          or (causes.has(each) and not _rest.has(each) and not @counts.has(each)))
+          or (causes.has(each) and not _rest.has(each) and not @is_cited(each)))
     }
 
-    @citers = proof_only(@citers.with_entry(cause, citers_of(@citers, cause).without(later)))
-    @counts[cause] -= 1
-    if @counts[cause] == 0 {
-      @counts.swap_remove(cause)
-      uncited.push(cause)
-    }
+    if @remove(citer, cause) { uncited.push(cause) }
   }
 }
 
 pub fn Citations.shrink_to_fit(edit self) {
   claim @is_exact() == (old self).is_exact()
-  claim every later: Size, cause: Size { @has(later, cause) == (old self).has(later, cause) }
+  claim every citer: Citer, cause: Size { @has(citer, cause) == (old self).has(citer, cause) }
 
   @counts.shrink_to_fit()
 }
 
-pub spec fn Citations.has(self, later: Size, cause: Size) -> Bool {
-  citers_of(@citers, cause).has(later)
-}
+pub spec fn Citations.has(self, citer: Citer, cause: Size) -> Bool { @citers_of(cause).has(citer) }
 
 pub spec fn Citations.cite(self, cause: Size) -> Bool {
-  any later: Size { @has(later, cause) }
+  any citer: Citer { @has(citer, cause) }
 }
 
-spec fn citers_of(citers: SpecMap<Size, SpecSet<Size>>, cause: Size) -> SpecSet<Size> {
-  citers.get(cause) else SpecSet<Size>()
+spec fn Citations.citers_of(self, cause: Size) -> SpecSet<Citer> {
+  @citers.get(cause) else SpecSet<Citer>()
 }
 
 // Whether each count is right. A firing that nothing cites has no entry.
 pub spec fn Citations.is_exact(self) -> Bool {
   every cause: Size {
-    @counts.get(cause) != 0 and (@counts.get(cause) else 0) == citers_of(@citers, cause).size()
+    @counts.get(cause) != 0 and (@counts.get(cause) else 0) == @citers_of(cause).size()
   }
 }

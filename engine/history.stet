@@ -25,7 +25,7 @@ pub data Record<F> {
 pub type History<F: Owned> {
   pub readonly records: Ledger<Record<F>> = Ledger.new(),
   // Those of the firings on record whose numbers are below `counted`.
-  citations: Citations = Citations.new(),
+  citations: Citations<Size> = Citations.new(),
   counted: Size = 0,
   // A firing below this is only on record because it was still needed.
   horizon: Size = 0,
@@ -128,7 +128,7 @@ pub fn History.forget_before<F: Fact + Owned>(edit self, end: Size, held: Facts<
 
     record = @records.get(number) else continue
     if @citations.is_cited(number) or record.has_held_fact(number, held) { continue }
-    @citations.remove(number, @records.remove(number).causes(), edit candidates)
+    @citations.remove_all(number, @records.remove(number).causes(), edit candidates)
     forgotten += 1
   }
 
@@ -143,7 +143,7 @@ fn History.count_citations(edit self) {
   for number in @counted..@records.count {
     invariant are_citations_in(@citations, @records, number)
 
-    @citations.add(number, @records.at(number).causes())
+    @citations.add_all(number, @records.at(number).causes())
   }
 
   @counted = @records.count
@@ -234,7 +234,7 @@ spec fn Record.only_cites_before(self, number: Int) -> Bool {
 }
 
 spec fn are_citations_in<F: Owned>(
-  citations: Citations,
+  citations: Citations<Size>,
   records: Ledger<Record<F>>,
   end: Int,
 ) -> Bool {
