@@ -26,6 +26,8 @@ None.
 13. A firing's number is never changed or used again.
 14. A program with no claims can import the package, use any of its calls, and be released, without
     proving the package's claims again.
+15. A firing that stays doesn't make each call to forget slower, however many facts it added, and in
+    whatever order they go.
 
 ## Other rules
 - A fact that's retracted and added again counts as the newest, for ties and in `facts()`.

@@ -228,12 +228,13 @@ forgotten after every thousandth, take under 15 MB and no longer than without fo
 - **A call costs in step with the firings that are new since the last call, and those that it
   forgets,** along with their facts. Forgetting ten million at once takes about a second, or 5 s and
   half as much memory again if each led to the next.
-- **The other firings that stay cost it nothing,** unless one that was spared has since lost a fact
-  that it added. The call then looks through that firing's changes again.
+- **The other firings that stay cost it nothing,** however many facts they added, and in whatever
+  order those go. A firing's changes are looked through once, by the first call whose number is
+  above its own.
 - **Now and then a call also repacks the firings that are left,** to free the empty slots. It waits
   until those outnumber the firings, so that adds a constant time for each one forgotten.
-- **Once an engine has forgotten,** it keeps a count for each firing that another relies on, and
-  each retraction makes one more lookup.
+- **Once an engine has forgotten,** it keeps a count for each firing that another relies on, and one
+  for each that it spared for its held facts. Each retraction makes a few more lookups.
 
 An absence with no checks can wait for a batch of any size. Adding or retracting one of its blockers
 while another remains takes no longer as more matches are held back. Clearing them, in any order,

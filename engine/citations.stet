@@ -15,10 +15,11 @@ pub fn Citations.new() -> Citations<Citer> {
 pub fn Citations.is_cited(self, cause: Size) -> Bool {
   claim if @is_exact() { result == @cite(cause) }
 
+  prove if @citers_of(cause).keys().first() is some(citer) { @has(citer, cause) }
   @counts.has(cause)
 }
 
-pub fn Citations.add(edit self, citer: Citer, cause: Size) {
+fn Citations.add(edit self, citer: Citer, cause: Size) {
   claim if (old self).is_exact() and not (old self).has(citer, cause) {
     @is_exact() and every other: Citer, each: Size {
       @has(other, each) == ((old self).has(other, each) or (other == citer and each == cause))
@@ -49,7 +50,7 @@ pub fn Citations.remove(edit self, citer: Citer, cause: Size) -> Bool {
   true
 }
 
-pub fn Citations.add_all(edit self, citer: Citer, causes: Set<Size>) {
+pub fn Citations.add_causes(edit self, citer: Citer, causes: Set<Size>) {
   spec was_ready = (old self).is_exact() and every cause: Size { not (old self).has(citer, cause) }
 
   claim if was_ready {
@@ -75,8 +76,39 @@ pub fn Citations.add_all(edit self, citer: Citer, causes: Set<Size>) {
   }
 }
 
+pub fn Citations.add_citers(edit self, citers: Set<Citer>, cause: Size) {
+  spec was_ready = (old self).is_exact() and not (old self).cite(cause)
+
+  claim if was_ready {
+    @is_exact() and every citer: Citer, other: Size {
+      @has(citer, other)
+        == if other == cause { citers.has(citer) } else { (old self).has(citer, other) }
+    }
+  }
+
+  for citer in citers {
+    invariant if was_ready {
+      @is_exact() and every each: Citer, other: Size {
+        @has(each, other)
+          == if other == cause {
+            citers.has(each) and not _rest.has(each)
+          } else {
+            (old self).has(each, other)
+          }
+      }
+    }
+
+    @add(citer, cause)
+  }
+}
+
 // Adds to `uncited` each cause that this was the last to cite.
-pub fn Citations.remove_all(edit self, citer: Citer, causes: Set<Size>, edit uncited: List<Size>) {
+pub fn Citations.remove_causes(
+  edit self,
+  citer: Citer,
+  causes: Set<Size>,
+  edit uncited: List<Size>,
+) {
   spec was_ready = (old self).is_exact()
     and every cause: Size { causes.has(cause) == (old self).has(citer, cause) }
 
@@ -84,6 +116,10 @@ pub fn Citations.remove_all(edit self, citer: Citer, causes: Set<Size>, edit unc
     @is_exact() and every other: Citer, cause: Size {
       @has(other, cause) == (other != citer and (old self).has(other, cause))
     }
+  }
+
+  claim every cause: Size {
+    causes.has(cause) or @is_cited(cause) == (old self).is_cited(cause)
   }
 
   claim every cause: Size {
@@ -99,6 +135,10 @@ pub fn Citations.remove_all(edit self, citer: Citer, causes: Set<Size>, edit unc
     }
 
     invariant every each: Size {
+      causes.has(each) or @is_cited(each) == (old self).is_cited(each)
+    }
+
+    invariant every each: Size {
       uncited.has(each)
         == ((old uncited).has(each)
           or (causes.has(each) and not _rest.has(each) and not @is_cited(each)))
@@ -110,6 +150,7 @@ pub fn Citations.remove_all(edit self, citer: Citer, causes: Set<Size>, edit unc
 
 pub fn Citations.shrink_to_fit(edit self) {
   claim @is_exact() == (old self).is_exact()
+  claim every cause: Size { @is_cited(cause) == (old self).is_cited(cause) }
   claim every citer: Citer, cause: Size { @has(citer, cause) == (old self).has(citer, cause) }
 
   @counts.shrink_to_fit()

@@ -22,15 +22,17 @@ pub data Record<F> {
 }
 
 // All but `records` are for `forget_before`, and stay empty until it's called.
-pub type History<F: Owned> {
+pub type History<F: Key + Owned> {
   pub readonly records: Ledger<Record<F>> = Ledger.new(),
   // Those of the firings on record whose numbers are below `counted`.
   citations: Citations<Size> = Citations.new(),
   counted: Size = 0,
   // A firing below this is only on record because it was still needed.
-  horizon: Size = 0,
-  // Such firings, which have since lost a fact that they added, and may no longer be needed.
-  in_doubt: Set<Size> = Set(),
+  pub readonly horizon: Size = 0,
+  // The held facts that come from each of those.
+  conclusions: Citations<F> = Citations.new(),
+  // Such firings, which have since lost the last of those facts, and may no longer be needed.
+  in_doubt: Heap<Size> = Heap(),
 }
   // No explanation is circular.
   claim every number: Size {
@@ -38,6 +40,9 @@ pub type History<F: Owned> {
   }
   claim @horizon <= @counted <= @records.count
   claim are_citations_in(@citations, @records, @counted)
+  claim is_heap(@in_doubt.items(), is_earlier)
+
+fn is_earlier(number: Size, other: Size) -> Bool { number < other }
 
 pub fn History.new() -> History<F> { History {} }
 
@@ -93,7 +98,7 @@ fn Record.causes(self) -> Set<Size> {
 
 // Forgets the firings before `end`, apart from those that a held fact comes from and those that led
 // to a firing that stays. Returns how many it forgot. It doesn't look again at a firing that it has
-// spared, until that loses a fact or the last firing that cited it.
+// spared, until that loses its last held fact or the last firing that cited it.
 pub fn History.forget_before<F: Fact + Owned>(edit self, end: Size, held: Facts<F>) -> Size {
   require end <= @records.count
 
@@ -104,36 +109,82 @@ pub fn History.forget_before<F: Fact + Owned>(edit self, end: Size, held: Facts<
   }
 
   @count_citations()
-  var candidates = @in_doubt.keys().filter(number => number < end)
-  @in_doubt.retain(number => number >= end)
-  @in_doubt.shrink_to_fit()
+  var candidates = pop_before(edit @in_doubt, end)
   for number in @horizon..end { candidates.push(number) }
-  @horizon = max(@horizon, end)
+  @count_conclusions(end, held)
 
   var forgotten = 0
   while candidates.pop() is some(number) {
-    invariant @horizon <= @counted and @counted == @records.count
-    invariant are_citations_in(@citations, @records, @counted)
+    invariant end <= @horizon and @counted == @records.count
     invariant every candidate in candidates { candidate < end }
     invariant @has_only_forgotten(old self, end)
       and forgotten == (old @records).size - @records.size
-    invariant if (old self).accounts_for(held) {
-      @has_origins_of(held) and every other in 0..@horizon {
-        not @records.has(other)
-          or @needs(other, held)
-          or @in_doubt.has(other)
-          or candidates.has(other)
-      }
-    }
+    invariant every other in @in_doubt.items() { other >= end }
+    invariant if (old self).accounts_for(held) { @accounts_for_all_but(candidates, held) }
 
-    record = @records.get(number) else continue
-    if @citations.is_cited(number) or record.has_held_fact(number, held) { continue }
-    @citations.remove_all(number, @records.remove(number).causes(), edit candidates)
-    forgotten += 1
+    if @forget_if_uncited(number, edit candidates, proof_only(held)) { forgotten += 1 }
   }
 
-  if @records.tidy() { @citations.shrink_to_fit() }
+  @tidy(proof_only(held))
+  proof if (old self).accounts_for(held) { cited_firings_are_needed(self, held) }
   forgotten
+}
+
+// Says whether it forgot this firing. It adds to `candidates` each that this was the last to cite.
+fn History.forget_if_uncited<F: Fact + Owned>(
+  edit self,
+  number: Size,
+  edit candidates: List<Size>,
+  held: ProofOnly<Facts<F>>,
+) -> Bool {
+  require number < @horizon, @counted == @records.count
+
+  claim identical(self, History { ..old self, records: @records, citations: @citations })
+  claim @has_only_forgotten(old self, number + 1)
+  claim @records.size == (old @records).size - Int(result)
+  claim every candidate in candidates { (old candidates).has(candidate) or candidate < number }
+  claim if (old self).accounts_for_all_but(old candidates + [number], held) {
+    @accounts_for_all_but(candidates, held)
+  }
+
+  if not @records.has(number) or @is_cited(number) { return false }
+  @citations.remove_causes(number, @records.remove(number).causes(), edit candidates)
+  true
+}
+
+fn History.tidy<F: Fact + Owned>(edit self, held: ProofOnly<Facts<F>>) {
+  claim @records.count == (old @records).count and @records.size == (old @records).size
+  claim every number: Int { identical(@records.get(number), (old @records).get(number)) }
+  claim @horizon == old @horizon and @in_doubt.items() == (old @in_doubt).items()
+  claim if (old self).accounts_for(held) { @accounts_for(held) }
+
+  if @records.tidy() {
+    @citations.shrink_to_fit()
+    @conclusions.shrink_to_fit()
+    @in_doubt.shrink_to_fit()
+  }
+}
+
+// Whether a later firing or a held fact relies on this firing, which is below the horizon.
+fn History.is_cited(self, number: Size) -> Bool {
+  @citations.is_cited(number) or @conclusions.is_cited(number)
+}
+
+// Removes and returns the numbers below `end`, without visiting the others.
+fn pop_before(edit numbers: Heap<Size>, end: Size) -> List<Size> {
+  claim every number in result { number < end }
+  claim every number in (old numbers).items() { result.has(number) or numbers.items().has(number) }
+  claim if is_heap((old numbers).items(), is_earlier) {
+    is_heap(numbers.items(), is_earlier) and every number in numbers.items() { number >= end }
+  }
+
+  var popped = List<Size>()
+  while numbers.peek() is some(first) and first < end {
+    popped.push(first)
+    numbers.pop(is_earlier)
+  }
+
+  popped
 }
 
 fn History.count_citations(edit self) {
@@ -143,24 +194,49 @@ fn History.count_citations(edit self) {
   for number in @counted..@records.count {
     invariant are_citations_in(@citations, @records, number)
 
-    @citations.add_all(number, @records.at(number).causes())
+    @citations.add_causes(number, @records.at(number).causes())
   }
 
   @counted = @records.count
 }
 
-// Whether a fact that's held comes from this firing, which has this number.
-fn Record.has_held_fact<F: Fact + Owned>(self, number: Size, held: Facts<F>) -> Bool {
-  claim result == any fact: F {
-    @changes.has(:add(fact)) and held.find(fact)?.origin == :concluded(number)
+// Moves the horizon up to `end`. That's the only time that a firing's changes are looked through.
+fn History.count_conclusions<F: Fact + Owned>(edit self, end: Size, held: Facts<F>) {
+  require end <= @counted
+
+  spec was_ready =
+    are_origins_in(old @records, held) and are_conclusions_in(old @conclusions, held, old @horizon)
+
+  claim @horizon == max(old @horizon, end)
+  claim identical(self, History { ..old self, conclusions: @conclusions, horizon: @horizon })
+  claim if was_ready { are_conclusions_in(@conclusions, held, @horizon) }
+
+  for number in @horizon..end {
+    invariant if was_ready { are_conclusions_in(@conclusions, held, number) }
+
+    @conclusions.add_citers(@records.at(number).held_facts(number, held), number)
   }
 
-  @changes.any(change => change is :add(fact) and held.origin(fact) == :concluded(number))
+  @horizon = max(@horizon, end)
+}
+
+// Returns the held facts that come from this firing, which has this number.
+fn Record.held_facts<F: Fact + Owned>(self, number: Size, held: Facts<F>) -> Set<F> {
+  claim every fact: F {
+    result.has(fact) == (@changes.has(:add(fact)) and held.find(fact)?.origin == :concluded(number))
+  }
+
+  var facts = Set<F>()
+  for change in @changes {
+    if change is :add(fact) and held.origin(fact) == :concluded(number) { facts.add(fact) }
+  }
+
+  facts
 }
 
 // Call this before a fact is retracted. An engine that has never forgotten doesn't look it up.
 pub fn History.note_retraction<F: Fact + Owned>(edit self, fact: F, held: Facts<F>) {
-  claim identical(@records, old @records)
+  claim identical(@records, old @records) and @horizon == old @horizon
   claim if (old self).accounts_for(held) {
     every after: Facts<F> {
       if after.has_retracted(held, fact) { @accounts_for(after) }
@@ -168,7 +244,7 @@ pub fn History.note_retraction<F: Fact + Owned>(edit self, fact: F, held: Facts<
   }
 
   if @horizon > 0 and held.origin(fact) is some(:concluded(number)) and number < @horizon {
-    @in_doubt.add(number)
+    if @conclusions.remove(fact, number) { @in_doubt.push(number, is_earlier) }
   }
 }
 
@@ -245,6 +321,18 @@ spec fn are_citations_in<F: Owned>(
   }
 }
 
+spec fn are_conclusions_in<F: Fact + Owned>(
+  conclusions: Citations<F>,
+  held: Facts<F>,
+  end: Int,
+) -> Bool {
+  opaque
+  conclusions.is_exact() and every fact: F, number: Size {
+    conclusions.has(fact, number)
+      == (number < end and held.find(fact)?.origin == :concluded(number))
+  }
+}
+
 // Whether the only change is that some firings before `end` have gone, and none that's left cites
 // one of them.
 pub spec fn History.has_only_forgotten(self, before: History<F>, end: Int) -> Bool {
@@ -264,22 +352,43 @@ spec fn History.is_cause(self, number: Size) -> Bool {
 }
 
 // Whether the firing that concluded each held fact is on record.
-pub spec fn History.has_origins_of<F: Fact + Owned>(self, held: Facts<F>) -> Bool {
+spec fn are_origins_in<F: Fact + Owned>(records: Ledger<Record<F>>, held: Facts<F>) -> Bool {
+  opaque
   every fact: F {
-    if held.find(fact) is some(found) { @has_source_of(fact, found.origin) }
+    if held.find(fact)?.origin is some(:concluded(number)) {
+      records.get(number) is some(record) and record.changes.has(:add(fact))
+    }
   }
 }
 
-pub spec fn History.has_source_of<F: Fact + Owned>(self, fact: F, origin: Origin) -> Bool {
-  :concluded(number) = origin else return true
-  @records.get(number) is some(record) and record.changes.has(:add(fact))
-}
-
-// That, and each firing that was spared is still needed, or else is due to be looked at again.
+// That, and each firing that was spared has its held facts counted, and is still needed or else is
+// due to be looked at again.
 pub spec fn History.accounts_for<F: Fact + Owned>(self, held: Facts<F>) -> Bool {
   opaque
-  @has_origins_of(held) and every number in 0..@horizon {
-    not @records.has(number) or @needs(number, held) or @in_doubt.has(number)
+  @accounts_for_all_but([], held)
+}
+
+// The same, partway through forgetting, when the candidates are also due to be looked at.
+spec fn History.accounts_for_all_but<F: Fact + Owned>(
+  self,
+  candidates: [Size],
+  held: Facts<F>,
+) -> Bool {
+  opaque
+  are_origins_in(@records, held)
+    and are_conclusions_in(@conclusions, held, @horizon)
+    and every number in 0..@horizon {
+      not @records.has(number)
+        or @is_cited(number)
+        or @in_doubt.items().has(number)
+        or candidates.has(number)
+    }
+}
+
+proof fn cited_firings_are_needed<F: Fact + Owned>(history: History<F>, held: Facts<F>) {
+  require are_conclusions_in(history.conclusions, held, history.horizon)
+  claim every number: Size {
+    if history.is_cited(number) { history.needs(number, held) }
   }
 }
 
