@@ -102,6 +102,13 @@ pub fn Engine.add(
   }
 
   is_new = @network.add(fact, :given, passes)
+  proof history.adding_is_accounted_for(
+    @history,
+    old @network.held,
+    @network.held,
+    old fact,
+    :given,
+  )
   proof if (old self).is_in_step(passes) { engine_follows_network(old self, self, passes) }
   is_new
 }
@@ -253,7 +260,11 @@ fn Engine.apply(edit self, take record: Record<F>, passes: pure fn(Test, [F.Valu
     spec before = self
     match change {
       :add(fact) => {
-        _ = @network.add(fact, :concluded(number), passes)
+        origin = Origin.concluded(number)
+        _ = @network.add(fact, origin, passes)
+        proof history.adding_is_accounted_for(
+          @history, before.network.held, @network.held, fact, origin,
+        )
         proof if (old self).is_in_step(passes) { engine_follows_network(before, self, passes) }
       }
       :retract(fact) => _ = @retract(fact, passes)

@@ -108,12 +108,8 @@ pub fn History.forget_before<F: Fact + Owned>(edit self, end: Size, held: Facts<
       and every number in 0..end { not @records.has(number) or @needs(number, held) }
   }
 
-  @count_citations()
-  var candidates = pop_before(edit @in_doubt, end)
-  for number in @horizon..end { candidates.push(number) }
-  @count_conclusions(end, held)
-
-  var forgotten = 0
+  @count_citations(proof_only(held))
+  var candidates = @list_candidates(end, held), forgotten = 0
   while candidates.pop() is some(number) {
     invariant end <= @horizon and @counted == @records.count
     invariant every candidate in candidates { candidate < end }
@@ -128,6 +124,29 @@ pub fn History.forget_before<F: Fact + Owned>(edit self, end: Size, held: Facts<
   @tidy(proof_only(held))
   proof if (old self).accounts_for(held) { cited_firings_are_needed(self, held) }
   forgotten
+}
+
+// Returns the firings before `end` that are in doubt, or that no call has looked at yet.
+fn History.list_candidates<F: Fact + Owned>(edit self, end: Size, held: Facts<F>) -> List<Size> {
+  require end <= @counted
+
+  claim identical(@records, old @records) and @counted == old @counted and end <= @horizon
+  claim every number in result { number < end }
+  claim every number in @in_doubt.items() { number >= end }
+  claim if (old self).accounts_for(held) { @accounts_for_all_but(result, held) }
+
+  var candidates = pop_before(edit @in_doubt, end)
+  spec doubted = candidates
+  for number in @horizon..end {
+    invariant every other: Size {
+      candidates.has(other) == (doubted.has(other) or @horizon <= other < number)
+    }
+
+    candidates.push(number)
+  }
+
+  @count_conclusions(end, held)
+  candidates
 }
 
 // Says whether it forgot this firing. It adds to `candidates` each that this was the last to cite.
@@ -187,9 +206,10 @@ fn pop_before(edit numbers: Heap<Size>, end: Size) -> List<Size> {
   popped
 }
 
-fn History.count_citations(edit self) {
+fn History.count_citations<F: Fact + Owned>(edit self, held: ProofOnly<Facts<F>>) {
   claim @counted == @records.count
   claim identical(self, History { ..old self, citations: @citations, counted: @counted })
+  claim if (old self).accounts_for(held) { @accounts_for(held) }
 
   for number in @counted..@records.count {
     invariant are_citations_in(@citations, @records, number)
@@ -198,6 +218,9 @@ fn History.count_citations(edit self) {
   }
 
   @counted = @records.count
+  prove every number: Size {
+    if (old @citations).is_cited(number) { @citations.is_cited(number) }
+  }
 }
 
 // Moves the horizon up to `end`. That's the only time that a firing's changes are looked through.
@@ -383,6 +406,32 @@ spec fn History.accounts_for_all_but<F: Fact + Owned>(
         or @in_doubt.items().has(number)
         or candidates.has(number)
     }
+}
+
+// A new fact has to be given, or come from a firing that no call has looked at yet.
+pub proof fn adding_is_accounted_for<F: Fact + Owned>(
+  history: History<F>,
+  before: Facts<F>,
+  after: Facts<F>,
+  fact: F,
+  origin: Origin,
+) {
+  require history.accounts_for(before), after.has_added(before, fact, origin)
+  require if origin is :concluded(number) {
+    number >= history.horizon
+      and history.records.get(number) is some(record)
+      and record.changes.has(:add(fact))
+  }
+
+  claim history.accounts_for(after)
+
+  prove every other: F {
+    after.find(other)?.origin == before.find(other)?.origin
+      or (other == fact and before.find(other) is none and after.find(other)?.origin == origin)
+  }
+
+  prove are_origins_in(history.records, after)
+  prove are_conclusions_in(history.conclusions, after, history.horizon)
 }
 
 proof fn cited_firings_are_needed<F: Fact + Owned>(history: History<F>, held: Facts<F>) {
