@@ -319,11 +319,15 @@ whenever a firing is read: its record has as many totals as its rule.
 Only tested:
 - Stopping and resuming gives the same firings as one run, and a copy of an engine is independent.
 - That `has_firing` says yes for every firing on record, and the count that `forget_before` returns.
-- The time that forgetting takes, in test/visits.stet. That it frees memory was measured by hand.
+- The time that forgetting takes, in test/visits.stet and test/monsters.stet. That it frees memory
+  was measured by hand.
+- That a program with no claims can use every call and be released, with none of the package's
+  claims proved again, even in a module that `must only panic explicitly`. test/importing.sh tries
+  that in a project of its own, and releases this page's programs and the demo there too.
 - Rules share nodes, and facts that have gone leave nothing in the network.
 - The time that an absence with no checks takes to clear, and that a total takes to update.
-  test/large.stet fails if one of the loads in test/blockers.stet or test/tallies.stet is slow. It
-  only prints its other loads' times, and doesn't limit memory.
+  test/large.stet fails if one of those loads, in test/blockers.stet and test/tallies.stet, is slow.
+  It only prints the times of the loads in its own file, and doesn't limit memory.
 
 The random tests run the engine beside a plain one that searches from scratch. They have rules of up
 to six patterns, counts and sums, values of several types, tags that carry values, actions that
