@@ -134,16 +134,6 @@ pub fn Citations.remove_causes(
       }
     }
 
-    invariant every each: Size {
-      causes.has(each) or @is_cited(each) == (old self).is_cited(each)
-    }
-
-    invariant every each: Size {
-      uncited.has(each)
-        == ((old uncited).has(each)
-          or (causes.has(each) and not _rest.has(each) and not @is_cited(each)))
-    }
-
     if @remove(citer, cause) { uncited.push(cause) }
   }
 }

@@ -429,9 +429,6 @@ pub proof fn adding_is_accounted_for<F: Fact + Owned>(
     after.find(other)?.origin == before.find(other)?.origin
       or (other == fact and before.find(other) is none and after.find(other)?.origin == origin)
   }
-
-  prove are_origins_in(history.records, after)
-  prove are_conclusions_in(history.conclusions, after, history.horizon)
 }
 
 proof fn cited_firings_are_needed<F: Fact + Owned>(history: History<F>, held: Facts<F>) {

@@ -468,8 +468,6 @@ proof fn has_own_turn<F: Fact, Test: Key + Copy + Owned>(
     if network.is_turn_of(other, token) { other == turn }
   }
 
-  unfold network.has_no_twins()
-
   // No two facts have the same age, so tokens with the same turn have the same facts, and would be
   // twins.
   prove every other: Id<Token> {

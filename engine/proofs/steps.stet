@@ -328,9 +328,6 @@ proof fn agenda_edit_is_sound<F: Fact, Test: Key + Copy + Owned>(
   prove every any_token: Id<Token> { after.is_blocked_rightly(any_token, passes) }
   prove every token: Id<Token> {
     if before.serves(token, passes) { after.serves(token, passes) }
-  } by {
-    unfold before.serves(token, passes)
-    unfold after.serves(token, passes)
   }
 }
 
