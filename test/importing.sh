@@ -3,8 +3,8 @@
 # an added package differently from the project's own code, so no other test sees what a user does.
 set -eu
 
-# test/large.stet is timing its loads on the other cores.
-export STET_JOBS=1
+# Leave some cores for test/large.stet, which is timing its loads meanwhile.
+export STET_JOBS=2
 
 package=$PWD
 project=$(mktemp -d)
