@@ -319,8 +319,9 @@ whenever a firing is read: its record has as many totals as its rule.
 Only tested:
 - Stopping and resuming gives the same firings as one run, and a copy of an engine is independent.
 - That `has_firing` says yes for every firing on record, and the count that `forget_before` returns.
-- The time that forgetting takes, in test/visits.stet and test/monsters.stet. That it frees memory
-  was measured by hand.
+- The time that forgetting takes, in test/visits.stet and test/monsters.stet. Run slow/hordes.sh by
+  hand for the loads in which one firing adds a million facts. That forgetting frees memory was
+  measured by hand.
 - That a program with no claims can use every call and be released, with none of the package's
   claims proved again, even in a module that `must only panic explicitly`. test/importing.sh tries
   that in a project of its own, and releases this page's programs and the demo there too.

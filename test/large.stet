@@ -202,6 +202,8 @@ fn timed<E>(title: Str, load: fn() fails E) fails E {
 }
 
 fn main() {
+  if Env.args() is [only] and only == "hordes" { return time_hordes() }
+
   timed("add a million facts, fire 700,000 joins with an absence, and retract them", keyed_join)
   timed("make and lose a million matches of a join with no shared variable", broad_join)
   timed("match 500,000 facts against 100,000 rules", many_rules)

@@ -154,7 +154,11 @@ fn time_every_stay() {
 
 fn time_large_firings() {
   time_every_stay()
-  greet_once_the_monsters_have_gone()
   confirm_time("greet visits among 100,000 given monsters", 1s, greet_among_given_monsters)
+}
+
+// These would take the script well over a minute, so slow/hordes.sh runs them.
+fn time_hordes() {
+  greet_once_the_monsters_have_gone()
   for order in Order.all { slay_the_monsters(order) }
 }
