@@ -1,8 +1,8 @@
 // Games that forget their old firings. test/visits.stet has large loads.
 import sim
 import tasks
-import ../rete { Change, Engine, Firing, Support }
-import ./world { Action, Item, ItemRule, Test, a, act, b, c, count, passes, rule }
+import ../rete { Change, Engine, Support }
+import ./world { Action, Item, ItemRule, Test, a, act, b, c, count, numbers_of, passes, rule }
 
 type Game = Engine<Item, Test, Action>
 
@@ -18,8 +18,6 @@ fn play(edit game: Game, facts: [Item]) {
 fn on_record(game: Game) -> List<Int> {
   List.filled_by(game.firing_count() + 2, n => n - 1).filter(number => game.has_firing(number))
 }
-
-fn numbers_of(steps: [Firing<Item, Test>]) -> List<Size> { steps.map(step => step.number) }
 
 test "the firings before a number are forgotten, once" {
   var game = Engine.new([greet()], passes)

@@ -6,6 +6,8 @@ import ./world { Action, Field, Item, ItemRule, Kind, Test, Value }
 // Its facts and rules only have these three values.
 pub type Generator { pub rng: Rng, values: List<Value> }
 
+const used_fields: List<Field> = [:x, :y]
+
 // Many of these would be confused by code that compared how values print, or only a part of each.
 const odd_values: List<Value> = [
   :number(1),
@@ -54,7 +56,7 @@ fn Generator.pattern(edit self, names: [Text]) -> Pattern<Item> {
       else => :variable(@pick(names))
     }
 
-    fields.push((@pick(Field.all), term))
+    fields.push((@pick(used_fields), term))
   }
 
   Pattern { kind: @kind(), fields }
@@ -159,7 +161,7 @@ pub fn Generator.rules_with_totals(edit self) -> List<ItemRule> {
       Absence { pattern, checks } = @absence(bound)
 
       // A rule that summed the x of its own conclusions would overflow in `act`.
-      field = if rule.action is :count_up(_) { Field.y } else { @pick(Field.all) }
+      field = if rule.action is :count_up(_) { Field.y } else { @pick(used_fields) }
       rule.totals.push(Total {
         name,
         measure: if @rng.below(2) == 0 { :count } else { :sum(field) },

@@ -127,8 +127,7 @@ fn Model.tally(self, total: Total<Item, Test>, known: Variables) -> Tally<Item, 
     variables = unify(total.pattern, item, known) else continue
     if not all_pass(total.checks, variables) { continue }
     if total.measure is :sum(field) {
-      amount = if field == :x { some(item.x) } else { item.y }
-      some(:number(number)) = amount else continue
+      some(:number(number)) = item.field(field) else continue
       value += number
     } else {
       value += 1
@@ -179,7 +178,7 @@ fn unify(pattern: Pattern<Item>, item: Item, known: Variables) -> Variables? {
   if item.kind != pattern.kind { return none }
   var variables = known
   for (field, term) in pattern.fields {
-    value = if field == :x { item.x } else { try item.y }
+    value = try item.field(field)
     wanted = match term {
       :equals(constant) => constant
       :variable(name) => variables.get_or_insert(name, value)

@@ -1,11 +1,12 @@
-// A small world for the tests, in which a fact is a letter with one or two values.
-import ../rete { Absence, Change, Check, Fact, Match, Pattern, Rule, Term, Total }
+// A small world for the tests, in which a fact is a kind with up to three values.
+import ../rete { Absence, Change, Check, Fact, Firing, Match, Pattern, Rule, Term, Total }
 
-pub type Kind = a | b | c
-pub type Field = x | y
+// The letters are for the random tests, and any others that tell no story.
+pub type Kind = a | b | c | hero | slain | rewarded | audit | policy | claim | paid | entry | move
+pub type Field = x | y | z
 pub type Price = Decimal(2)
 pub type Value = number(Int) | word(Text) | price(Price) | list(List<Int>)
-pub data Item { kind: Kind, x: Value, y: Value? = none }
+pub data Item { kind: Kind, x: Value, y: Value? = none, z: Value? = none }
 
 pub Item is Fact {
   fn kind(self) -> Kind { @kind }
@@ -14,6 +15,7 @@ pub Item is Fact {
     match name {
       :x => @x
       :y => @y
+      :z => @z
     }
   }
 
@@ -31,6 +33,21 @@ fn numbered(kind: Kind, x: Int, y: Int?) -> Item {
   Item { kind, x: :number(x), y: y.map(number => Value.number(number)) }
 }
 
+// Reads a fact such as "slain 1 2". After the kind come its values, which are numbers or words.
+pub fn item(text: Str) -> Item {
+  words = text.words().list()
+  item_of(
+    words[0],
+    words[1..].map(word => word.to_int().map(n => Value.number(n)) else :word(word)),
+  )
+}
+
+fn item_of(kind: Str, values: [Value]) -> Item {
+  Item { kind: kind_named(kind), x: values[0], y: values.get(1), z: values.get(2) }
+}
+
+fn kind_named(word: Str) -> Kind { Kind.from_name(word) else panic("the kind comes first") }
+
 // What a value counts as, when tests and actions compare and add them.
 fn amount(value: Value) -> Int {
   match value {
@@ -41,7 +58,16 @@ fn amount(value: Value) -> Int {
   }
 }
 
-pub type Test = rising | even_sum | odd_sum | other_than(Value)
+pub type Test =
+  | rising
+  | even_sum
+  | odd_sum
+  | other_than(Value)
+  | at_least(Int)
+  | equal
+  | within_cover
+  | within_a_month
+  | half_of
 
 pub fn passes(test: Test, values: [Value]) -> Bool {
   amounts = values.map(amount)
@@ -50,6 +76,11 @@ pub fn passes(test: Test, values: [Value]) -> Bool {
     :even_sum => amounts.sum() % 2 == 0
     :odd_sum => amounts.sum() % 2 != 0
     :other_than(unwanted) => not values.has(unwanted)
+    :at_least(least) => amounts[0] >= least
+    :equal => amounts[0] == amounts[1]
+    :within_cover => amounts[0] + amounts[1] <= amounts[2]
+    :within_a_month => amounts[0] <= amounts[1] <= amounts[0] + 30
+    :half_of => 100 * amounts[0] / amounts[1] >= 50
   }
 }
 
@@ -64,16 +95,27 @@ pub type Action =
   // Retracts each matched fact, and adds it again.
   | renew
   | make(List<Change<Item>>)
+  // Makes changes such as `:add("paid id p")`, with the match's values in place of its variables.
+  | fill(List<Change<Text>>)
 
 pub fn act(action: Action, found: Match<Item>) -> List<Change<Item>> {
   match action {
     :nothing => []
     :count_up(kind) => [:add(numbered(kind, found.variables.values().sum(amount) + 1, none))]
-    :consume => found.facts.map(item => Change.retract(item))
+    :consume => found.facts.map(fact => Change.retract(fact))
     :turn_into(kind) => [:retract(found.facts[0]), :add(Item { ..found.facts[0], kind })]
-    :renew => found.facts.flat_map(item => [Change.retract(item), :add(item)].list())
+    :renew => found.facts.flat_map(fact => [Change.retract(fact), :add(fact)].list())
     :make(changes) => changes
+    :fill(changes) => changes.map(change => match change {
+      :add(text) => Change.add(filled(text, found))
+      :retract(text) => :retract(filled(text, found))
+    })
   }
+}
+
+fn filled(text: Str, found: Match<Item>) -> Item {
+  words = text.words().list()
+  item_of(words[0], words[1..].map(name => found.variables[name]))
 }
 
 // What an action fails with, in the tests that have one fail.
@@ -81,11 +123,11 @@ pub data Refused { found: Match<Item> }
 
 pub type ItemRule = Rule<Item, Test, Action>
 
-// Reads a pattern such as "a p 3". After the kind come the terms for x and y, each of which is a
-// number, a variable's name or "*" for anything.
+// Reads a pattern such as "a p 3". After the kind come the terms for x, y and z, each of which is
+// a number, a variable's name or "*" for anything.
 pub fn pattern(text: Str) -> Pattern<Item> {
   words = text.words().list()
-  kind = Kind.from_name(words[0]) else panic("a pattern starts with its kind")
+  kind = kind_named(words[0])
   Pattern { kind, fields: List.filled_by(words.size - 1, i => (Field.all[i], term(words[i + 1]))) }
 }
 
@@ -106,9 +148,13 @@ pub fn count(name: Str, text: Str, checks: List<Check<Test>> = []) -> Total<Item
   Total { name, measure: :count, pattern: pattern(text), checks }
 }
 
-// Adds up the field y.
-pub fn sum(name: Str, text: Str, checks: List<Check<Test>> = []) -> Total<Item, Test> {
-  Total { name, measure: :sum(:y), pattern: pattern(text), checks }
+pub fn sum(
+  name: Str,
+  text: Str,
+  checks: List<Check<Test>> = [],
+  field: Field = :y,
+) -> Total<Item, Test> {
+  Total { name, measure: :sum(field), pattern: pattern(text), checks }
 }
 
 pub fn rule(
@@ -122,3 +168,5 @@ pub fn rule(
 ) -> ItemRule {
   Rule { name, priority, patterns: patterns.map(pattern), checks, absences, totals, action }
 }
+
+pub fn numbers_of(steps: [Firing<Item, Test>]) -> List<Size> { steps.map(step => step.number) }
