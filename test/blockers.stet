@@ -3,27 +3,36 @@ part of large
 
 const batch_size = 30_000
 
-fn pending(id: Int) -> Pair { Pair { kind: :pending, first: id, second: 1 } }
+// A pending fact and a claim have an id, a batch and perhaps an assessor.
+const id_field = Field.first
+const batch_field = Field.second
+const assessor_field = Field.third
 
-fn claimed(id: Int) -> Pair { Pair { kind: :claim, first: id, second: 1 } }
+fn pending(id: Int, batch: Int = 1, assessor: Int? = none) -> Row {
+  Row { kind: :pending, first: id, second: batch, third: assessor }
+}
 
-fn screen() -> Rule<Pair, Test, Action> {
+fn claimed(id: Int, batch: Int = 1) -> Row { Row { kind: :claim, first: id, second: batch } }
+
+fn paid(id: Int) -> Row { Row { kind: :paid, first: id } }
+
+fn screen() -> Rule<Row, Test, Action> {
   Rule {
     name: "screen",
     priority: 10,
     patterns: [pattern(:pending, ["id", "batch"])],
-    action: :screen,
+    action: :retract_first,
   }
 }
 
-fn pay() -> Rule<Pair, Test, Action> {
+fn pay() -> Rule<Row, Test, Action> {
   Rule {
     name: "pay",
     patterns: [pattern(:claim, ["id", "batch"])],
     absences: [
-      Absence { pattern: Pattern { kind: :pending, fields: [(:second, :variable("batch"))] } },
+      Absence { pattern: Pattern { kind: :pending, fields: [(batch_field, :variable("batch"))] } },
     ],
-    action: :pay,
+    action: :conclude(:paid),
   }
 }
 
@@ -42,7 +51,7 @@ fn Order.ids(self, count: Size) -> List<Int> {
   ids
 }
 
-fn engine_with_batch(take rules: List<Rule<Pair, Test, Action>>) -> Engine<Pair, Test, Action> {
+fn engine_with_batch(take rules: List<Rule<Row, Test, Action>>) -> Engine<Row, Test, Action> {
   var engine = engine_for(rules)
   for id in 1..=batch_size {
     engine.add(pending(id), passes)
@@ -114,27 +123,27 @@ fn time_batches() {
 // Each kind of thing that an absence with no checks can ask of a pending fact.
 type Demand = nothing | same_batch | batch_one | has_assessor | own_assessor
 
-fn Demand.absence(self) -> Absence<Pair, Test> {
-  same_batch = (Field.second, Term<Int>.variable("batch"))
+fn Demand.absence(self) -> Absence<Row, Test> {
+  same_batch = (batch_field, Term<Int>.variable("batch"))
   fields: List<(Field, Term<Int>)> = match self {
     :nothing => []
     :same_batch => [same_batch]
-    :batch_one => [(:second, :equals(1))]
-    :has_assessor => [same_batch, (:assessor, :anything)]
-    :own_assessor => [same_batch, (:first, :variable("own")), (:assessor, :variable("own"))]
+    :batch_one => [(batch_field, :equals(1))]
+    :has_assessor => [same_batch, (assessor_field, :anything)]
+    :own_assessor => [same_batch, (id_field, :variable("own")), (assessor_field, :variable("own"))]
   }
 
   Absence { pattern: Pattern { kind: :pending, fields } }
 }
 
 // It meets every demand.
-fn blocker(id: Int) -> Pair { Pair { ..pending(id), assessor: id } }
+fn blocker(id: Int) -> Row { pending(id, assessor: id) }
 
 // A pending fact of the same batch that doesn't block, if there can be one.
-fn Demand.bystander(self, id: Int) -> Pair? {
+fn Demand.bystander(self, id: Int) -> Row? {
   match self {
     :has_assessor => pending(id)
-    :own_assessor => Pair { ..pending(id), assessor: id + 1 }
+    :own_assessor => pending(id, assessor: id + 1)
     else => none
   }
 }
@@ -146,7 +155,7 @@ data Clearing { demand: Demand, order: Order, maker: Maker }
 // one, and then those are all retracted.
 fn Clearing.run(self, blockers: Size, claims: Size) {
   ids = @order.ids(blockers)
-  var changes = List<Change<Pair>>()
+  var changes = List<Change<Row>>()
   for done, id in ids {
     changes += [:add(blocker(blockers + done + 1)), :retract(blocker(id))]
   }
@@ -155,7 +164,7 @@ fn Clearing.run(self, blockers: Size, claims: Size) {
 
   var engine = engine_for([
     Rule { name: "clear", priority: 1, action: :make(changes) },
-    Rule<Pair, Test, Action> { ..pay(), absences: [@demand.absence()] },
+    Rule<Row, Test, Action> { ..pay(), absences: [@demand.absence()] },
   ])
 
   for fact in ids.filter_map(id => @demand.bystander(id)) { engine.add(fact, passes) }

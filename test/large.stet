@@ -5,32 +5,44 @@ import random
 import rete { Absence, Change, Check, Engine, Fact, Match, Measure, Pattern, Rule, Term, Total }
 
 type Kind =
+  // A shop, a graph and a counter.
   | order
   | customer
   | hold
   | edge
   | path
+  | counter
+  // An insurer.
   | pending
   | claim
   | paid
+  // A game.
   | hero
   | slain
   | start
   | monster
   | level
   | kill
+  | reward
+  | visit
+  // An audit.
+  | request
+  | entry
 
-type Field = first | second | assessor
-data Pair { kind: Kind, first: Int, second: Int = 0, assessor: Int? = none }
+// Every load has this one type of fact, since the package is proved again for each type. A load
+// gives its own names to the fields that it uses.
+data Row { kind: Kind, first: Int, second: Int = 0, third: Int? = none }
 
-Pair is Fact {
+type Field = first | second | third
+
+Row is Fact {
   fn kind(self) -> Kind { @kind }
 
   fn field(self, name: Field) -> Int? {
     match name {
       :first => @first
       :second => @second
-      :assessor => @assessor
+      :third => @third
     }
   }
 
@@ -43,7 +55,16 @@ Pair is Fact {
 }
 
 type Test = less | at_least(Int)
-type Action = nothing | add_path | count_up | screen | consume | pay | make(List<Change<Pair>>)
+
+type Action =
+  | nothing
+  | add_path
+  | count_up
+  | retract_first
+  | retract_all
+  // Adds a fact of this kind, for the match's variable "id".
+  | conclude(Kind)
+  | make(List<Change<Row>>)
 
 fn passes(test: Test, values: [Int]) -> Bool {
   match test {
@@ -52,31 +73,28 @@ fn passes(test: Test, values: [Int]) -> Bool {
   }
 }
 
-fn act(action: Action, found: Match<Pair>) -> List<Change<Pair>> {
+fn act(action: Action, found: Match<Row>) -> List<Change<Row>> {
   match action {
     :nothing => []
     :add_path => [
-      :add(Pair { kind: :path, first: found.variables["from"], second: found.variables["to"] }),
+      :add(Row { kind: :path, first: found.variables["from"], second: found.variables["to"] }),
     ]
-    :count_up => [
-      :retract(found.facts[0]),
-      :add(Pair { kind: :order, first: found.facts[0].first + 1 }),
-    ]
-    :screen => [:retract(found.facts[0])]
-    :consume => found.facts.map(fact => Change.retract(fact))
-    :pay => [:add(Pair { kind: :paid, first: found.variables["id"] })]
+    :count_up => [:retract(found.facts[0]), :add(counter(found.facts[0].first + 1))]
+    :retract_first => [:retract(found.facts[0])]
+    :retract_all => found.facts.map(fact => Change.retract(fact))
+    :conclude(kind) => [:add(Row { kind, first: found.variables["id"] })]
     :make(changes) => changes
   }
 }
 
-fn pattern(kind: Kind, variables: [Str]) -> Pattern<Pair> {
+fn pattern(kind: Kind, variables: [Str]) -> Pattern<Row> {
   Pattern {
     kind,
     fields: List.filled_by(variables.size, i => (Field.all[i], :variable(variables[i]))),
   }
 }
 
-fn engine_for(take rules: List<Rule<Pair, Test, Action>>) -> Engine<Pair, Test, Action> {
+fn engine_for(take rules: List<Rule<Row, Test, Action>>) -> Engine<Row, Test, Action> {
   Engine.new(rules, passes) catch e { panic("{e}") }
 }
 
@@ -86,7 +104,7 @@ fn confirm(found: Int, expected: Int) {
   if found != expected { fail WrongCount { expected, found } }
 }
 
-fn run_to_end(edit engine: Engine<Pair, Test, Action>) {
+fn run_to_end(edit engine: Engine<Row, Test, Action>) {
   if engine.run(10_000_000, passes, act) is :limit_reached { panic("these rules don't loop") }
 }
 
@@ -100,12 +118,12 @@ fn keyed_join() {
     },
   ])
 
-  for n in 0..100_000 { engine.add(Pair { kind: :customer, first: n }, passes) }
+  for n in 0..100_000 { engine.add(Row { kind: :customer, first: n }, passes) }
   for n in 0..800_000 {
-    engine.add(Pair { kind: :order, first: n, second: n % 100_000 }, passes)
+    engine.add(Row { kind: :order, first: n, second: n % 100_000 }, passes)
   }
 
-  for n in 0..100_000 { engine.add(Pair { kind: :hold, first: n * 8 }, passes) }
+  for n in 0..100_000 { engine.add(Row { kind: :hold, first: n * 8 }, passes) }
   run_to_end(edit engine)
   confirm(engine.firing_count(), 700_000)
   for fact in engine.facts() { engine.retract(fact, passes) }
@@ -116,24 +134,24 @@ fn broad_join() {
   patterns = [pattern(:order, ["order"]), pattern(:customer, ["who"])].list()
   var engine = engine_for([Rule { name: "every pair", patterns, action: :nothing }])
   for n in 0..1_000 {
-    engine.add(Pair { kind: :order, first: n }, passes)
-    engine.add(Pair { kind: :customer, first: n }, passes)
+    engine.add(Row { kind: :order, first: n }, passes)
+    engine.add(Row { kind: :customer, first: n }, passes)
   }
 
   confirm(engine.agenda_size(), 1_000_000)
-  for n in 0..1_000 { engine.retract(Pair { kind: :customer, first: n }, passes) }
+  for n in 0..1_000 { engine.retract(Row { kind: :customer, first: n }, passes) }
   confirm(engine.agenda_size(), 0)
 }
 
 fn many_rules() {
-  var engine = engine_for(List.filled_by(100_000, n => Rule<Pair, Test, Action> {
+  var engine = engine_for(List.filled_by(100_000, n => Rule<Row, Test, Action> {
     name: "rule {n}",
     patterns: [Pattern { kind: :order, fields: [(:second, :equals(n))] }],
     action: :nothing,
   }))
 
   for n in 0..500_000 {
-    engine.add(Pair { kind: :order, first: n, second: n % 200_000 }, passes)
+    engine.add(Row { kind: :order, first: n, second: n % 200_000 }, passes)
   }
 
   confirm(engine.agenda_size(), 300_000)
@@ -150,26 +168,34 @@ fn all_paths() {
   ])
 
   for n in 0..1_000 {
-    engine.add(Pair { kind: :edge, first: n, second: n + 1 }, passes)
+    engine.add(Row { kind: :edge, first: n, second: n + 1 }, passes)
   }
 
   run_to_end(edit engine)
   confirm(engine.firing_count(), 500_500)
-  confirm(engine.explain(Pair { kind: :path, first: 0, second: 1_000 })?.size else 0, 1_000)
+  confirm(engine.explain(Row { kind: :path, first: 0, second: 1_000 })?.size else 0, 1_000)
+}
+
+fn counter(n: Int) -> Row { Row { kind: :counter, first: n } }
+
+// Its one rule keeps replacing the counter with the next.
+fn engine_that_counts() -> Engine<Row, Test, Action> {
+  var engine =
+    engine_for([Rule { name: "count", patterns: [pattern(:counter, [])], action: :count_up }])
+  engine.add(counter(0), passes)
+  engine
 }
 
 fn long_loop() {
-  var engine =
-    engine_for([Rule { name: "count", patterns: [pattern(:order, [])], action: :count_up }])
-  engine.add(Pair { kind: :order, first: 0 }, passes)
+  var engine = engine_that_counts()
   for _ in 0..1_000 { _ = engine.run(1_000, passes, act) }
-  confirm(engine.explain(Pair { kind: :order, first: 1_000_000 })?.size else 0, 1_000_000)
+  confirm(engine.explain(counter(1_000_000))?.size else 0, 1_000_000)
 }
 
 // Each retraction takes away the blocker of every fact that's left, which is an absence's worst
 // case.
 fn largest_first() {
-  larger = Absence<Pair, Test> {
+  larger = Absence<Row, Test> {
     pattern: pattern(:order, ["other"]),
     checks: [Check { test: :less, arguments: ["size", "other"] }],
   }
@@ -183,11 +209,11 @@ fn largest_first() {
     },
   ])
 
-  for n in reverse 0..3_000 { engine.add(Pair { kind: :order, first: n }, passes) }
+  for n in reverse 0..3_000 { engine.add(Row { kind: :order, first: n }, passes) }
   for n in reverse 0..3_000 {
     confirm(engine.agenda_size(), 1)
     confirm(engine.agenda()[0].facts[0].first, n)
-    engine.retract(Pair { kind: :order, first: n }, passes)
+    engine.retract(Row { kind: :order, first: n }, passes)
   }
 }
 

@@ -2,36 +2,36 @@
 part of large
 
 const horde_size = 1_000_000
-const start_fact = Pair { kind: :start, first: 0 }
-const level = Pair { kind: :level, first: 0 }
+const start_fact = Row { kind: :start, first: 0 }
+const level = Row { kind: :level, first: 0 }
 
-fn monster(id: Int) -> Pair { Pair { kind: :monster, first: id } }
+fn monster(id: Int) -> Row { Row { kind: :monster, first: id } }
 
-fn add_monsters(count: Size) -> List<Change<Pair>> {
+fn add_monsters(count: Size) -> List<Change<Row>> {
   List.filled_by(count, n => Change.add(monster(n + 1)))
 }
 
-fn setup(take changes: List<Change<Pair>>) -> Rule<Pair, Test, Action> {
+fn setup(take changes: List<Change<Row>>) -> Rule<Row, Test, Action> {
   Rule { name: "setup", patterns: [pattern(:start, [])], action: :make(changes) }
 }
 
-fn greet_on_level() -> Rule<Pair, Test, Action> {
-  Rule { name: "greet", patterns: [pattern(:order, ["id"]), pattern(:level, [])], action: :screen }
+fn greet_on_level() -> Rule<Row, Test, Action> {
+  Rule { ..greet(), patterns: greet().patterns + [pattern(:level, [])] }
 }
 
-fn add_and_run(edit engine: Engine<Pair, Test, Action>, fact: Pair) {
+fn add_and_run(edit engine: Engine<Row, Test, Action>, fact: Row) {
   engine.add(fact, passes)
   run_to_end(edit engine)
 }
 
-fn forget_all(edit engine: Engine<Pair, Test, Action>) -> Size {
+fn forget_all(edit engine: Engine<Row, Test, Action>) -> Size {
   engine.forget_before(engine.firing_count())
 }
 
 // Adds each fact and runs, forgetting after every thousandth, and returns how many firings each of
 // those calls forgot. It fails if that takes twice as long as on a copy that never forgets. The two
 // take turns, so that a busy machine slows both alike.
-fn race_a_keeper(title: Str, edit engine: Engine<Pair, Test, Action>, facts: [Pair]) -> List<Size> {
+fn race_a_keeper(title: Str, edit engine: Engine<Row, Test, Action>, facts: [Row]) -> List<Size> {
   var keeper = copy engine, forgotten = List<Size>(), plain = 0s, took = 0s
   for batch in facts.chunks(1_000) {
     plain += time_of(() => {
@@ -75,11 +75,11 @@ fn greet_among_given_monsters() {
 
 fn slay_the_monsters(order: Order) {
   patterns = [pattern(:kill, ["id"]), pattern(:monster, ["id"])].list()
-  slay = Rule<Pair, Test, Action> { name: "slay", patterns, action: :consume }
+  slay = Rule<Row, Test, Action> { name: "slay", patterns, action: :retract_all }
   var engine = engine_for([setup(add_monsters(horde_size)), slay])
   add_and_run(edit engine, start_fact)
 
-  kills = order.ids(horde_size).map(id => Pair { kind: :kill, first: id })
+  kills = order.ids(horde_size).map(id => Row { kind: :kill, first: id })
   forgotten = race_a_keeper("slay a million monsters, {order.name}", edit engine, kills)
   for at, count in forgotten {
     confirm(count, if at == forgotten.size - 1 { 1_001 } else { 1_000 })
@@ -96,8 +96,8 @@ type Fate =
   | renewed_in_turn
 
 // Why the firing stays, whatever becomes of them: its level is held, each visit matches that too,
-// or the level has gone after leading to a payment.
-type Anchor = held_level | matched_level | payment
+// or the level has gone after leading to a reward.
+type Anchor = held_level | matched_level | rewarded_level
 
 data Stay { fate: Fate, order: Order, anchor: Anchor }
 
@@ -106,14 +106,13 @@ fn Stay.run(self, monsters: Size, visits: Size) {
   var changes = add_monsters(monsters) + [:add(level)]
   if @fate == :taken_back { changes += ids.map(id => Change.retract(monster(id))) }
 
-  greet = Rule<Pair, Test, Action> { ..greet_on_level(), patterns: [pattern(:order, ["id"])] }
   var engine = engine_for(match @anchor {
-    :held_level => [setup(changes), greet]
+    :held_level => [setup(changes), greet()]
     :matched_level => [setup(changes), greet_on_level()]
-    :payment => [
+    :rewarded_level => [
       setup(changes),
-      greet,
-      Rule { name: "pay", patterns: [pattern(:level, ["id"])], action: :pay },
+      greet(),
+      Rule { name: "reward", patterns: [pattern(:level, ["id"])], action: :conclude(:reward) },
     ]
   })
 
@@ -122,7 +121,7 @@ fn Stay.run(self, monsters: Size, visits: Size) {
   }
 
   add_and_run(edit engine, start_fact)
-  if @anchor == :payment { engine.retract(level, passes) }
+  if @anchor == :rewarded_level { engine.retract(level, passes) }
   if @fate == :retracted_at_once {
     for id in ids { engine.retract(monster(id), passes) }
   }

@@ -2,15 +2,25 @@
 part of large
 
 const pack_size = 100_000
+const hero_count = 30_000
 
-fn hero(id: Int) -> Pair { Pair { kind: :hero, first: id } }
+// A slain fact has a wolf, the hero who slew it and perhaps a bounty.
+const wolf_field = Field.first
+const hero_field = Field.second
+const bounty_field = Field.third
 
-fn slain(wolf: Int, bounty: Int? = none) -> Pair {
-  Pair { kind: :slain, first: wolf, second: 1, assessor: bounty }
+fn hero(id: Int) -> Row { Row { kind: :hero, first: id } }
+
+fn slain(wolf: Int, bounty: Int? = none, slayer: Int = 1) -> Row {
+  Row { kind: :slain, first: wolf, second: slayer, third: bounty }
 }
 
-fn quest(measure: Measure<Field>, least: Int) -> Rule<Pair, Test, Action> {
-  wolves = Pattern<Pair> { kind: :slain, fields: [(:first, :anything), (:second, :variable("h"))] }
+fn quest(measure: Measure<Field>, least: Int) -> Rule<Row, Test, Action> {
+  wolves = Pattern<Row> {
+    kind: :slain,
+    fields: [(wolf_field, :anything), (hero_field, :variable("h"))],
+  }
+
   Rule {
     name: "quest",
     patterns: [pattern(:hero, ["h"])],
@@ -57,43 +67,41 @@ fn hover_at_the_limit() {
 
 // Neither a new match nor a firing should pay for the facts that its sum leaves out.
 fn fire_beside_other_facts() {
-  var engine = engine_for([quest(:sum(:assessor), 5)])
+  var engine = engine_for([quest(:sum(bounty_field), 5)])
   for wolf in 1..=pack_size {
     engine.add(slain(wolf, if wolf % 2 == 0 { -1 } else { none }), passes)
   }
 
   engine.add(slain(0, 5), passes)
-  for _ in 0..batch_size {
+  for _ in 0..hero_count {
     engine.add(hero(1), passes)
     run_to_end(edit engine)
     engine.retract(hero(1), passes)
   }
 
-  confirm(engine.firing_count(), batch_size)
+  confirm(engine.firing_count(), hero_count)
 }
 
 // A fact should only cost as much as the matches whose totals it's in.
 fn many_heroes() {
   var engine = engine_for([quest(:count, 2)])
-  for id in 0..batch_size { engine.add(hero(id), passes) }
-  for wolf in 0..2 * batch_size {
-    engine.add(Pair { kind: :slain, first: wolf, second: wolf % batch_size }, passes)
-  }
+  for id in 0..hero_count { engine.add(hero(id), passes) }
+  for wolf in 0..2 * hero_count { engine.add(slain(wolf, slayer: wolf % hero_count), passes) }
 
-  confirm(engine.agenda_size(), batch_size)
+  confirm(engine.agenda_size(), hero_count)
 }
 
 // Clearing an absence takes no longer because each match that it lets through has a large total.
 fn clear_with_a_total() {
-  claims = Total<Pair, Test> { name: "claims", measure: :count, pattern: pattern(:claim, []) }
-  var engine = engine_with_batch([Rule<Pair, Test, Action> { ..pay(), totals: [claims] }])
+  claims = Total<Row, Test> { name: "claims", measure: :count, pattern: pattern(:claim, []) }
+  var engine = engine_with_batch([Rule<Row, Test, Action> { ..pay(), totals: [claims] }])
   for id in 1..=batch_size { engine.retract(pending(id), passes) }
   confirm(engine.agenda().count(found => found.variables["claims"] == batch_size), batch_size)
 }
 
 fn time_totals() {
   confirm_time("count 100,000 wolves, and retract them", 1s, () => hunt(:count))
-  confirm_time("sum their bounties, and retract them", 1s, () => hunt(:sum(:assessor)))
+  confirm_time("sum their bounties, and retract them", 1s, () => hunt(:sum(bounty_field)))
   confirm_time("replace each of them, at a check's limit", 1s, hover_at_the_limit)
   confirm_time("fire 30,000 times on a sum that leaves them out", 1s, fire_beside_other_facts)
   confirm_time("count for each of 30,000 heroes", 1s, many_heroes)

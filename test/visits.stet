@@ -3,13 +3,13 @@ part of large
 
 const visit_count = 10_000_000
 
-fn visit(n: Int) -> Pair { Pair { kind: :order, first: n } }
+fn visit(n: Int) -> Row { Row { kind: :visit, first: n } }
 
-fn engine_for_visits(action: Action) -> Engine<Pair, Test, Action> {
-  engine_for([Rule { name: "greet", patterns: [pattern(:order, ["id"])], action }])
+fn greet() -> Rule<Row, Test, Action> {
+  Rule { name: "greet", patterns: [pattern(:visit, ["id"])], action: :retract_first }
 }
 
-fn greet_a_thousand(edit engine: Engine<Pair, Test, Action>, before: Int) {
+fn greet_a_thousand(edit engine: Engine<Row, Test, Action>, before: Int) {
   for n in 1..=1_000 {
     engine.add(visit(before + n), passes)
     run_to_end(edit engine)
@@ -18,7 +18,7 @@ fn greet_a_thousand(edit engine: Engine<Pair, Test, Action>, before: Int) {
 
 // The two engines take turns, so that a busy machine slows both alike.
 fn greet_visits() {
-  var keeper = engine_for_visits(:screen), forgetter = engine_for_visits(:screen)
+  var keeper = engine_for([greet()]), forgetter = engine_for([greet()])
   var plain = 0s, took = 0s
   for before in 0..visit_count by 1_000 {
     plain += time_of(() => greet_a_thousand(edit keeper, before))
@@ -39,15 +39,15 @@ fn audit_requests() {
   var engine = engine_for([
     Rule {
       name: "audit",
-      patterns: [pattern(:order, ["n"])],
-      totals: [Total { name: "entries", measure: :count, pattern: pattern(:claim, []) }],
-      action: :screen,
+      patterns: [pattern(:request, ["n"])],
+      totals: [Total { name: "entries", measure: :count, pattern: pattern(:entry, []) }],
+      action: :retract_first,
     },
   ])
 
-  for n in 1..=1_000 { engine.add(Pair { kind: :claim, first: n }, passes) }
+  for n in 1..=1_000 { engine.add(Row { kind: :entry, first: n }, passes) }
   for n in 1..=100_000 {
-    engine.add(visit(n), passes)
+    engine.add(Row { kind: :request, first: n }, passes)
     run_to_end(edit engine)
     if n % 100 == 0 {
       confirm(engine.forget_before(engine.firing_count() - 1), if n == 100 { 99 } else { 100 })
@@ -65,7 +65,7 @@ fn audit_requests() {
 
 // A call shouldn't pay for the later firings that it leaves.
 fn keep_the_latest() {
-  var engine = engine_for_visits(:screen)
+  var engine = engine_for([greet()])
   for n in 1..=500_000 {
     engine.add(visit(n), passes)
     run_to_end(edit engine)
@@ -75,38 +75,37 @@ fn keep_the_latest() {
 
 // Nor should it pay again for those that it has spared, whether they're in one chain or not.
 fn spare_a_chain() {
-  var engine = engine_for_visits(:count_up)
-  engine.add(visit(0), passes)
+  var engine = engine_that_counts()
   for n in 1..=300_000 {
     _ = engine.run(1, passes, act)
     confirm(engine.forget_before(n), 0)
   }
 
-  engine.retract(visit(300_000), passes)
+  engine.retract(counter(300_000), passes)
   confirm(engine.forget_before(300_000), 300_000)
 }
 
 fn spare_payments() {
-  var engine = engine_for_visits(:pay)
+  var engine = engine_for([pay()])
   for n in 1..=200_000 {
-    engine.add(visit(n), passes)
+    engine.add(claimed(n), passes)
     run_to_end(edit engine)
     confirm(engine.forget_before(n), 0)
   }
 
   for n in 1..=200_000 {
-    engine.retract(Pair { kind: :paid, first: n }, passes)
+    engine.retract(paid(n), passes)
     confirm(engine.forget_before(200_000), 1)
   }
 }
 
 // Nor for those that are no longer needed, and only stay because its number is lower than theirs.
 fn forget_payments_one_by_one() {
-  var engine = engine_for_visits(:pay)
-  for n in 1..=100_000 { add_and_run(edit engine, visit(n)) }
+  var engine = engine_for([pay()])
+  for n in 1..=100_000 { add_and_run(edit engine, claimed(n)) }
   confirm(forget_all(edit engine), 0)
 
-  for n in 1..=100_000 { engine.retract(Pair { kind: :paid, first: n }, passes) }
+  for n in 1..=100_000 { engine.retract(paid(n), passes) }
   for n in 1..=100_000 { confirm(engine.forget_before(n), 1) }
 }
 
