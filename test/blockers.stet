@@ -16,7 +16,7 @@ fn claimed(id: Int, batch: Int = 1) -> Row { Row { kind: :claim, first: id, seco
 
 fn paid(id: Int) -> Row { Row { kind: :paid, first: id } }
 
-fn screen() -> Rule<Row, Test, Action> {
+fn screen() -> RowRule {
   Rule {
     name: "screen",
     priority: 10,
@@ -25,7 +25,7 @@ fn screen() -> Rule<Row, Test, Action> {
   }
 }
 
-fn pay() -> Rule<Row, Test, Action> {
+fn pay() -> RowRule {
   Rule {
     name: "pay",
     patterns: [pattern(:claim, ["id", "batch"])],
@@ -36,22 +36,7 @@ fn pay() -> Rule<Row, Test, Action> {
   }
 }
 
-type Order = oldest_first | newest_first | from_both_ends | shuffled
-
-// Lists the ids from 1 to `count`.
-fn Order.ids(self, count: Size) -> List<Int> {
-  var ids = List.filled_by(count, n => match self {
-    :oldest_first | :shuffled => n + 1
-    :newest_first => count - n
-    :from_both_ends => if n % 2 == 0 { n / 2 + 1 } else { count - n / 2 }
-  })
-
-  var rng = random.new(1)
-  if self == :shuffled { rng.shuffle(edit ids) }
-  ids
-}
-
-fn engine_with_batch(take rules: List<Rule<Row, Test, Action>>) -> Engine<Row, Test, Action> {
+fn engine_with_batch(take rules: List<RowRule>) -> RowEngine {
   var engine = engine_for(rules)
   for id in 1..=batch_size {
     engine.add(pending(id), passes)
@@ -97,18 +82,6 @@ fn steady_stream() {
 
   engine.retract(pending(batch_size), passes)
   confirm(engine.agenda_size(), batch_size)
-}
-
-data TooSlow { title: Text, took: Duration, limit: Duration }
-
-// A busy machine can hold up any one run, so a load gets three tries.
-fn confirm_time<E>(title: Str, limit: Duration, load: fn() fails E) {
-  for tries in 1..=3 {
-    took = time_of(load)
-    Console.print("{took.ms()} ms: {title}")
-    if took < limit { return }
-    if tries == 3 { fail TooSlow { title, took, limit } }
-  }
 }
 
 fn time_batches() {
@@ -164,7 +137,7 @@ fn Clearing.run(self, blockers: Size, claims: Size) {
 
   var engine = engine_for([
     Rule { name: "clear", priority: 1, action: :make(changes) },
-    Rule<Row, Test, Action> { ..pay(), absences: [@demand.absence()] },
+    RowRule { ..pay(), absences: [@demand.absence()] },
   ])
 
   for fact in ids.filter_map(id => @demand.bystander(id)) { engine.add(fact, passes) }

@@ -1,111 +1,14 @@
 // Runs large loads through an engine, checks their answers, and prints how long each took.
-part blockers, monsters, tallies, visits
+//
+// The loads in this file are only timed. Those in blockers, monsters, tallies and visits have
+// limits, which timing.stet applies. rows.stet has the facts and the tags for all of them.
+part timing, blockers, monsters, tallies, visits
 
 import random
-import rete { Absence, Change, Check, Engine, Fact, Match, Measure, Pattern, Rule, Term, Total }
-
-type Kind =
-  // A shop, a graph and a counter.
-  | order
-  | customer
-  | hold
-  | edge
-  | path
-  | counter
-  // An insurer.
-  | pending
-  | claim
-  | paid
-  // A game.
-  | hero
-  | slain
-  | start
-  | monster
-  | level
-  | kill
-  | reward
-  | visit
-  // An audit.
-  | request
-  | entry
-
-// Every load has this one type of fact, since the package is proved again for each type. A load
-// gives its own names to the fields that it uses.
-data Row { kind: Kind, first: Int, second: Int = 0, third: Int? = none }
-
-type Field = first | second | third
-
-Row is Fact {
-  fn kind(self) -> Kind { @kind }
-
-  fn field(self, name: Field) -> Int? {
-    match name {
-      :first => @first
-      :second => @second
-      :third => @third
-    }
-  }
-
-  fn value_from_int(number: Int) -> Int? { number }
-
-  // A negative value stands for one that isn't a whole number.
-  fn value_to_int(value: Int) -> Int? {
-    if value >= 0 { value } else { none }
-  }
-}
-
-type Test = less | at_least(Int)
-
-type Action =
-  | nothing
-  | add_path
-  | count_up
-  | retract_first
-  | retract_all
-  // Adds a fact of this kind, for the match's variable "id".
-  | conclude(Kind)
-  | make(List<Change<Row>>)
-
-fn passes(test: Test, values: [Int]) -> Bool {
-  match test {
-    :less => values[0] < values[1]
-    :at_least(least) => values[0] >= least
-  }
-}
-
-fn act(action: Action, found: Match<Row>) -> List<Change<Row>> {
-  match action {
-    :nothing => []
-    :add_path => [
-      :add(Row { kind: :path, first: found.variables["from"], second: found.variables["to"] }),
-    ]
-    :count_up => [:retract(found.facts[0]), :add(counter(found.facts[0].first + 1))]
-    :retract_first => [:retract(found.facts[0])]
-    :retract_all => found.facts.map(fact => Change.retract(fact))
-    :conclude(kind) => [:add(Row { kind, first: found.variables["id"] })]
-    :make(changes) => changes
-  }
-}
-
-fn pattern(kind: Kind, variables: [Str]) -> Pattern<Row> {
-  Pattern {
-    kind,
-    fields: List.filled_by(variables.size, i => (Field.all[i], :variable(variables[i]))),
-  }
-}
-
-fn engine_for(take rules: List<Rule<Row, Test, Action>>) -> Engine<Row, Test, Action> {
-  Engine.new(rules, passes) catch e { panic("{e}") }
-}
-
-data WrongCount { expected: Int, found: Int }
-
-fn confirm(found: Int, expected: Int) {
-  if found != expected { fail WrongCount { expected, found } }
-}
-
-fn run_to_end(edit engine: Engine<Row, Test, Action>) {
-  if engine.run(10_000_000, passes, act) is :limit_reached { panic("these rules don't loop") }
+import rete { Absence, Change, Check, Measure, Pattern, Rule, Term, Total }
+import ./rows {
+  Field, Row, RowEngine, RowRule, Test, act, add_and_run, engine_for, forget_all, passes, pattern,
+  run_to_end,
 }
 
 fn keyed_join() {
@@ -144,7 +47,7 @@ fn broad_join() {
 }
 
 fn many_rules() {
-  var engine = engine_for(List.filled_by(100_000, n => Rule<Row, Test, Action> {
+  var engine = engine_for(List.filled_by(100_000, n => RowRule {
     name: "rule {n}",
     patterns: [Pattern { kind: :order, fields: [(:second, :equals(n))] }],
     action: :nothing,
@@ -179,7 +82,7 @@ fn all_paths() {
 fn counter(n: Int) -> Row { Row { kind: :counter, first: n } }
 
 // Its one rule keeps replacing the counter with the next.
-fn engine_that_counts() -> Engine<Row, Test, Action> {
+fn engine_that_counts() -> RowEngine {
   var engine =
     engine_for([Rule { name: "count", patterns: [pattern(:counter, [])], action: :count_up }])
   engine.add(counter(0), passes)
@@ -215,16 +118,6 @@ fn largest_first() {
     confirm(engine.agenda()[0].facts[0].first, n)
     engine.retract(Row { kind: :order, first: n }, passes)
   }
-}
-
-fn time_of<E>(load: fn() fails E) -> Duration fails E {
-  start = Clock.monotonic()
-  load()
-  Clock.monotonic() - start
-}
-
-fn timed<E>(title: Str, load: fn() fails E) fails E {
-  Console.print("{time_of(load).ms()} ms: {title}")
 }
 
 fn main() {

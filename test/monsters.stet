@@ -11,42 +11,12 @@ fn add_monsters(count: Size) -> List<Change<Row>> {
   List.filled_by(count, n => Change.add(monster(n + 1)))
 }
 
-fn setup(take changes: List<Change<Row>>) -> Rule<Row, Test, Action> {
+fn setup(take changes: List<Change<Row>>) -> RowRule {
   Rule { name: "setup", patterns: [pattern(:start, [])], action: :make(changes) }
 }
 
-fn greet_on_level() -> Rule<Row, Test, Action> {
+fn greet_on_level() -> RowRule {
   Rule { ..greet(), patterns: greet().patterns + [pattern(:level, [])] }
-}
-
-fn add_and_run(edit engine: Engine<Row, Test, Action>, fact: Row) {
-  engine.add(fact, passes)
-  run_to_end(edit engine)
-}
-
-fn forget_all(edit engine: Engine<Row, Test, Action>) -> Size {
-  engine.forget_before(engine.firing_count())
-}
-
-// Adds each fact and runs, forgetting after every thousandth, and returns how many firings each of
-// those calls forgot. It fails if that takes twice as long as on a copy that never forgets. The two
-// take turns, so that a busy machine slows both alike.
-fn race_a_keeper(title: Str, edit engine: Engine<Row, Test, Action>, facts: [Row]) -> List<Size> {
-  var keeper = copy engine, forgotten = List<Size>(), plain = 0s, took = 0s
-  for batch in facts.chunks(1_000) {
-    plain += time_of(() => {
-      for fact in batch { add_and_run(edit keeper, fact) }
-    })
-
-    took += time_of(() => {
-      for fact in batch { add_and_run(edit engine, fact) }
-      forgotten.push(forget_all(edit engine))
-    })
-  }
-
-  Console.print("{took.ms()} ms: {title}, against {plain.ms()} ms without forgetting")
-  if took > plain * 2 { fail TooSlow { title, took, limit: plain * 2 } }
-  forgotten
 }
 
 fn greet_once_the_monsters_have_gone() {
@@ -75,7 +45,7 @@ fn greet_among_given_monsters() {
 
 fn slay_the_monsters(order: Order) {
   patterns = [pattern(:kill, ["id"]), pattern(:monster, ["id"])].list()
-  slay = Rule<Row, Test, Action> { name: "slay", patterns, action: :retract_all }
+  slay = RowRule { name: "slay", patterns, action: :retract_all }
   var engine = engine_for([setup(add_monsters(horde_size)), slay])
   add_and_run(edit engine, start_fact)
 

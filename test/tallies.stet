@@ -15,7 +15,7 @@ fn slain(wolf: Int, bounty: Int? = none, slayer: Int = 1) -> Row {
   Row { kind: :slain, first: wolf, second: slayer, third: bounty }
 }
 
-fn quest(measure: Measure<Field>, least: Int) -> Rule<Row, Test, Action> {
+fn quest(measure: Measure<Field>, least: Int) -> RowRule {
   wolves = Pattern<Row> {
     kind: :slain,
     fields: [(wolf_field, :anything), (hero_field, :variable("h"))],
@@ -36,8 +36,7 @@ fn hunt(measure: Measure<Field>) {
   engine.add(hero(1), passes)
   for wolf in 1..=pack_size {
     confirm(engine.firing_count(), 0)
-    engine.add(slain(wolf, 1), passes)
-    run_to_end(edit engine)
+    add_and_run(edit engine, slain(wolf, 1))
   }
 
   for wolf in Order.shuffled.ids(pack_size) {
@@ -74,8 +73,7 @@ fn fire_beside_other_facts() {
 
   engine.add(slain(0, 5), passes)
   for _ in 0..hero_count {
-    engine.add(hero(1), passes)
-    run_to_end(edit engine)
+    add_and_run(edit engine, hero(1))
     engine.retract(hero(1), passes)
   }
 
@@ -94,7 +92,7 @@ fn many_heroes() {
 // Clearing an absence takes no longer because each match that it lets through has a large total.
 fn clear_with_a_total() {
   claims = Total<Row, Test> { name: "claims", measure: :count, pattern: pattern(:claim, []) }
-  var engine = engine_with_batch([Rule<Row, Test, Action> { ..pay(), totals: [claims] }])
+  var engine = engine_with_batch([RowRule { ..pay(), totals: [claims] }])
   for id in 1..=batch_size { engine.retract(pending(id), passes) }
   confirm(engine.agenda().count(found => found.variables["claims"] == batch_size), batch_size)
 }

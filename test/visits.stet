@@ -5,15 +5,12 @@ const visit_count = 10_000_000
 
 fn visit(n: Int) -> Row { Row { kind: :visit, first: n } }
 
-fn greet() -> Rule<Row, Test, Action> {
+fn greet() -> RowRule {
   Rule { name: "greet", patterns: [pattern(:visit, ["id"])], action: :retract_first }
 }
 
-fn greet_a_thousand(edit engine: Engine<Row, Test, Action>, before: Int) {
-  for n in 1..=1_000 {
-    engine.add(visit(before + n), passes)
-    run_to_end(edit engine)
-  }
+fn greet_a_thousand(edit engine: RowEngine, before: Int) {
+  for n in 1..=1_000 { add_and_run(edit engine, visit(before + n)) }
 }
 
 // The two engines take turns, so that a busy machine slows both alike.
@@ -24,7 +21,7 @@ fn greet_visits() {
     plain += time_of(() => greet_a_thousand(edit keeper, before))
     took += time_of(() => {
       greet_a_thousand(edit forgetter, before)
-      confirm(forgetter.forget_before(forgetter.firing_count()), 1_000)
+      confirm(forget_all(edit forgetter), 1_000)
     })
   }
 
@@ -47,8 +44,7 @@ fn audit_requests() {
 
   for n in 1..=1_000 { engine.add(Row { kind: :entry, first: n }, passes) }
   for n in 1..=100_000 {
-    engine.add(Row { kind: :request, first: n }, passes)
-    run_to_end(edit engine)
+    add_and_run(edit engine, Row { kind: :request, first: n })
     if n % 100 == 0 {
       confirm(engine.forget_before(engine.firing_count() - 1), if n == 100 { 99 } else { 100 })
     }
@@ -67,8 +63,7 @@ fn audit_requests() {
 fn keep_the_latest() {
   var engine = engine_for([greet()])
   for n in 1..=500_000 {
-    engine.add(visit(n), passes)
-    run_to_end(edit engine)
+    add_and_run(edit engine, visit(n))
     confirm(engine.forget_before(n - 100_000), Int(n > 100_000))
   }
 }
@@ -78,24 +73,23 @@ fn spare_a_chain() {
   var engine = engine_that_counts()
   for n in 1..=300_000 {
     _ = engine.run(1, passes, act)
-    confirm(engine.forget_before(n), 0)
+    confirm(forget_all(edit engine), 0)
   }
 
   engine.retract(counter(300_000), passes)
-  confirm(engine.forget_before(300_000), 300_000)
+  confirm(forget_all(edit engine), 300_000)
 }
 
 fn spare_payments() {
   var engine = engine_for([pay()])
   for n in 1..=200_000 {
-    engine.add(claimed(n), passes)
-    run_to_end(edit engine)
-    confirm(engine.forget_before(n), 0)
+    add_and_run(edit engine, claimed(n))
+    confirm(forget_all(edit engine), 0)
   }
 
   for n in 1..=200_000 {
     engine.retract(paid(n), passes)
-    confirm(engine.forget_before(200_000), 1)
+    confirm(forget_all(edit engine), 1)
   }
 }
 

@@ -1,0 +1,66 @@
+// Checks the loads' answers, varies their order, and times them.
+part of large
+
+data WrongCount { expected: Int, found: Int }
+
+fn confirm(found: Int, expected: Int) {
+  if found != expected { fail WrongCount { expected, found } }
+}
+
+type Order = oldest_first | newest_first | from_both_ends | shuffled
+
+// Lists the ids from 1 to `count`.
+fn Order.ids(self, count: Size) -> List<Int> {
+  var ids = List.filled_by(count, n => match self {
+    :oldest_first | :shuffled => n + 1
+    :newest_first => count - n
+    :from_both_ends => if n % 2 == 0 { n / 2 + 1 } else { count - n / 2 }
+  })
+
+  var rng = random.new(1)
+  if self == :shuffled { rng.shuffle(edit ids) }
+  ids
+}
+
+fn time_of<E>(load: fn() fails E) -> Duration fails E {
+  start = Clock.monotonic()
+  load()
+  Clock.monotonic() - start
+}
+
+fn timed<E>(title: Str, load: fn() fails E) fails E {
+  Console.print("{time_of(load).ms()} ms: {title}")
+}
+
+data TooSlow { title: Text, took: Duration, limit: Duration }
+
+// A busy machine can hold up any one run, so a load gets three tries.
+fn confirm_time<E>(title: Str, limit: Duration, load: fn() fails E) {
+  for tries in 1..=3 {
+    took = time_of(load)
+    Console.print("{took.ms()} ms: {title}")
+    if took < limit { return }
+    if tries == 3 { fail TooSlow { title, took, limit } }
+  }
+}
+
+// Adds each fact and runs, forgetting after every thousandth, and returns how many firings each of
+// those calls forgot. It fails if that takes twice as long as on a copy that never forgets. The two
+// take turns, so that a busy machine slows both alike.
+fn race_a_keeper(title: Str, edit engine: RowEngine, facts: [Row]) -> List<Size> {
+  var keeper = copy engine, forgotten = List<Size>(), plain = 0s, took = 0s
+  for batch in facts.chunks(1_000) {
+    plain += time_of(() => {
+      for fact in batch { add_and_run(edit keeper, fact) }
+    })
+
+    took += time_of(() => {
+      for fact in batch { add_and_run(edit engine, fact) }
+      forgotten.push(forget_all(edit engine))
+    })
+  }
+
+  Console.print("{took.ms()} ms: {title}, against {plain.ms()} ms without forgetting")
+  if took > plain * 2 { fail TooSlow { title, took, limit: plain * 2 } }
+  forgotten
+}
