@@ -160,15 +160,13 @@ fn Clearing.run(self, blockers: Size, claims: Size) {
   confirm(engine.agenda_size(), claims + if @maker == :caller { 1 } else { 0 })
 }
 
-// Blockers and matches together should take about as long as the two do apart, on any machine. If
-// the work grows with their product, it takes hundreds of times as long.
+// No blocker should pay for the matches that it holds back while another remains.
 fn time_every_clearing() {
   for demand in Demand.all {
     for order in Order.all {
       for maker in Maker.all {
         clearing = Clearing { demand, order, maker }
-        apart = time_of(() => clearing.run(10_000, 1)) + time_of(() => clearing.run(1, 10_000))
-        confirm_time("{clearing}", apart * 5, () => clearing.run(10_000, 10_000))
+        confirm_costs_add("{clearing}", (blockers, claims) => clearing.run(blockers, claims))
       }
     }
   }

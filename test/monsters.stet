@@ -24,8 +24,8 @@ fn greet_once_the_monsters_have_gone() {
   add_and_run(edit engine, start_fact)
   for id in 1..=horde_size { engine.retract(monster(id), passes) }
 
-  visits = List.filled_by(3_000_000, visit)
-  forgotten = race_a_keeper("greet visits once a million monsters have gone", edit engine, visits)
+  title = "greet three million visits once a million monsters have gone"
+  forgotten = race_a_keeper(title, edit engine, 3_000, visit, limit_percent: 200)
   for count in forgotten { confirm(count, 1_000) }
   confirm(Int(engine.has_firing(0)), 1)
 
@@ -50,7 +50,9 @@ fn slay_the_monsters(order: Order) {
   add_and_run(edit engine, start_fact)
 
   kills = order.ids(horde_size).map(id => Row { kind: :kill, first: id })
-  forgotten = race_a_keeper("slay a million monsters, {order.name}", edit engine, kills)
+  title = "slay a million monsters, {order.name}"
+  forgotten =
+    race_a_keeper(title, edit engine, horde_size / 1_000, at => kills[at], limit_percent: 200)
   for at, count in forgotten {
     confirm(count, if at == forgotten.size - 1 { 1_001 } else { 1_000 })
   }
@@ -107,15 +109,13 @@ fn Stay.run(self, monsters: Size, visits: Size) {
   }
 }
 
-// A large firing and many calls together should take about as long as the two do apart, on any
-// machine. If each call pays for the firing, it takes about a hundred times as long.
+// No call to forget should pay for a large firing that stays.
 fn time_every_stay() {
   for fate in Fate.all {
     for order in Order.all {
       for anchor in Anchor.all {
         stay = Stay { fate, order, anchor }
-        apart = time_of(() => stay.run(10_000, 1)) + time_of(() => stay.run(1, 10_000))
-        confirm_time("{stay}", apart * 5, () => stay.run(10_000, 10_000))
+        confirm_costs_add("{stay}", (monsters, visits) => stay.run(monsters, visits))
       }
     }
   }

@@ -44,23 +44,39 @@ fn confirm_time<E>(title: Str, limit: Duration, load: fn() fails E) {
   }
 }
 
-// Adds each fact and runs, forgetting after every thousandth, and returns how many firings each of
-// those calls forgot. It fails if that takes twice as long as on a copy that never forgets. The two
-// take turns, so that a busy machine slows both alike.
-fn race_a_keeper(title: Str, edit engine: RowEngine, facts: [Row]) -> List<Size> {
+// A load that has two sizes should take about as long with both large as it does with each large in
+// turn, on any machine. If its work grows with their product, it takes a hundred times that or
+// more.
+fn confirm_costs_add<E>(title: Str, load: fn(Size, Size) fails E) {
+  apart = time_of(() => load(10_000, 1)) + time_of(() => load(1, 10_000))
+  confirm_time(title, apart * 5, () => load(10_000, 10_000))
+}
+
+// Adds some thousands of facts, runs after each, and forgets after each thousand. It returns how
+// many firings each of those calls forgot. It fails if that takes over `limit_percent` of the time
+// for a copy that never forgets. The two take turns, so that a busy machine slows both alike.
+fn race_a_keeper(
+  title: Str,
+  edit engine: RowEngine,
+  thousands: Size,
+  fact_at: fn(Int) -> Row,
+  limit_percent: Int,
+) -> List<Size> {
   var keeper = copy engine, forgotten = List<Size>(), plain = 0s, took = 0s
-  for batch in facts.chunks(1_000) {
+  for done in 0..thousands {
+    facts = List.filled_by(1_000, at => fact_at(done * 1_000 + at))
     plain += time_of(() => {
-      for fact in batch { add_and_run(edit keeper, fact) }
+      for fact in facts { add_and_run(edit keeper, fact) }
     })
 
     took += time_of(() => {
-      for fact in batch { add_and_run(edit engine, fact) }
+      for fact in facts { add_and_run(edit engine, fact) }
       forgotten.push(forget_all(edit engine))
     })
   }
 
   Console.print("{took.ms()} ms: {title}, against {plain.ms()} ms without forgetting")
-  if took > plain * 2 { fail TooSlow { title, took, limit: plain * 2 } }
+  limit = plain * limit_percent / 100
+  if took > limit { fail TooSlow { title, took, limit } }
   forgotten
 }

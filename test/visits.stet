@@ -1,35 +1,18 @@
 // Loads that forget old firings as they go. These fail if they're slow.
 part of large
 
-const visit_count = 10_000_000
-
 fn visit(n: Int) -> Row { Row { kind: :visit, first: n } }
 
 fn greet() -> RowRule {
   Rule { name: "greet", patterns: [pattern(:visit, ["id"])], action: :retract_first }
 }
 
-fn greet_a_thousand(edit engine: RowEngine, before: Int) {
-  for n in 1..=1_000 { add_and_run(edit engine, visit(before + n)) }
-}
-
-// The two engines take turns, so that a busy machine slows both alike.
 fn greet_visits() {
-  var keeper = engine_for([greet()]), forgetter = engine_for([greet()])
-  var plain = 0s, took = 0s
-  for before in 0..visit_count by 1_000 {
-    plain += time_of(() => greet_a_thousand(edit keeper, before))
-    took += time_of(() => {
-      greet_a_thousand(edit forgetter, before)
-      confirm(forget_all(edit forgetter), 1_000)
-    })
-  }
-
-  confirm(forgetter.firing_count(), visit_count)
+  var engine = engine_for([greet()])
   title = "greet ten million visits, and forget after every thousandth"
-  Console.print("{took.ms()} ms: {title}, against {plain.ms()} ms without")
-  limit = plain * 3 / 2
-  if took > limit { fail TooSlow { title, took, limit } }
+  forgotten = race_a_keeper(title, edit engine, 10_000, visit, limit_percent: 150)
+  for count in forgotten { confirm(count, 1_000) }
+  confirm(engine.firing_count(), 10_000_000)
 }
 
 fn audit_requests() {
