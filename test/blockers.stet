@@ -3,39 +3,6 @@ part of large
 
 const batch_size = 30_000
 
-// A pending fact and a claim have an id, a batch and perhaps an assessor.
-const id_field = Field.first
-const batch_field = Field.second
-const assessor_field = Field.third
-
-fn pending(id: Int, batch: Int = 1, assessor: Int? = none) -> Row {
-  Row { kind: :pending, first: id, second: batch, third: assessor }
-}
-
-fn claimed(id: Int, batch: Int = 1) -> Row { Row { kind: :claim, first: id, second: batch } }
-
-fn paid(id: Int) -> Row { Row { kind: :paid, first: id } }
-
-fn screen() -> RowRule {
-  Rule {
-    name: "screen",
-    priority: 10,
-    patterns: [pattern(:pending, ["id", "batch"])],
-    action: :retract_first,
-  }
-}
-
-fn pay() -> RowRule {
-  Rule {
-    name: "pay",
-    patterns: [pattern(:claim, ["id", "batch"])],
-    absences: [
-      Absence { pattern: Pattern { kind: :pending, fields: [(batch_field, :variable("batch"))] } },
-    ],
-    action: :conclude(:paid),
-  }
-}
-
 fn engine_with_batch(take rules: List<RowRule>) -> RowEngine {
   var engine = engine_for(rules)
   for id in 1..=batch_size {
@@ -97,16 +64,16 @@ fn time_batches() {
 type Demand = nothing | same_batch | batch_one | has_assessor | own_assessor
 
 fn Demand.absence(self) -> Absence<Row, Test> {
-  same_batch = (batch_field, Term<Int>.variable("batch"))
-  fields: List<(Field, Term<Int>)> = match self {
-    :nothing => []
-    :same_batch => [same_batch]
-    :batch_one => [(batch_field, :equals(1))]
-    :has_assessor => [same_batch, (assessor_field, :anything)]
-    :own_assessor => [same_batch, (id_field, :variable("own")), (assessor_field, :variable("own"))]
+  match self {
+    :nothing => Absence { pattern: pattern(:pending, []) }
+    :same_batch => none_in_batch(:pending)
+    :batch_one => Absence {
+      pattern: Pattern { kind: :pending, fields: [(batch_field, :equals(1))] },
+    }
+    :has_assessor => none_in_batch(:pending, [(assessor_field, :anything)])
+    :own_assessor =>
+      none_in_batch(:pending, [(id_field, :variable("own")), (assessor_field, :variable("own"))])
   }
-
-  Absence { pattern: Pattern { kind: :pending, fields } }
 }
 
 // It meets every demand.
@@ -137,7 +104,7 @@ fn Clearing.run(self, blockers: Size, claims: Size) {
 
   var engine = engine_for([
     Rule { name: "clear", priority: 1, action: :make(changes) },
-    RowRule { ..pay(), absences: [@demand.absence()] },
+    pay_unless("pay", [@demand.absence()]),
   ])
 
   for fact in ids.filter_map(id => @demand.bystander(id)) { engine.add(fact, passes) }

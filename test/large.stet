@@ -6,6 +6,10 @@ part timing, blockers, monsters, tallies, visits
 
 import random
 import rete { Absence, Change, Check, Measure, Pattern, Rule, Term, Total }
+import ./insurer {
+  assessor_field, batch_field, claimed, id_field, none_in_batch, paid, pay, pay_unless, pending,
+  screen,
+}
 import ./rows {
   Field, Row, RowEngine, RowRule, Test, act, add_and_run, engine_for, forget_all, passes, pattern,
   run_to_end,

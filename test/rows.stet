@@ -1,4 +1,4 @@
-// The facts, tags and calls that the large loads are made of.
+// The facts, tags and calls that the large loads and the insurer are made of.
 import ../rete { Change, Engine, Fact, Match, Pattern, Rule }
 
 pub type Kind =
@@ -51,7 +51,7 @@ pub Row is Fact {
   }
 }
 
-pub type Test = less | at_least(Int)
+pub type Test = less | at_most | at_least(Int)
 
 pub type Action =
   | nothing
@@ -69,6 +69,7 @@ pub type RowEngine = Engine<Row, Test, Action>
 pub fn passes(test: Test, values: [Int]) -> Bool {
   match test {
     :less => values[0] < values[1]
+    :at_most => values[0] <= values[1]
     :at_least(least) => values[0] >= least
   }
 }
