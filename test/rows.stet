@@ -11,6 +11,7 @@ pub type Kind =
   | counter
   // An insurer.
   | pending
+  | running
   | claim
   | paid
   // A game.
@@ -59,6 +60,8 @@ pub type Action =
   | count_up
   | retract_first
   | retract_all
+  // Retracts the first matched fact, and adds one of this kind that has its values.
+  | turn_into(Kind)
   // Adds a fact of this kind, for the match's variable "id".
   | conclude(Kind)
   | make(List<Change<Row>>)
@@ -86,6 +89,7 @@ pub fn act(action: Action, found: Match<Row>) -> List<Change<Row>> {
     ]
     :retract_first => [:retract(found.facts[0])]
     :retract_all => found.facts.map(fact => Change.retract(fact))
+    :turn_into(kind) => [:retract(found.facts[0]), :add(Row { ..found.facts[0], kind })]
     :conclude(kind) => [:add(Row { kind, first: found.variables["id"] })]
     :make(changes) => changes
   }

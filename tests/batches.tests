@@ -4,7 +4,7 @@ import ../test/insurer {
   assessor_field, batch_field, claimed, id_field, none_in_batch, paid, pay, pay_unless, pending,
   screen,
 }
-import ../test/rows { Row, RowEngine, Test, act, passes }
+import ../test/rows { Kind, Row, RowEngine, RowRule, Test, act, passes, pattern }
 
 fn waiting(engine: RowEngine) -> Text {
   engine.agenda().map(found => "{found.rule} {found.variables["id"]}").join(", ")
@@ -83,4 +83,35 @@ test "an explanation gives the absence, and leaves out the firing that retracted
       changes: [:add(paid(1))],
     },
   ]
+}
+
+test "the order of two absences changes no firing, and each record keeps that order" {
+  stages = each([Kind.running, :pending], [Kind.pending, :running])
+  finish = RowRule {
+    name: "finish",
+    priority: 20,
+    patterns: [pattern(:running, ["id", "batch"])],
+    action: :retract_first,
+  }
+
+  begin = RowRule {
+    name: "begin",
+    priority: 10,
+    patterns: [pattern(:pending, ["id", "batch"])],
+    action: :turn_into(:running),
+  }
+
+  pay_last = pay_unless("pay", stages.map(stage => none_in_batch(stage)))
+  var engine = Engine.new([finish, begin, pay_last], passes)
+  for paper in [pending(1, 1), claimed(1, 1), pending(2, 1), claimed(2, 1)] {
+    engine.add(paper, passes)
+  }
+
+  expect engine.run(9, passes, act) == :finished
+  firings = List.filled_by(engine.firing_count(), number => engine.firing(number))
+  expect firings.map(firing => "{firing.rule} {firing.variables["id"]}").join(", ")
+    == "begin 1, finish 1, begin 2, finish 2, pay 1, pay 2"
+  for payment in firings[4..] {
+    expect payment.absences.map(absence => absence.pattern.kind) == stages.list()
+  }
 }

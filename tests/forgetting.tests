@@ -2,13 +2,13 @@
 import sim
 import tasks
 import ../rete { Change, Engine, Support }
-import ./world { Action, Item, ItemRule, Test, a, act, b, c, count, numbers_of, passes, rule }
+import ./world { Action, Item, ItemRule, Test, a, act, b, c, count, item, numbers_of, passes, rule }
 
 type Game = Engine<Item, Test, Action>
 
-fn visit(n: Int) -> Item { a(n) }
+fn visit(n: Int) -> Item { item("visit {n}") }
 
-fn greet() -> ItemRule { rule("greet", ["a n"], action: :consume) }
+fn greet() -> ItemRule { rule("greet", ["visit n"], action: :consume) }
 
 fn play(edit game: Game, facts: [Item]) {
   for fact in facts { game.add(fact, passes) }
@@ -77,7 +77,7 @@ test "a match whose firing is forgotten doesn't fire again until it lapses and r
 // A visit becomes a ticket, which is then closed.
 fn ticket_office() -> Game {
   Engine.new(
-    [rule("open", ["a n"], action: :turn_into(:b)), rule("close", ["b n"], action: :consume)],
+    [rule("open", ["visit n"], action: :turn_into(:b)), rule("close", ["b n"], action: :consume)],
     passes,
   )
 }
@@ -100,7 +100,10 @@ test "a firing stays while it led to a later one that's on record" {
 
 test "a held fact keeps its whole explanation, until it's retracted" {
   var game = Engine.new(
-    [rule("open", ["a n"], action: :turn_into(:b)), rule("file", ["b n"], action: :turn_into(:c))],
+    [
+      rule("open", ["visit n"], action: :turn_into(:b)),
+      rule("file", ["b n"], action: :turn_into(:c)),
+    ],
     passes,
   )
 
@@ -119,7 +122,7 @@ test "a held fact keeps its whole explanation, until it's retracted" {
 
 test "a conclusion that rests on a total keeps the firings that added its facts" {
   audit = rule("audit", ["c 0"], action: :make([:add(c(1))]), totals: [count("tickets", "b")])
-  var game = Engine.new([rule("open", ["a n"], action: :turn_into(:b)), audit], passes)
+  var game = Engine.new([rule("open", ["visit n"], action: :turn_into(:b)), audit], passes)
   play(edit game, [visit(1), visit(2), c(0)])
   play(edit game, [visit(3)])
   for n in 1..=3 { game.retract(b(n), passes) }
@@ -127,7 +130,7 @@ test "a conclusion that rests on a total keeps the firings that added its facts"
 }
 
 test "a rule that counts its own conclusions makes a chain, though each of them soon goes" {
-  issue = rule("issue", ["a n"], action: :turn_into(:b), totals: [count("tickets", "b")])
+  issue = rule("issue", ["visit n"], action: :turn_into(:b), totals: [count("tickets", "b")])
   var game = Engine.new([issue], passes)
   for n in 1..=5 {
     play(edit game, [visit(n)])
@@ -141,7 +144,7 @@ test "a rule that counts its own conclusions makes a chain, though each of them 
 }
 
 test "a firing that only added a fact again isn't kept for it" {
-  var game = Engine.new([rule("open", ["a n"], action: :make([:add(b(1))]))], passes)
+  var game = Engine.new([rule("open", ["visit n"], action: :make([:add(b(1))]))], passes)
   play(edit game, [visit(1), visit(2)])
   expect game.forget_before(2) == 1 and on_record(game) == [0]
 }
@@ -166,4 +169,18 @@ test "a firing stays for just the facts that still come from it, however it adde
 
   game.retract(b(1), passes)
   expect game.forget_before(1) == 1 and game.has(b(0)) and game.has(b(2))
+}
+
+test "a score keeps its chain of firings until it's given again, which makes its matches new" {
+  raise = rule("raise", ["visit", "score s"], action: :raise(:score))
+  var game = Engine.new([raise, rule("prize", ["score 3"])], passes)
+  play(edit game, [item("score 0"), visit(1), visit(2), visit(3)])
+  score = item("score 3")
+  expect game.firing_count() == 4
+  expect game.forget_before(4) == 1 and numbers_of(try game.explain(score)) == [0, 1, 2]
+
+  game.retract(score, passes)
+  game.add(score, passes)
+  expect game.forget_before(4) == 3 and game.explain(score) == some([])
+  expect game.agenda().map(found => found.rule) == ["prize"]
 }

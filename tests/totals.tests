@@ -1,7 +1,7 @@
 // Games and insurers that count facts and add them up. test/tallies.stet has large loads.
 import sim
 import tasks
-import ../rete { Engine, Firing, InvalidRule, Rule }
+import ../rete { Change, Engine, Fact, Firing, InvalidRule, Measure, Pattern, Rule, Total }
 import ./world {
   Action, Item, ItemRule, Test, Value, act, check, count, item, no, numbers_of, passes, pattern,
   rule, sum,
@@ -222,4 +222,74 @@ test "a quest that misuses its total is refused" {
       :nested_total("kills"),
       :lone_variable_in_total("hh"),
     ]
+}
+
+test "a repeated name is reported before a clash with a total's name, and that before the rest" {
+  first = rule("quest", ["hero h"])
+  second = rule("quest", ["hero h"], [check(:even_sum, "z")], totals: [count("h", "slain")])
+  expect Engine.new([first, second], passes) fails InvalidRule {
+    rule: "quest",
+    problem: :duplicate_name,
+  }
+
+  expect Engine.new([first, ItemRule { ..second, name: "hunt" }], passes) fails InvalidRule {
+    rule: "hunt",
+    problem: :total_name_in_use("h"),
+  }
+}
+
+test "a firing records an amount of 0, and changes that make no difference" {
+  changes: List<Change<Item>> = [:retract(item("note 9")), :add(item("note 1"))]
+  noting = rule("books", [], action: :make(changes), totals: [sum("balance", "entry")])
+  var engine = Engine.new([noting], passes)
+  add(edit engine, "entry 1 0, entry 2 5, entry 3, note 1")
+  expect run(edit engine) == ["books"]
+  firing = engine.firing(0)
+  expect firing.totals[0].value == 5 and ids_in_totals(firing) == [[1, 2]]
+  expect firing.changes == changes and engine.origin(item("note 1")) == :given
+  expect engine.forget_before(1) == 1
+}
+
+// The first one's conversions disagree, and the second has no value for a total above 2.
+data Scaled { amount: Int }
+data Small { amount: Int }
+
+Scaled is Fact {
+  fn kind(self) -> Bool { true }
+  fn field(self, _name: Bool) -> Int? { @amount }
+  fn value_from_int(number: Int) -> Int? { number }
+  fn value_to_int(value: Int) -> Int? { value * 100 }
+}
+
+Small is Fact {
+  fn kind(self) -> Bool { true }
+  fn field(self, _name: Bool) -> Int? { @amount }
+  fn value_from_int(number: Int) -> Int? {
+    if number <= 2 { number } else { none }
+  }
+}
+
+fn always(_test: Int, _values: [Int]) -> Bool { true }
+
+fn total_only<F: Fact>(measure: Measure<F.Field>, kind: F.Kind) -> Rule<F, Int, Int> {
+  Rule { name: "r", totals: [Total { name: "n", measure, pattern: Pattern { kind } }], action: 0 }
+}
+
+test "conversions that disagree will do for a count, but not for a sum" {
+  expect Engine.new([total_only<Scaled>(:count, true)], always).agenda_size() == 1
+  expect Engine.new([total_only<Scaled>(:sum(true), true)], always) fails InvalidRule {
+    rule: "r",
+    problem: :no_conversion("n"),
+  }
+}
+
+test "a total that has no value only panics when it's read" {
+  sim.allow_panics(1)
+  var engine = Engine.new([total_only<Small>(:count, true)], always)
+  for amount in 1..=3 { engine.add(Small { amount }, always) }
+  expect engine.agenda_size() == 1
+  expect tasks.isolated(f: () => engine.agenda().size) fails tasks.StopReport { .. }
+
+  engine.retract(Small { amount: 1 }, always)
+  expect engine.agenda().map(found => found.variables["n"]) == [2]
 }

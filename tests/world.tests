@@ -2,7 +2,23 @@
 import ../rete { Absence, Change, Check, Fact, Firing, Match, Pattern, Rule, Term, Total }
 
 // The letters are for the random tests, and any others that tell no story.
-pub type Kind = a | b | c | hero | slain | rewarded | audit | policy | claim | paid | entry | move
+pub type Kind =
+  | a
+  | b
+  | c
+  | hero
+  | slain
+  | rewarded
+  | audit
+  | policy
+  | claim
+  | paid
+  | entry
+  | move
+  | note
+  | visit
+  | score
+
 pub type Field = x | y | z
 pub type Price = Decimal(2)
 pub type Value = number(Int) | word(Text) | price(Price) | list(List<Int>)
@@ -90,6 +106,8 @@ pub type Action =
   | count_up(Kind)
   // Retracts the matched facts.
   | consume
+  // Retracts them, and then counts up.
+  | raise(Kind)
   // Retracts the first matched fact, and adds one of this kind that has its values.
   | turn_into(Kind)
   // Retracts each matched fact, and adds it again.
@@ -103,6 +121,7 @@ pub fn act(action: Action, found: Match<Item>) -> List<Change<Item>> {
     :nothing => []
     :count_up(kind) => [:add(numbered(kind, found.variables.values().sum(amount) + 1, none))]
     :consume => found.facts.map(fact => Change.retract(fact))
+    :raise(kind) => act(:consume, found) + act(:count_up(kind), found)
     :turn_into(kind) => [:retract(found.facts[0]), :add(Item { ..found.facts[0], kind })]
     :renew => found.facts.flat_map(fact => [Change.retract(fact), :add(fact)].list())
     :make(changes) => changes
