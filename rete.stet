@@ -33,8 +33,8 @@ pub type Problem = rules.Problem
 pub type Match<F: Fact> = matches.Match<F>
 pub type Firing<F: Fact, Test> = matches.Firing<F, Test>
 pub type Tally<F: Fact, Test> = matches.Tally<F, Test>
-pub type Support<F> = history.Support<F>
-pub type Origin = history.Origin
+pub type Support<F> = facts.Support<F>
+pub type Origin = facts.Origin
 
 // Why a run stopped. After `limit_reached`, matches are still waiting, and another run resumes.
 pub type Stop = finished | limit_reached
@@ -217,7 +217,7 @@ fn Engine.fire_next<F: Fact, Test: Key + Copy + Owned, Action: Owned, E>(
   // This comes before the changes, which may end the match and bring it back as a new one.
   spec turn = next.key
   @network.mark_fired(copy next.key)
-  supports = held.map(each => Support<F> { fact: each.fact, origin: each.origin })
+  supports = held.map(each => each.as_support())
   prove supports.map(support => support.fact) == held.map(each => each.fact)
   proof if (old self).is_in_step(passes) {
     first_turn_is_next(old self, passes)

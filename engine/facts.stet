@@ -1,10 +1,17 @@
 // The set of facts that are held, each with an id, an origin and an age.
 import ./arena { Arena, Id }
-import ./history { Origin }
 import ./rules { Fact }
+
+// How a fact came to be held: the user added it, or the firing with this number did.
+pub type Origin = given | concluded(Size)
 
 // `arrival` counts the facts that were added before this one.
 pub data Held<F: Fact> { fact: F, origin: Origin, arrival: Int }
+
+// A fact as it was when a firing relied on it, even if it has since been retracted.
+pub data Support<F> { fact: F, origin: Origin }
+
+pub fn Held.as_support(self) -> Support<F> { Support { fact: @fact, origin: @origin } }
 
 pub type Facts<F: Fact> {
   ids: Map<F, Id<Held<F>>> = Map(),

@@ -1,14 +1,8 @@
 // The record of firings, numbered from 0, and of which firings led to which.
 import ./citations { Citations }
-import ./facts { Facts }
+import ./facts { Facts, Origin, Support }
 import ./ledger { Ledger }
 import ./rules { Change, Fact }
-
-// How a fact came to be held: the user added it, or the firing with this number did.
-pub type Origin = given | concluded(Size)
-
-// A fact as it was when a firing relied on it, even if it has since been retracted.
-pub data Support<F> { fact: F, origin: Origin }
 
 // A total's value at a firing, and the facts that went into it, oldest first.
 pub data Counted<F> { value: Int, supports: List<Support<F>> }

@@ -1,6 +1,7 @@
 // Matches and firings as their user sees them. The engine only keeps which facts matched, and the
 // rest is worked out here when it's asked for.
-import ./history { Record, Support }
+import ./facts { Support }
+import ./history { Record }
 import ./rules { Absence, Change, Check, Fact, Measure, Pattern, Rule, total_as_value }
 import ./search
 

@@ -21,8 +21,8 @@ import ./agenda { Agenda, Turn }
 import ./arena { Id }
 import ./buckets { Bucket, Buckets, Entry }
 import ./chains { Chains }
-import ./facts { Facts, Held }
-import ./history { Counted, Origin, Support }
+import ./facts { Facts, Held, Origin }
+import ./history { Counted }
 import ./plan {
   Goal, Index, Node, NodeId, Place, PlacedCheck, Plan, Probe, Step, get_through, has_fields,
   no_steps, one_step_further,

@@ -41,10 +41,7 @@ pub fn Network.counted_by(
   values = @totals_of(token)
   List.filled_by(values.size, at => {
     probe = @plan.countings[candidate.goal.rule].probes[at]
-    supports = @selected_by(probe, candidate.facts, passes).map(id => {
-      Support<F> { fact: @held.at(id).fact, origin: @held.at(id).origin }
-    })
-
+    supports = @selected_by(probe, candidate.facts, passes).map(id => @held.at(id).as_support())
     Counted<F> { value: values[at], supports }
   })
 }
