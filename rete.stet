@@ -337,7 +337,9 @@ pub fn Engine.forget_before(edit self, number: Int) -> ignorable Size {
 
   // An earlier firing only stays if it explains something.
   claim every earlier: Size {
-    if earlier < number and @has_firing(earlier) { @history.needs(earlier, @network.held) }
+    if earlier < number and @has_firing(earlier) {
+      @history.explains_something(earlier, @network.held)
+    }
   }
 
   claim result == (old @history).records.size - @history.records.size

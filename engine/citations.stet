@@ -7,21 +7,22 @@ pub type Citations<Citer: Key> {
 }
 
 pub fn Citations.new() -> Citations<Citer> {
-  claim result.is_exact() and every citer: Citer, cause: Size { not result.has(citer, cause) }
+  claim result.has_right_counts()
+    and every citer: Citer, cause: Size { not result.has(citer, cause) }
 
   Citations {}
 }
 
 pub fn Citations.is_cited(self, cause: Size) -> Bool {
-  claim if @is_exact() { result == @cite(cause) }
+  claim if @has_right_counts() { result == @has_citer(cause) }
 
   prove if @citers_of(cause).keys().first() is some(citer) { @has(citer, cause) }
   @counts.has(cause)
 }
 
 fn Citations.add(edit self, citer: Citer, cause: Size) {
-  claim if (old self).is_exact() and not (old self).has(citer, cause) {
-    @is_exact() and every other: Citer, each: Size {
+  claim if (old self).has_right_counts() and not (old self).has(citer, cause) {
+    @has_right_counts() and every other: Citer, each: Size {
       @has(other, each) == ((old self).has(other, each) or (other == citer and each == cause))
     }
   }
@@ -37,8 +38,8 @@ pub fn Citations.remove(edit self, citer: Citer, cause: Size) -> Bool {
     each == cause or @is_cited(each) == (old self).is_cited(each)
   }
 
-  claim if (old self).is_exact() and (old self).has(citer, cause) {
-    @is_exact() and every other: Citer, each: Size {
+  claim if (old self).has_right_counts() and (old self).has(citer, cause) {
+    @has_right_counts() and every other: Citer, each: Size {
       @has(other, each) == ((old self).has(other, each) and not (other == citer and each == cause))
     }
   }
@@ -51,10 +52,11 @@ pub fn Citations.remove(edit self, citer: Citer, cause: Size) -> Bool {
 }
 
 pub fn Citations.add_causes(edit self, citer: Citer, causes: Set<Size>) {
-  spec was_ready = (old self).is_exact() and every cause: Size { not (old self).has(citer, cause) }
+  spec was_ready = (old self).has_right_counts()
+    and every cause: Size { not (old self).has(citer, cause) }
 
   claim if was_ready {
-    @is_exact() and every other: Citer, cause: Size {
+    @has_right_counts() and every other: Citer, cause: Size {
       @has(other, cause)
         == if other == citer { causes.has(cause) } else { (old self).has(other, cause) }
     }
@@ -62,7 +64,7 @@ pub fn Citations.add_causes(edit self, citer: Citer, causes: Set<Size>) {
 
   for cause in causes {
     invariant if was_ready {
-      @is_exact() and every other: Citer, each: Size {
+      @has_right_counts() and every other: Citer, each: Size {
         @has(other, each)
           == if other == citer {
             causes.has(each) and not _rest.has(each)
@@ -77,10 +79,10 @@ pub fn Citations.add_causes(edit self, citer: Citer, causes: Set<Size>) {
 }
 
 pub fn Citations.add_citers(edit self, citers: Set<Citer>, cause: Size) {
-  spec was_ready = (old self).is_exact() and not (old self).cite(cause)
+  spec was_ready = (old self).has_right_counts() and not (old self).has_citer(cause)
 
   claim if was_ready {
-    @is_exact() and every citer: Citer, other: Size {
+    @has_right_counts() and every citer: Citer, other: Size {
       @has(citer, other)
         == if other == cause { citers.has(citer) } else { (old self).has(citer, other) }
     }
@@ -88,7 +90,7 @@ pub fn Citations.add_citers(edit self, citers: Set<Citer>, cause: Size) {
 
   for citer in citers {
     invariant if was_ready {
-      @is_exact() and every each: Citer, other: Size {
+      @has_right_counts() and every each: Citer, other: Size {
         @has(each, other)
           == if other == cause {
             citers.has(each) and not _rest.has(each)
@@ -109,11 +111,11 @@ pub fn Citations.remove_causes(
   causes: Set<Size>,
   edit uncited: List<Size>,
 ) {
-  spec was_ready = (old self).is_exact()
+  spec was_ready = (old self).has_right_counts()
     and every cause: Size { causes.has(cause) == (old self).has(citer, cause) }
 
   claim if was_ready {
-    @is_exact() and every other: Citer, cause: Size {
+    @has_right_counts() and every other: Citer, cause: Size {
       @has(other, cause) == (other != citer and (old self).has(other, cause))
     }
   }
@@ -128,7 +130,7 @@ pub fn Citations.remove_causes(
 
   for cause in causes {
     invariant if was_ready {
-      @is_exact() and every other: Citer, each: Size {
+      @has_right_counts() and every other: Citer, each: Size {
         @has(other, each)
           == if other == citer { _rest.has(each) } else { (old self).has(other, each) }
       }
@@ -139,7 +141,7 @@ pub fn Citations.remove_causes(
 }
 
 pub fn Citations.shrink_to_fit(edit self) {
-  claim @is_exact() == (old self).is_exact()
+  claim @has_right_counts() == (old self).has_right_counts()
   claim every cause: Size { @is_cited(cause) == (old self).is_cited(cause) }
   claim every citer: Citer, cause: Size { @has(citer, cause) == (old self).has(citer, cause) }
 
@@ -148,7 +150,7 @@ pub fn Citations.shrink_to_fit(edit self) {
 
 pub spec fn Citations.has(self, citer: Citer, cause: Size) -> Bool { @citers_of(cause).has(citer) }
 
-pub spec fn Citations.cite(self, cause: Size) -> Bool {
+pub spec fn Citations.has_citer(self, cause: Size) -> Bool {
   any citer: Citer { @has(citer, cause) }
 }
 
@@ -157,7 +159,7 @@ spec fn Citations.citers_of(self, cause: Size) -> SpecSet<Citer> {
 }
 
 // Whether each count is right. A firing that nothing cites has no entry.
-pub spec fn Citations.is_exact(self) -> Bool {
+pub spec fn Citations.has_right_counts(self) -> Bool {
   every cause: Size {
     @counts.get(cause) != 0 and (@counts.get(cause) else 0) == @citers_of(cause).size()
   }

@@ -18,9 +18,9 @@ pub data Record<F> {
 // All but `records` are for `forget_before`, and stay empty until it's called.
 pub type History<F: Key + Owned> {
   pub readonly records: Ledger<Record<F>> = Ledger.new(),
-  // Those of the firings on record whose numbers are below `counted`.
+  // Those of the firings on record whose numbers are below `citations_end`.
   citations: Citations<Size> = Citations.new(),
-  counted: Size = 0,
+  citations_end: Size = 0,
   // A firing below this is only on record because it was still needed.
   pub readonly horizon: Size = 0,
   // The held facts that come from each of those.
@@ -30,10 +30,10 @@ pub type History<F: Key + Owned> {
 }
   // No explanation is circular.
   claim every number: Size {
-    if @records.get(number) is some(record) { record.only_cites_before(number) }
+    if @records.get(number) is some(record) { record.only_has_causes_before(number) }
   }
-  claim @horizon <= @counted <= @records.count
-  claim are_citations_in(@citations, @records, @counted)
+  claim @horizon <= @citations_end <= @records.count
+  claim are_citations_in(@citations, @records, @citations_end)
   claim is_heap(@in_doubt.items(), is_earlier)
 
 fn is_earlier(number: Size, other: Size) -> Bool { number < other }
@@ -65,7 +65,7 @@ fn come_before<F>(supports: [Support<F>], number: Size) -> Bool {
 // Lists the firings that added the facts which this one matched or counted. It reuses the caller's
 // list, since a trace may ask this of millions of firings.
 fn Record.list_causes(self, edit causes: List<Size>) {
-  claim every number: Size { causes.has(number) == @cites(number) }
+  claim every number: Size { causes.has(number) == @has_cause(number) }
 
   causes.clear()
   add_causes(edit causes, @supports)
@@ -74,7 +74,7 @@ fn Record.list_causes(self, edit causes: List<Size>) {
 
 fn add_causes<F>(edit causes: List<Size>, supports: [Support<F>]) {
   claim every number: Size {
-    causes.has(number) == ((old causes).has(number) or cite(supports, number))
+    causes.has(number) == ((old causes).has(number) or any_comes_from(supports, number))
   }
 
   for support in supports {
@@ -83,7 +83,7 @@ fn add_causes<F>(edit causes: List<Size>, supports: [Support<F>]) {
 }
 
 fn Record.causes(self) -> Set<Size> {
-  claim every number: Size { result.has(number) == @cites(number) }
+  claim every number: Size { result.has(number) == @has_cause(number) }
 
   var causes = List<Size>()
   @list_causes(edit causes)
@@ -98,70 +98,73 @@ pub fn History.forget_before<F: Fact + Owned>(edit self, end: Size, held: Facts<
 
   claim @has_only_forgotten(old self, end) and result == (old @records).size - @records.size
   claim if (old self).accounts_for(held) {
-    @accounts_for(held)
-      and every number in 0..end { not @records.has(number) or @needs(number, held) }
+    @accounts_for(held) and every number in 0..end {
+      not @records.has(number) or @explains_something(number, held)
+    }
   }
 
   @count_citations(proof_only(held))
-  var candidates = @list_candidates(end, held), forgotten = 0
-  while candidates.pop() is some(number) {
-    invariant end <= @horizon and @counted == @records.count
-    invariant every candidate in candidates { candidate < end }
+  var due = @list_due(end, held), forgotten = 0
+  while due.pop() is some(number) {
+    invariant end <= @horizon and @citations_end == @records.count
+    invariant every each in due { each < end }
     invariant @has_only_forgotten(old self, end)
       and forgotten == (old @records).size - @records.size
     invariant every other in @in_doubt.items() { other >= end }
-    invariant if (old self).accounts_for(held) { @accounts_for_all_but(candidates, held) }
+    invariant if (old self).accounts_for(held) { @accounts_for_all_but(due, held) }
 
-    if @forget_if_uncited(number, edit candidates, proof_only(held)) { forgotten += 1 }
+    if @forget_if_uncited(number, edit due, proof_only(held)) { forgotten += 1 }
   }
 
   @tidy(proof_only(held))
-  proof if (old self).accounts_for(held) { cited_firings_are_needed(self, held) }
+  proof if (old self).accounts_for(held) { cited_firings_explain_something(self, held) }
   forgotten
 }
 
 // Returns the firings before `end` that are in doubt, or that no call has looked at yet.
-fn History.list_candidates<F: Fact + Owned>(edit self, end: Size, held: Facts<F>) -> List<Size> {
-  require end <= @counted
+fn History.list_due<F: Fact + Owned>(edit self, end: Size, held: Facts<F>) -> List<Size> {
+  require end <= @citations_end
 
-  claim identical(@records, old @records) and @counted == old @counted and end <= @horizon
+  claim identical(@records, old @records)
+    and @citations_end == old @citations_end
+    and end <= @horizon
   claim every number in result { number < end }
   claim every number in @in_doubt.items() { number >= end }
   claim if (old self).accounts_for(held) { @accounts_for_all_but(result, held) }
 
-  var candidates = pop_before(edit @in_doubt, end)
-  spec doubted = candidates
+  var due = pop_before(edit @in_doubt, end)
+  spec doubted = due
   for number in @horizon..end {
     invariant every other: Size {
-      candidates.has(other) == (doubted.has(other) or @horizon <= other < number)
+      due.has(other) == (doubted.has(other) or @horizon <= other < number)
     }
 
-    candidates.push(number)
+    due.push(number)
   }
 
   @count_conclusions(end, held)
-  candidates
+  due
 }
 
-// Says whether it forgot this firing. It adds to `candidates` each that this was the last to cite.
+// Says whether it forgot this firing. It adds to `due` each that this was the last to cite.
 fn History.forget_if_uncited<F: Fact + Owned>(
   edit self,
   number: Size,
-  edit candidates: List<Size>,
+  edit due: List<Size>,
   held: ProofOnly<Facts<F>>,
 ) -> Bool {
-  require number < @horizon, @counted == @records.count
+  require number < @horizon, @citations_end == @records.count
 
   claim identical(self, History { ..old self, records: @records, citations: @citations })
   claim @has_only_forgotten(old self, number + 1)
   claim @records.size == (old @records).size - Int(result)
-  claim every candidate in candidates { (old candidates).has(candidate) or candidate < number }
-  claim if (old self).accounts_for_all_but(old candidates + [number], held) {
-    @accounts_for_all_but(candidates, held)
+  claim every each in due { (old due).has(each) or each < number }
+  claim if (old self).accounts_for_all_but(old due + [number], held) {
+    @accounts_for_all_but(due, held)
   }
 
   if not @records.has(number) or @is_cited(number) { return false }
-  @citations.remove_causes(number, @records.remove(number).causes(), edit candidates)
+  @citations.remove_causes(number, @records.remove(number).causes(), edit due)
   true
 }
 
@@ -201,17 +204,22 @@ fn pop_before(edit numbers: Heap<Size>, end: Size) -> List<Size> {
 }
 
 fn History.count_citations<F: Fact + Owned>(edit self, held: ProofOnly<Facts<F>>) {
-  claim @counted == @records.count
-  claim identical(self, History { ..old self, citations: @citations, counted: @counted })
+  claim @citations_end == @records.count
+  claim identical(self, History {
+    ..old self,
+    citations: @citations,
+    citations_end: @citations_end,
+  })
+
   claim if (old self).accounts_for(held) { @accounts_for(held) }
 
-  for number in @counted..@records.count {
+  for number in @citations_end..@records.count {
     invariant are_citations_in(@citations, @records, number)
 
     @citations.add_causes(number, @records.at(number).causes())
   }
 
-  @counted = @records.count
+  @citations_end = @records.count
   prove every number: Size {
     if (old @citations).is_cited(number) { @citations.is_cited(number) }
   }
@@ -219,7 +227,7 @@ fn History.count_citations<F: Fact + Owned>(edit self, held: ProofOnly<Facts<F>>
 
 // Moves the horizon up to `end`. That's the only time that a firing's changes are looked through.
 fn History.count_conclusions<F: Fact + Owned>(edit self, end: Size, held: Facts<F>) {
-  require end <= @counted
+  require end <= @citations_end
 
   spec was_ready =
     are_origins_in(old @records, held) and are_conclusions_in(old @conclusions, held, old @horizon)
@@ -279,7 +287,7 @@ pub fn History.trace(self, last: Size) -> List<Size> {
 
   // Nothing unrelated is included.
   claim every number in result {
-    number == last or any later in result { @cites(later, number) }
+    number == last or any later in result { @is_cause_of(number, later) }
   }
 
   claim @is_trace(result, last)
@@ -311,18 +319,19 @@ pub fn Record.values(self) -> List<Int> { @totals.map(total => total.value) }
 pub spec fn Record.facts(self) -> [F] { @supports.map(support => support.fact) }
 
 // Whether a firing added one of the facts that this one matched or counted.
-spec fn Record.cites(self, number: Int) -> Bool {
+spec fn Record.has_cause(self, number: Int) -> Bool {
   opaque
-  cite(@supports, number) or any total in @totals { cite(total.supports, number) }
+  any_comes_from(@supports, number)
+    or any total in @totals { any_comes_from(total.supports, number) }
 }
 
-spec fn cite<F>(supports: [Support<F>], number: Int) -> Bool {
+spec fn any_comes_from<F>(supports: [Support<F>], number: Int) -> Bool {
   any support in supports { support.origin is :concluded(cause) and cause == number }
 }
 
-spec fn Record.only_cites_before(self, number: Int) -> Bool {
+spec fn Record.only_has_causes_before(self, number: Int) -> Bool {
   every cause: Size {
-    if @cites(cause) { cause < number }
+    if @has_cause(cause) { cause < number }
   }
 }
 
@@ -332,9 +341,9 @@ spec fn are_citations_in<F: Owned>(
   end: Int,
 ) -> Bool {
   opaque
-  citations.is_exact() and every later: Size, cause: Size {
+  citations.has_right_counts() and every later: Size, cause: Size {
     citations.has(later, cause)
-      == (later < end and records.get(later) is some(record) and record.cites(cause))
+      == (later < end and records.get(later) is some(record) and record.has_cause(cause))
   }
 }
 
@@ -344,28 +353,32 @@ spec fn are_conclusions_in<F: Fact + Owned>(
   end: Int,
 ) -> Bool {
   opaque
-  conclusions.is_exact() and every fact: F, number: Size {
+  conclusions.has_right_counts() and every fact: F, number: Size {
     conclusions.has(fact, number)
       == (number < end and held.find(fact)?.origin == :concluded(number))
   }
 }
 
-// Whether the only change is that some firings before `end` have gone, and none that's left cites
-// one of them.
+// Whether the only change is that some firings before `end` have gone, and none of them is a cause
+// of one that's left.
 pub spec fn History.has_only_forgotten(self, before: History<F>, end: Int) -> Bool {
   @records.count == before.records.count and every number: Size {
     identical(@records.get(number), before.records.get(number))
-      or (number < end and not @records.has(number) and not @is_cause(number))
+      or (number < end and not @records.has(number) and not @is_cause_of_any(number))
   }
 }
 
 // Whether a held fact comes from this firing, or it led straight to one that's on record.
-pub spec fn History.needs<F: Fact + Owned>(self, number: Size, held: Facts<F>) -> Bool {
-  @is_cause(number) or any fact: F { held.find(fact)?.origin == :concluded(number) }
+pub spec fn History.explains_something<F: Fact + Owned>(
+  self,
+  number: Size,
+  held: Facts<F>,
+) -> Bool {
+  @is_cause_of_any(number) or any fact: F { held.find(fact)?.origin == :concluded(number) }
 }
 
-spec fn History.is_cause(self, number: Size) -> Bool {
-  any later: Size { @cites(later, number) }
+spec fn History.is_cause_of_any(self, number: Size) -> Bool {
+  any later: Size { @is_cause_of(number, later) }
 }
 
 // Whether the firing that concluded each held fact is on record.
@@ -385,12 +398,8 @@ pub spec fn History.accounts_for<F: Fact + Owned>(self, held: Facts<F>) -> Bool 
   @accounts_for_all_but([], held)
 }
 
-// The same, partway through forgetting, when the candidates are also due to be looked at.
-spec fn History.accounts_for_all_but<F: Fact + Owned>(
-  self,
-  candidates: [Size],
-  held: Facts<F>,
-) -> Bool {
+// The same, partway through forgetting, when the firings in `due` are also due to be looked at.
+spec fn History.accounts_for_all_but<F: Fact + Owned>(self, due: [Size], held: Facts<F>) -> Bool {
   opaque
   are_origins_in(@records, held)
     and are_conclusions_in(@conclusions, held, @horizon)
@@ -398,7 +407,7 @@ spec fn History.accounts_for_all_but<F: Fact + Owned>(
       not @records.has(number)
         or @is_cited(number)
         or @in_doubt.items().has(number)
-        or candidates.has(number)
+        or due.has(number)
     }
 }
 
@@ -425,10 +434,10 @@ pub proof fn adding_is_accounted_for<F: Fact + Owned>(
   }
 }
 
-proof fn cited_firings_are_needed<F: Fact + Owned>(history: History<F>, held: Facts<F>) {
+proof fn cited_firings_explain_something<F: Fact + Owned>(history: History<F>, held: Facts<F>) {
   require are_conclusions_in(history.conclusions, held, history.horizon)
   claim every number: Size {
-    if history.is_cited(number) { history.needs(number, held) }
+    if history.is_cited(number) { history.explains_something(number, held) }
   }
 }
 
@@ -441,7 +450,7 @@ pub spec fn History.is_trace(self, numbers: [Size], last: Size) -> Bool {
     and every number in numbers {
       number <= last
         and @has_causes_in(number, numbers)
-        and (number == last or any later in numbers { @cites(later, number) })
+        and (number == last or any later in numbers { @is_cause_of(number, later) })
     }
 }
 
@@ -449,19 +458,19 @@ spec fn has_no_repeats(numbers: [Size]) -> Bool {
   every number: Size { numbers.count(other => other == number) <= 1 }
 }
 
-spec fn History.cites(self, later: Int, earlier: Int) -> Bool {
-  @records.get(later) is some(record) and record.cites(earlier)
+spec fn History.is_cause_of(self, earlier: Int, later: Int) -> Bool {
+  @records.get(later) is some(record) and record.has_cause(earlier)
 }
 
 spec fn History.has_causes_in(self, number: Int, numbers: [Size]) -> Bool {
   @records.get(number) is some(record) and every cause: Size {
-    if record.cites(cause) { numbers.has(cause) }
+    if record.has_cause(cause) { numbers.has(cause) }
   }
 }
 
 spec fn History.is_part_of_trace(self, numbers: [Size], last: Int) -> Bool {
   numbers.size > 0 and numbers[0] == last and every number in numbers {
-    number <= last and (number == last or any later in numbers { @cites(later, number) })
+    number <= last and (number == last or any later in numbers { @is_cause_of(number, later) })
   }
 }
 
