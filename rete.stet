@@ -124,7 +124,7 @@ pub fn Engine.retract(
   // Conclusions stand, and so do their explanations.
   claim @network.held.has_retracted(old @network.held, fact)
   claim identical(@history.records, old @history.records)
-  claim @history.horizon == old @history.horizon
+  claim @history.books.horizon == old @history.books.horizon
   claim if (old self).is_in_step(passes) {
     @is_in_step(passes) and @agenda_follows(old self, passes)
   }
@@ -249,7 +249,7 @@ fn Engine.apply(edit self, take record: Record<F>, passes: pure fn(Test, [F.Valu
   proof if @is_in_step(passes) { only_matches_wait(self, passes) }
   spec var trail = Trail<Facts<F>> { states: [@network.held] }
   for done, change in changes {
-    invariant identical(@history.records, records) and @history.horizon <= number
+    invariant identical(@history.records, records) and @history.books.horizon <= number
     invariant @history.accounts_for(@network.held)
     invariant @facts_follow(old self, changes[..done], number)
     invariant are_steps(trail.states, old @network.held, @network.held, changes[..done], number)
