@@ -5,19 +5,6 @@ part of history
 pub fn History.trace(self, last: Size) -> List<Size> {
   require @records.has(last)
 
-  claim result.is_sorted() and result.has(last) and every number in result { number <= last }
-
-  // No step is repeated.
-  claim has_no_repeats(result)
-
-  // No step is missing.
-  claim every number in result { @has_causes_in(number, result) }
-
-  // Nothing unrelated is included.
-  claim every number in result {
-    number == last or any later in result { @is_cause_of(number, later) }
-  }
-
   claim @is_trace(result, last)
 
   var found: List<Size> = [last], seen = Set<Size>(), causes = List<Size>(), done = 0
@@ -42,7 +29,8 @@ pub fn History.trace(self, last: Size) -> List<Size> {
   found
 }
 
-// Sums up the claims of `trace`.
+// Whether these are `last` and the firings that led to it, earliest first. No step is repeated or
+// missing, and nothing unrelated is included.
 pub spec fn History.is_trace(self, numbers: [Size], last: Size) -> Bool {
   opaque
   numbers.is_sorted()
