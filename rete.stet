@@ -241,7 +241,9 @@ fn Engine.apply(edit self, take record: Record<F>, passes: pure fn(Test, [F.Valu
     @is_in_step(passes) and @agenda_follows_all(old self, old record.changes, passes)
   }
 
-  changes = copy record.changes
+  // The record gets the copy, which has no spare room. The list that `act` made often has some, and
+  // a record may be kept for good.
+  changes = replace(edit record.changes, copy record.changes)
 
   // allow(slow-guard): It only looks at this match's facts, which were just copied anyway.
   number = @history.add(record)
