@@ -16,9 +16,6 @@ import ./engine/plan
 import ./engine/rules
 import ./engine/search
 
-pub type Counted<F> = history.Counted<F>
-pub type Record<F> = history.Record<F>
-
 pub trait Fact = rules.Fact
 pub type Term<Value> = rules.Term<Value>
 pub type Pattern<F: Fact> = rules.Pattern<F>
@@ -35,6 +32,11 @@ pub type Firing<F: Fact, Test> = matches.Firing<F, Test>
 pub type Tally<F: Fact, Test> = matches.Tally<F, Test>
 pub type Support<F> = facts.Support<F>
 pub type Origin = facts.Origin
+
+// No call takes or returns these two. Stet requires them here because `Firing.describes`, which the
+// claims use, takes a Record, and that has a Counted for each total.
+pub type Record<F> = history.Record<F>
+pub type Counted<F> = history.Counted<F>
 
 // Why a run stopped. After `limit_reached`, matches are still waiting, and another run resumes.
 pub type Stop = finished | limit_reached
@@ -190,10 +192,6 @@ fn Engine.fire_next<F: Fact, Test: Key + Copy + Owned, Action: Owned, E>(
   claim if fails error and (old self).is_in_step(passes) { @next_action_fails(act, error) }
 
   // Nothing fires on a fact that has gone, or despite one that should have stopped it.
-  claim if succeeds and (old self).is_in_step(passes) and @history.records.last() is some(record) {
-    (old self).is_match(record.rule, record.facts(), (old self).held(), passes)
-  }
-
   claim if succeeds and (old self).is_in_step(passes) {
     @is_in_step(passes) and @has_fired_next(old self, passes, act)
   }
@@ -226,13 +224,17 @@ fn Engine.fire_next<F: Fact, Test: Key + Copy + Owned, Action: Owned, E>(
   }
 
   spec recorded = Record<F> { rule, supports, totals: counted, changes }
-  @apply(Record { rule, supports, totals: counted, changes }, passes)
+  @record_and_apply(Record { rule, supports, totals: counted, changes }, passes)
   prove identical(@history.records.last(), some(recorded))
   prove if (old self).is_in_step(passes) { @agenda_follows_firing(old self, recorded, passes) }
 }
 
-// Records a firing, and makes its changes.
-fn Engine.apply(edit self, take record: Record<F>, passes: pure fn(Test, [F.Value]) -> Bool) {
+// Records a firing, and then makes its changes, since the facts that it adds refer to that record.
+fn Engine.record_and_apply(
+  edit self,
+  take record: Record<F>,
+  passes: pure fn(Test, [F.Value]) -> Bool,
+) {
   claim @has_history_of(old self) and @firing_count() == (old self).firing_count() + 1
   claim identical(@history.records.last(), some(old record))
   claim @facts_follow(old self, old record.changes, (old self).firing_count())
@@ -261,6 +263,8 @@ fn Engine.apply(edit self, take record: Record<F>, passes: pure fn(Test, [F.Valu
 
     spec before = self
     match change {
+      // This can't call `add`, whose facts are given. A helper for both would need a `proved
+      // require` that its origin is on record, which each importer would have to prove again.
       :add(fact) => {
         origin = Origin.concluded(number)
         _ = @network.add(fact, origin, passes)
