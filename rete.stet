@@ -34,9 +34,10 @@ pub type Support<F> = facts.Support<F>
 pub type Origin = facts.Origin
 
 // No call takes or returns these two. Stet requires them here because `Firing.describes`, which the
-// claims use, takes a Record, and that has a Counted for each total.
+// claims use, takes a Record, and that holds RecordedTotals. Those keep the name under which they
+// were first exported, so that no importer needs an edit.
 pub type Record<F> = history.Record<F>
-pub type Counted<F> = history.Counted<F>
+pub type Counted<F> = history.RecordedTotal<F>
 
 // Why a run stopped. After `limit_reached`, matches are still waiting, and another run resumes.
 pub type Stop = finished | limit_reached
@@ -210,7 +211,7 @@ fn Engine.fire_next<F: Fact, Test: Key + Copy + Owned, Action: Owned, E>(
     matches.describe_match(@rules[rule], held.map(each => each.fact), totals),
   )
 
-  counted = @network.counted_by(next.value, passes)
+  recorded_totals = @network.totals_to_record(next.value, passes)
 
   // This comes before the changes, which may end the match and bring it back as a new one.
   spec turn = next.key
@@ -223,8 +224,8 @@ fn Engine.fire_next<F: Fact, Test: Key + Copy + Owned, Action: Owned, E>(
     network.firing_takes_one_match(old @network, @network, turn, passes)
   }
 
-  spec recorded = Record<F> { rule, supports, totals: counted, changes }
-  @record_and_apply(Record { rule, supports, totals: counted, changes }, passes)
+  spec recorded = Record<F> { rule, supports, totals: recorded_totals, changes }
+  @record_and_apply(Record { rule, supports, totals: recorded_totals, changes }, passes)
   prove identical(@history.records.last(), some(recorded))
   prove if (old self).is_in_step(passes) { @agenda_follows_firing(old self, recorded, passes) }
 }

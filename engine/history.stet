@@ -10,14 +10,14 @@ import ./facts { Facts, Origin, Support }
 import ./ledger { Ledger }
 import ./rules { Change, Fact }
 
-// A total's value at a firing, and the facts that went into it, oldest first.
-pub data Counted<F> { value: Int, supports: List<Support<F>> }
+// A count's or a sum's value at a firing, and the facts that went into it, oldest first.
+pub data RecordedTotal<F> { value: Int, supports: List<Support<F>> }
 
 // `rule` is a position in the engine's list.
 pub data Record<F> {
   rule: Size,
   supports: List<Support<F>>,
-  totals: List<Counted<F>> = [],
+  totals: List<RecordedTotal<F>> = [],
   changes: List<Change<F>>,
 }
 

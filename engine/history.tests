@@ -24,7 +24,7 @@ test "a firing that's reached by 2^200 routes is only visited once" {
 
 test "a trace follows the facts in every total, as it does the supporting ones" {
   var history = history_of([[], [], [1], [], []])
-  totals = [2, 4].map(number => Counted<Int> {
+  totals = [2, 4].map(number => RecordedTotal<Int> {
     value: 1,
     supports: [Support { fact: 1, origin: :concluded(number) }],
   })

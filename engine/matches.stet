@@ -152,10 +152,10 @@ pub spec fn Firing.describes<F: Fact, Test: Key, Action>(
     and record.totals.size == rule.totals.size
     and @totals.size == rule.totals.size
     and (every at, tally in @totals {
-      record.totals.get(at) is some(counted)
+      record.totals.get(at) is some(recorded)
         and tally.name == rule.totals[at].name
-        and tally.value == counted.value
-        and tally.supports == counted.supports
+        and tally.value == recorded.value
+        and tally.supports == recorded.supports
     })
     and @absences.size == rule.absences.size
     and every at, absence in rule.absences {

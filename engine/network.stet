@@ -22,7 +22,7 @@ import ./arena { Id }
 import ./buckets { Bucket, Buckets, Entry }
 import ./chains { Chains }
 import ./facts { Facts, Held, Origin }
-import ./history { Counted }
+import ./history { RecordedTotal }
 import ./plan {
   Goal, Index, Node, NodeId, Place, PlacedCheck, Plan, Probe, Step, get_through, has_fields,
   no_steps, one_step_further,
@@ -38,7 +38,7 @@ pub type Network<F: Fact, Test: Key + Copy + Owned> {
   blocked: Chains<Entry, Token> = Chains.new(),
   pub readonly agenda: Agenda<Id<Token>> = Agenda.new(),
   candidates: Map<Id<Token>, Candidate<F>> = Map(),
-  groups: Map<Bucket<F.Value>, Group> = Map(),
+  running_totals: Map<Bucket<F.Value>, RunningTotal> = Map(),
   // The fact that's being added or retracted.
   changing: ProofOnly<Id<Held<F>>?> = proof_only(none),
 }
@@ -48,7 +48,7 @@ pub fn Network.new(
   passes: pure fn(Test, [F.Value]) -> Bool,
 ) -> Network<F, Test> {
   claim identical(result.plan, old plan) and every fact: F { not result.held.set.has(fact) }
-  claim if (old plan).is_usable() and (old plan).countings.is_empty() {
+  claim if (old plan).is_usable() and (old plan).totals.is_empty() {
     result.is_in_step(passes) and result.has_every_match_waiting(passes)
   }
 
@@ -60,7 +60,7 @@ pub fn Network.new(
   }
 
   network.propagate(passes)
-  proof if network.plan.is_usable() and network.plan.countings.is_empty() {
+  proof if network.plan.is_usable() and network.plan.totals.is_empty() {
     agenda_only_has_matches(network, passes)
   }
 
@@ -105,7 +105,7 @@ pub fn Network.add(
   var met = @enter(id, passes)
   proof if was_in_step { filing_is_sound(started, self, id, passes) }
   @block_all(edit met, passes)
-  @recount(id, :added, passes)
+  @update_totals(id, :added, passes)
   spec middle = self
   @pass_all(met.joined, id, passes)
   spec passed = self
@@ -304,7 +304,7 @@ pub fn Network.retract(edit self, fact: F, passes: pure fn(Test, [F.Value]) -> B
   @changing = proof_only(some(id))
   proof if was_in_step { retracting_starts(old self, self, passes) }
   @discard_holders(id, passes)
-  @recount(id, :retracted, passes)
+  @update_totals(id, :retracted, passes)
   spec middle = self
   @remove_entries(id, passes)
   spec emptied = self
@@ -384,7 +384,7 @@ fn Network.unblock(
 
 // Shows each fresh token to its node, until there are none left.
 fn Network.propagate(edit self, passes: pure fn(Test, [F.Value]) -> Bool) {
-  spec was_ready = (old @plan).countings.is_empty()
+  spec was_ready = (old @plan).totals.is_empty()
     and old @changing is none
     and (old self).is_sound(passes)
     and (old self).serves_all(passes)
@@ -404,7 +404,7 @@ fn Network.propagate(edit self, passes: pure fn(Test, [F.Value]) -> Bool) {
     match @node_of(token).step {
       :join(_) => @join(token, passes)
       :absent(_) => @try_absence(token, passes)
-      :complete(goal) if @plan.countings.has(goal.rule) => @add_candidate(token, goal, passes)
+      :complete(goal) if @plan.totals.has(goal.rule) => @add_candidate(token, goal, passes)
       :complete(goal) => {
         spec popped = self
         @agenda.add(@turn_for(goal, @tokens.facts_of(token)), token)
@@ -550,7 +550,7 @@ fn Network.discard_leaf(edit self, token: Id<Token>) {
     turn = @turn_for(goal, @tokens.facts_of(token))
     proof if @can_discard() { has_own_turn(self, turn, token) }
     @agenda.remove(turn)
-    if @plan.countings.has(goal.rule) { @remove_candidate(token) }
+    if @plan.totals.has(goal.rule) { @remove_candidate(token) }
   }
 
   @buckets.stop_waiting(token)
@@ -646,17 +646,17 @@ fn Network.fits(
   self,
   probe: Probe<F, Test>,
   facts: [Id<Held<F>>],
-  candidate: Id<Held<F>>,
+  tried: Id<Held<F>>,
   passes: pure fn(Test, [F.Value]) -> Bool,
 ) -> Bool {
   claim if @held.has_all(facts)
-      and @held.get(candidate) is some(held)
+      and @held.get(tried) is some(held)
       and probe.finds(@held.facts_at(facts), held.fact) {
-    result == @accepts(probe, facts, candidate, passes)
+    result == @accepts(probe, facts, tried, passes)
   }
 
-  fields_fit(@held.at(candidate).fact, probe.required_fields, probe.equal_fields)
-    and probe.checks.all(check => @passes_check(check, facts, candidate, passes))
+  fields_fit(@held.at(tried).fact, probe.required_fields, probe.equal_fields)
+    and probe.checks.all(check => @passes_check(check, facts, tried, passes))
 }
 
 fn fields_fit<F: Fact>(fact: F, required: [F.Field], equal: [(F.Field, F.Field)]) -> Bool {
@@ -670,15 +670,15 @@ fn Network.passes_check(
   self,
   check: PlacedCheck<F, Test>,
   facts: [Id<Held<F>>],
-  candidate: Id<Held<F>>,
+  tried: Id<Held<F>>,
   passes: pure fn(Test, [F.Value]) -> Bool,
 ) -> Bool {
-  claim if @held.has_all(facts) and @held.get(candidate) is some(held) {
+  claim if @held.has_all(facts) and @held.get(tried) is some(held) {
     result == check.holds(@held.facts_at(facts), held.fact, passes)
   }
 
   values = check.arguments.map(place => {
-    @value_at(if place.pattern < facts.size { facts[place.pattern] } else { candidate }, place)
+    @value_at(if place.pattern < facts.size { facts[place.pattern] } else { tried }, place)
   })
 
   passes(check.test, values)

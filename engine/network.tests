@@ -68,7 +68,7 @@ test "whatever the rules, a network that has lost its facts is as small as a new
   expect network.tokens.size() == unused.tokens.size()
   expect network.buckets.size() == unused.buckets.size()
   expect network.candidates.size == unused.candidates.size
-    and network.groups.size == unused.groups.size
+    and network.running_totals.size == unused.running_totals.size
 }
 
 test "a total selects its facts by the match's variables, whichever come first" {

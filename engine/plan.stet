@@ -61,7 +61,10 @@ pub data Node<F: Fact, Test> {
 pub spec data Above<F: Fact, Test> { parent: NodeId?, route: List<Step<F, Test>> }
 
 // A rule's totals, each as the probe that finds its facts, and those of its checks that use them.
-pub data Counting<F: Fact, Test> { probes: List<Probe<F, Test>>, checks: List<TotalCheck<F, Test>> }
+pub data PlannedTotals<F: Fact, Test> {
+  probes: List<Probe<F, Test>>,
+  checks: List<TotalCheck<F, Test>>,
+}
 
 pub data TotalCheck<F: Fact, Test> { test: Test, arguments: List<Argument<F>> }
 
@@ -75,7 +78,7 @@ pub type Plan<F: Fact, Test> {
   pub readonly indexes: Map<F.Kind, Map<Index<F.Field>, IndexId>> = Map(),
   index_count: Size = 0,
   // For each rule that has totals, by its position.
-  pub readonly countings: Map<Size, Counting<F, Test>> = Map(),
+  pub readonly totals: Map<Size, PlannedTotals<F, Test>> = Map(),
   // For each index that totals use.
   pub readonly measures: Map<IndexId, Measure<F.Field>> = Map(),
 }
@@ -105,10 +108,10 @@ pub fn compile<F: Fact, Test: Key + Copy + Owned, Action>(
   passes: pure fn(Test, [F.Value]) -> Bool,
 ) -> Plan<F, Test> {
   claim result.is_usable() and result.is_for(rules, passes)
-  claim if have_no_totals(rules) { result.countings.is_empty() }
+  claim if have_no_totals(rules) { result.totals.is_empty() }
 
   var plan = Plan<F, Test> {}, known = Map<(NodeId?, Step<F, Test>), NodeId>()
-  plan.add_countings(rules)
+  plan.add_totals(rules)
   for position, rule in rules {
     invariant plan.is_usable()
       and plan.is_for(rules[..position], passes)
@@ -130,12 +133,12 @@ fn is_ruled_out<F: Fact, Test, Action>(
   rule.checks.any(check => check.arguments.is_empty() and not passes(check.test, []))
 }
 
-fn Plan.add_countings<F: Fact, Test: Key + Copy + Owned, Action>(
+fn Plan.add_totals<F: Fact, Test: Key + Copy + Owned, Action>(
   edit self,
   rules: [Rule<F, Test, Action>],
 ) {
   claim identical(@nodes, old @nodes)
-  claim if have_no_totals(rules) { identical(@countings, old @countings) }
+  claim if have_no_totals(rules) { identical(@totals, old @totals) }
 
   for position, rule in rules {
     if rule.totals.is_empty() { continue }
@@ -155,7 +158,7 @@ fn Plan.add_countings<F: Fact, Test: Key + Copy + Owned, Action>(
       ),
     })
 
-    @countings[position] = Counting { probes, checks }
+    @totals[position] = PlannedTotals { probes, checks }
   }
 }
 

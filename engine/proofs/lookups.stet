@@ -57,10 +57,10 @@ spec fn Network.accepts(
   self,
   probe: Probe<F, Test>,
   facts: [Id<Held<F>>],
-  candidate: Id<Held<F>>,
+  tried: Id<Held<F>>,
   passes: pure fn(Test, [F.Value]) -> Bool,
 ) -> Bool {
-  @held.get(candidate) is some(held) and probe.accepts(@held.facts_at(facts), held.fact, passes)
+  @held.get(tried) is some(held) and probe.accepts(@held.facts_at(facts), held.fact, passes)
 }
 
 // Whether every entry in this bucket is for a fact that the probe is looking for.

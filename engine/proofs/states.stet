@@ -7,7 +7,7 @@ part of network
 
 // A network that has totals is never in step, so the claims that suppose this say nothing of it.
 pub spec fn Network.is_in_step(self, passes: pure fn(Test, [F.Value]) -> Bool) -> Bool {
-  @plan.countings.is_empty() and @changing is none and @is_at_rest(passes)
+  @plan.totals.is_empty() and @changing is none and @is_at_rest(passes)
 }
 
 spec fn Network.is_at_rest(self, passes: pure fn(Test, [F.Value]) -> Bool) -> Bool {
