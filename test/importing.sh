@@ -10,8 +10,6 @@ package=$PWD
 project=$(mktemp -d)
 trap 'rm -rf "$project"' EXIT
 cd "$project"
-stet new . tool empty > /dev/null
-stet add "$package" local/rete > /dev/null
 
 fail() {
   echo "FAILED: $1"
@@ -36,10 +34,10 @@ confirm_release() {
   rm src/*
 }
 
-# Prints the first sample of Stet in README.md that has this text, or else the nth.
+# Prints the first sample in README.md that has this text, or else the nth.
 sample() {
   awk -v wanted="$1" -v nth="${2:-1}" '
-    /^```stet$/ { code = ""; next }
+    /^```[a-z]/ { code = ""; next }
     /^```$/ && index(code, wanted) && ++seen == nth { printf "%s", code; found = 1; exit }
     { code = code $0 "\n" }
     END { exit !found }
@@ -69,6 +67,12 @@ write_program_with_report() {
 }
 
 wolves='wolf hunt: 12 wolves'
+
+# README.md's steps make the project, and have to get from this empty folder to the first output.
+eval "$(sample 'stet new' | sed 's|PATH/TO/RETE|"$package"|')" > /dev/null
+sample 'name: "wolf hunt"' > src/main.stet
+printed=$(eval "$(sample 'stet run')")
+[ "$printed" = "$wolves" ] || fail "README.md's steps print something else"
 
 # Each whole program in README.md has to print what it's said to.
 for nth in $(seq "$(grep -c '^fn main' "$package/README.md")"); do
