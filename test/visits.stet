@@ -54,7 +54,7 @@ fn keep_the_latest() {
 // Nor should it pay again for those that it has spared, whether they're in one chain or not.
 fn spare_a_chain() {
   var engine = engine_that_counts()
-  for n in 1..=300_000 {
+  for _ in 1..=300_000 {
     _ = engine.run(1, passes, act)
     confirm(forget_all(edit engine), 0)
   }
